@@ -1,0 +1,24 @@
+# Notes
+
+## Open questions about the spec
+
+1. **May a design refuse everything when the reference chooses between events?** If the reference
+   picks `start` or `decline` by itself, it guarantees neither, but it always accepts one of them.
+   The spec speaks of "an event that the reference guarantees", and also of "refusals to respond".
+   We take the stricter reading, which is that of CSP's failures-divergences refinement: the design
+   may keep either option, but it may not drop both.
+2. **What if the reference itself can spin?** In CSP, every design conforms from that point on. That
+   would approve a faulty charger because of a slip in the reference, so such a reference is refused
+   as a mistake in the input.
+3. **Does a forbidden event count toward the history's length?** We say no. The spec has a history
+   "after which" the fault happens, so all three kinds of fault are measured in the same way.
+
+## Rules that must always hold
+
+1. A charger that can do something forbidden, refuse something required or spin is never approved.
+2. A charger is never blamed for something that it can't do, or that the reference allows.
+3. No fault has a shorter visible history than the one that's reported.
+4. A hidden step never appears in a history, and never counts toward its length.
+5. A design may drop what the reference leaves to its own choice, but it may never refuse an event
+   that the reference guarantees to accept.
+6. Every check ends. A model with a mistake in it gets a message that says where, and no verdict.
