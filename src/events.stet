@@ -1,0 +1,23 @@
+// Events are numbered, so that a reference and a design agree on them by name just once.
+
+pub type Event = distinct u32
+
+// The names of the events in every model that has been read so far.
+pub type Alphabet { names: Set<Text> = Set() }
+
+pub fn Alphabet.new() -> Alphabet { Alphabet {} }
+
+// Returns the event with this name, which is added if it's new.
+pub fn Alphabet.add(edit self, name: Str) -> Event {
+  @names.add(name)
+  Event(u32(@names.position(name) else panic("the name was just added")))
+}
+
+pub fn Alphabet.name(self, event: Event) -> Str { @names.key_at(Int(event)) }
+
+test "a name always stands for the same event" {
+  var alphabet = Alphabet()
+  plug = alphabet.add("plug")
+  expect alphabet.add("unplug") != plug and alphabet.add("plug") == plug
+  expect alphabet.name(plug) == "plug"
+}

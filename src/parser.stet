@@ -1,0 +1,215 @@
+// Reads a model's text. README.md describes the language.
+import scan
+import ./events { Alphabet, Event }
+import ./syntax { Definition, Node, NodeId, Syntax }
+
+const name_start = ascii_set_where(c => c is 'a'..='z' | 'A'..='Z' | '_')
+const name_part = ascii_set_where(c => c is 'a'..='z' | 'A'..='Z' | '0'..='9' | '_' | '.')
+
+// Deeper parentheses could overflow the stack.
+const max_nesting = 1000
+
+// A name as it appears at one place in the file.
+data Name { text: Text, offset: Size }
+
+// Events, sets and processes share one namespace.
+type Meaning =
+  | event(Event)
+  | set(List<Event>)
+  | process(NodeId)
+  | awaited(NodeId, Size)  // a process that isn't defined yet, and the offset of its first use
+
+type Parser {
+  input: scan.Scanner,
+  meanings: Map<Text, Meaning> = Map(),
+  nodes: List<Node> = [],
+  definitions: List<Definition> = [],
+}
+
+// Fails with a scan.ParseError. The events that the model declares are added to `alphabet`.
+pub fn parse(text: Str, edit alphabet: Alphabet) -> Syntax {
+  var parser = Parser { input: scan.new(text, scan.Comments { line: "--" }) }
+  while parser.input.skip_to_token() is not none {
+    parser.declaration(edit alphabet) catch TooDeep {} {
+      fail parser.input.error("parentheses are nested more than {max_nesting} deep")
+    }
+  }
+
+  for name, meaning in parser.meanings {
+    if meaning is :awaited(_, offset) {
+      fail parser.input.error_at(offset, "no process is named {name}")
+    }
+  }
+
+  if parser.definitions.is_empty() { fail parser.input.error("the file defines no process") }
+  Syntax { nodes: parser.nodes, definitions: parser.definitions }
+}
+
+fn Parser.declaration(edit self, edit alphabet: Alphabet) {
+  if @input.eat_keyword("event", name_part) {
+    loop {
+      name = @name("an event's name")
+      @declare(name, :event(alphabet.add(name.text)))
+      if not @input.eat_token(",") { return }
+    }
+  }
+
+  name = @name("an operator, a definition or an event declaration")
+  if not @input.eat_token("=") { fail @input.error("expected = after {name.text}") }
+  if @input.skip_to_token() == '{' {
+    members = @event_set()
+    @declare(name, :set(members))
+  } else {
+    @define_process(name)
+  }
+}
+
+fn Parser.declare(edit self, name: Name, take meaning: Meaning) {
+  if name.text is "STOP" | "event" { fail @error(name, "is a reserved word") }
+  match @meanings.get(name.text) {
+    none => {}
+    some(:awaited(_, _)) if meaning is :process(_) => {}
+    some(:awaited(_, _)) => fail @error(name, "was already used as a process")
+    some(_) => fail @error(name, "is declared twice")
+  }
+
+  @meanings[name.text] = meaning
+}
+
+fn Parser.define_process(edit self, name: Name) {
+  node = if @meanings.get(name.text) is some(:awaited(known, _)) { known } else { @add(:stop) }
+  @declare(name, :process(node))
+  body = @process()
+  @nodes[node] = :named(body)
+  @definitions.push(Definition { name: name.text, node, offset: name.offset })
+}
+
+// This and the next five methods each read one operator, from the loosest to the tightest.
+fn Parser.process(edit self) -> NodeId {
+  max_depth max_nesting + 1
+
+  var process = @interleaving()
+  while @input.eat_token(`\`) {
+    hidden = @event_set()
+    process = @add(:hide(process, hidden))
+  }
+
+  process
+}
+
+fn Parser.interleaving(edit self) -> NodeId {
+  var left = @parallel()
+  while @input.eat_token("|||") {
+    right = @parallel()
+    left = @add(:parallel(left, [], right))
+  }
+
+  left
+}
+
+fn Parser.parallel(edit self) -> NodeId {
+  var left = @internal_choice()
+  while @input.eat_token("[|") {
+    together = @event_set()
+    @input.expect_token("|]")
+    right = @internal_choice()
+    left = @add(:parallel(left, together, right))
+  }
+
+  left
+}
+
+fn Parser.internal_choice(edit self) -> NodeId {
+  var options: List<NodeId> = [@external_choice()]
+  while @input.eat_token("|~|") { options.push(@external_choice()) }
+  if options is [only] { only } else { @add(:internal(options)) }
+}
+
+fn Parser.external_choice(edit self) -> NodeId {
+  var options: List<NodeId> = [@sequence()]
+  while @input.eat_token("[]") { options.push(@sequence()) }
+  if options is [only] { only } else { @add(:external(options)) }
+}
+
+// Reads `a -> b -> P` in a loop, so that a sequence can have any length.
+fn Parser.sequence(edit self) -> NodeId {
+  var prefixes = List<Event>()
+  while not @input.eat_token("(") {
+    name = @name("an event or a process")
+    if not @input.eat_token("->") { return @add_prefixes(prefixes, @process_named(name)) }
+    prefixes.push(@event_named(name))
+  }
+
+  inner = @process()
+  @input.expect_token(")")
+  @add_prefixes(prefixes, inner)
+}
+
+fn Parser.add_prefixes(edit self, prefixes: [Event], last: NodeId) -> NodeId {
+  var process = last
+  for event in reverse prefixes { process = @add(:prefix(event, process)) }
+  process
+}
+
+// Reads `{a, b}`, or the name of such a set.
+fn Parser.event_set(edit self) -> List<Event> {
+  if not @input.eat_token("\{") {
+    name = @name("a set of events")
+    some(:set(members)) =
+      @meanings.get(name.text) else fail @error(name, "isn't a set that's defined above")
+
+    return members
+  }
+
+  var members = List<Event>()
+  while not @input.eat_token("}") {
+    if not members.is_empty() and not @input.eat_token(",") { fail @input.error("expected , or }") }
+    name = @name("an event")
+    members.push(@event_named(name))
+  }
+
+  members
+}
+
+fn Parser.event_named(self, name: Name) -> Event {
+  some(:event(event)) =
+    @meanings.get(name.text) else fail @error(name, "isn't an event that's declared above")
+
+  event
+}
+
+fn Parser.process_named(edit self, name: Name) -> NodeId {
+  if name.text == "STOP" { return @add(:stop) }
+  if name.text == "event" {
+    fail @input.error_at(name.offset, "expected an event or a process")
+  }
+
+  match @meanings.get(name.text) {
+    some(:process(node)) | some(:awaited(node, _)) => node
+    some(:event(_)) => fail @error(name, "is an event, so -> has to follow it")
+    some(:set(_)) => fail @error(name, "is a set, but a process is needed here")
+    none => {
+      node = @add(:stop)  // The definition will replace this.
+      @meanings[name.text] = :awaited(node, name.offset)
+      node
+    }
+  }
+}
+
+fn Parser.name(edit self, wanted: Str) -> Name {
+  if not (@input.skip_to_token() is some(first) and name_start.has(first)) {
+    fail @input.error("expected {wanted}")
+  }
+
+  offset = @input.offset()
+  Name { text: @input.eat_while(name_part), offset }
+}
+
+fn Parser.add(edit self, take node: Node) -> NodeId {
+  @nodes.push(node)
+  @nodes.size - 1
+}
+
+fn Parser.error(self, name: Name, problem: Str) -> scan.ParseError {
+  @input.error_at(name.offset, "{name.text} {problem}")
+}

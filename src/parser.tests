@@ -1,0 +1,73 @@
+// Writes a node with parentheses around every operator.
+fn shown(syntax: Syntax, alphabet: Alphabet, node: NodeId) -> Text {
+  match syntax.nodes[node] {
+    :stop => "STOP"
+    :named(_) => syntax.definitions.first_where(it => it.node == node)?.name else "?"
+    :prefix(event, next) => "({alphabet.name(event)} -> {shown(syntax, alphabet, next)})"
+    :external(options) => "({options.map(it => shown(syntax, alphabet, it)).join(" [] ")})"
+    :internal(options) => "({options.map(it => shown(syntax, alphabet, it)).join(" |~| ")})"
+    :parallel(left, together, right) => {
+      names = together.map(it => alphabet.name(it)).join(" ")
+      "({shown(syntax, alphabet, left)} [{names}] {shown(syntax, alphabet, right)})"
+    }
+    :hide(inner, hidden) => {
+      "({shown(syntax, alphabet, inner)} hide {hidden.map(it => alphabet.name(it)).join(" ")})"
+    }
+  }
+}
+
+// Returns the first definition, or the mistake. The text is line 2, after the events a, b and c.
+fn parsed(text: Str) -> Text {
+  var alphabet = Alphabet()
+  syntax = parse("event a, b, c\n{text}", edit alphabet) catch e {
+    return "{e.line}:{e.column} {e.message}"
+  }
+
+  :named(body) = syntax.nodes[syntax.definitions[0].node] else panic("a name has a :named node")
+  shown(syntax, alphabet, body)
+}
+
+test "operators bind as they do in CSP" {
+  expect parsed("P = a -> b -> P [] c -> STOP") == "((a -> (b -> P)) [] (c -> STOP))"
+  expect parsed("P = P [] P |~| P [] P [] P") == "((P [] P) |~| (P [] P [] P))"
+  expect parsed(`P = P |~| P [| {a} |] P [|{}|] P`) == "(((P |~| P) [a] P) [] P)"
+  expect parsed(`P = P ||| P [| {a, b} |] P`) == "(P [] (P [a b] P))"
+  expect parsed(`P = P ||| P \ {a} \ {b}`) == "(((P [] P) hide a) hide b)"
+  expect parsed("P = a -> (P |~| STOP)") == "(a -> (P |~| STOP))"
+}
+
+test "names, sets, comments and line breaks" {
+  expect parsed("P = a -> Q -- not yet defined\r\n [] Q Q = P") == "((a -> Q) [] Q)"
+  expect parsed(`Inner = {a, c} P = STOP \ Inner`) == "(STOP hide a c)"
+  expect parsed("event card.ok, events_2 eventual = card.ok->events_2->STOP")
+    == "(card.ok -> (events_2 -> STOP))"
+}
+
+test "a mistake in a name is reported where it is" {
+  expect parsed("P = d -> P") == "2:5 d isn't an event that's declared above"
+  expect parsed(`P = STOP \ {a, d}`) == "2:16 d isn't an event that's declared above"
+  expect parsed(`P = STOP \ a`) == "2:12 a isn't a set that's defined above"
+  expect parsed("P = a -> Q [] Q") == "2:10 no process is named Q"
+  expect parsed("P = a -> b") == "2:10 b is an event, so -> has to follow it"
+  expect parsed(`S = {} P = S`) == "2:12 S is a set, but a process is needed here"
+  expect parsed("P = STOP P = STOP") == "2:10 P is declared twice"
+  expect parsed("event b") == "2:7 b is declared twice"
+  expect parsed("a = STOP") == "2:1 a is declared twice"
+  expect parsed("P = Q event Q") == "2:13 Q was already used as a process"
+  expect parsed("STOP = a -> STOP") == "2:1 STOP is a reserved word"
+}
+
+test "a mistake in the grammar is reported where it is" {
+  expect parsed("") == "2:1 the file defines no process"
+  expect parsed("P = a ->") == "2:9 expected an event or a process"
+  expect parsed("P = a ->\nevent d") == "3:1 expected an event or a process"
+  expect parsed("P = STOP ; P") == "2:10 expected an operator, a definition or an event declaration"
+  expect parsed("P = STOP a -> P") == "2:12 expected = after a"
+  expect parsed(`P = STOP \ {a b}`) == "2:15 expected , or }"
+  expect parsed("P = (STOP").starts_with("2:10 expected")
+}
+
+test "parentheses can be nested a thousand deep" {
+  expect parsed("P = {"(".repeat(1000)}STOP{")".repeat(1000)}") == "STOP"
+  expect parsed("P = {"(".repeat(1001)}") == "2:1006 parentheses are nested more than 1000 deep"
+}
