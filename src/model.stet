@@ -1,0 +1,85 @@
+// A model that has been parsed, and whose recursion is known to give it finitely many states.
+import graph { Graph }
+import scan
+import ./events { Alphabet }
+import ./parser
+import ./syntax { Node, NodeId, Syntax }
+
+pub type Model {
+  pub readonly nodes: List<Node>,
+  pub readonly start: NodeId,
+  pub readonly order: List<NodeId>,  // every node, after the nodes that start when it does
+}
+
+table Recursion  | message: Str {
+  immediate      | "leads back to itself with no event or |~| on the way"
+  in_parallel    | "restarts itself inside a parallel part, so it could grow without end"
+  in_open_choice | `restarts itself inside an option of [] that has \, so it could grow without end`
+}
+
+// Fails with a scan.ParseError. The events that the model declares are added to `alphabet`.
+pub fn Model.read(text: Str, edit alphabet: Alphabet) -> Model {
+  syntax = parser.parse(text, edit alphabet)
+  starts = Graph.of(syntax.nodes, (edges, node) => edges.add_all(started_with(node)))
+  order = starts.reverse_toposort() catch cycle {
+    on_cycle = Set.of(cycle.nodes)
+    fail recursion_error(text, syntax, :immediate, node => on_cycle.has(u32(node)))
+  }
+
+  reject_growth(text, syntax)
+  Model {
+    nodes: syntax.nodes,
+    start: syntax.definitions[0].node,
+    order: order.map(node => Size(node)),
+  }
+}
+
+// A parallel operator stays in the state for good, so a loop through one adds a part each time.
+// A loop through hiding is harmless, since one hiding directly inside another merges with it. But
+// they can't merge if there's an undecided choice between them.
+fn reject_growth(text: Str, syntax: Syntax) {
+  links = Graph.of(syntax.nodes, (edges, node) => edges.add_all(operands(node)))
+  loops = links.strongly_connected_components()
+  choices =
+    List.filled_by(syntax.nodes.size, id => id).filter(id => syntax.nodes[id] is :external(_))
+  is_in_open_choice = links.reached_along(choices, (from, to) => {
+    loops.labels[from] == loops.labels[to] and syntax.nodes[from] is not :prefix(_, _)
+  })
+
+  for id, node in syntax.nodes {
+    if not links.is_on_cycle(loops, id) { continue }
+    problem: Recursion = match node {
+      :parallel(_, _, _) => :in_parallel
+      :hide(_, _) if is_in_open_choice[id] => :in_open_choice
+      else => continue
+    }
+
+    fail recursion_error(text, syntax, problem, other => loops.labels[other] == loops.labels[id])
+  }
+}
+
+// Blames the first definition that takes part in the loop.
+fn recursion_error(
+  text: Str,
+  syntax: Syntax,
+  problem: Recursion,
+  is_in_loop: fn(NodeId) -> Bool,
+) -> scan.ParseError {
+  definition = syntax.definitions.first_where(it => is_in_loop(it.node))
+    else panic("every loop goes through a name")
+  scan.new(text).error_at(definition.offset, "{definition.name} {problem.message}")
+}
+
+fn operands(node: Node) -> List<Int> {
+  match node {
+    :stop => []
+    :named(inner) | :prefix(_, inner) | :hide(inner, _) => [inner]
+    :external(options) | :internal(options) => options.map(option => Int(option))
+    :parallel(left, _, right) => [left, right]
+  }
+}
+
+// Returns the operands that are running as soon as the node is, before any step is taken.
+fn started_with(node: Node) -> List<Int> {
+  if node is :prefix(_, _) | :internal(_) { [] } else { operands(node) }
+}

@@ -1,0 +1,41 @@
+// Returns the mistake in a model that has the events a and b, if there is one.
+fn mistake(text: Str) -> Text? {
+  var alphabet = Alphabet()
+  _ = Model.read("event a, b\n{text}", edit alphabet) catch e { return "{e.line}: {e.message}" }
+  none
+}
+
+test "a process has to take a step before it comes back to itself" {
+  text = each("P = P", "P = a -> STOP [] P", `P = Q \ {a} Q = P`, "P = P ||| STOP")
+  expect mistake(text) == "2: P leads back to itself with no event or |~| on the way"
+}
+
+test "the blame falls on a definition that's in the loop" {
+  expect mistake("Top = a -> Q\nQ = R\nR = Q")
+    == "3: Q leads back to itself with no event or |~| on the way"
+}
+
+test "a loop can't go through a parallel operator" {
+  text = each("P = a -> (P ||| P)", `P = a -> STOP [| {a} |] Q Q = b -> P`)
+  expect mistake(text)
+    == "2: P restarts itself inside a parallel part, so it could grow without end"
+}
+
+test "a loop can't go through hiding that's an option of a choice" {
+  text = each(`P = a -> STOP [] (b -> P \ {b})`, `P = a -> P [] (STOP |~| Q) Q = b -> P \ {b}`)
+  expect mistake(text)
+    == `2: P restarts itself inside an option of [] that has \, so it could grow without end`
+}
+
+test "other loops are allowed" {
+  text = each(
+    "P = a -> P",
+    "P = P |~| a -> P",
+    "P = a -> P [] (P |~| STOP)",
+    "P = Q ||| Q Q = a -> Q",
+    `P = (a -> P [] b -> P) \ {b}`,
+    `P = a -> (b -> P \ {b}) [] b -> STOP`,
+    `P = a -> P [] Q Q = a -> b -> Q \ {b}`,
+  )
+  expect mistake(text) is none
+}
