@@ -1,0 +1,140 @@
+// Runs a model by the operational semantics of CSP. A state's moves are only worked out when
+// they're first needed, so an early fault is found even in a design that's too large to explore.
+import ./model { Model }
+import ./moves { Label, Move, State, performing, tidy }
+import ./syntax { Node, NodeId }
+import ./terms { SetId, Terms }
+
+pub type Machine {
+  pub readonly start: State,
+  nodes: List<Node>,
+  entries: List<State>,  // the state in which each node starts
+  terms: Terms,
+  known: List<List<Move>?> = [],  // the moves of each state that has been expanded
+}
+
+pub fn Machine.new(model: Model) -> Machine {
+  var terms = Terms()
+  var entries = List.filled(model.nodes.size, terms.external([]))
+  for id in model.order {
+    entries[id] = match model.nodes[id] {
+      :stop => terms.external([])
+      :named(body) => entries[body]
+      :prefix(event, next) => terms.prefix(event, next)
+      :internal(_) => terms.internal(id)
+      :external(options) => terms.external(options.map(option => entries[option]))
+      :parallel(left, together, right) => {
+        terms.parallel(entries[left], terms.event_set(together), entries[right])
+      }
+      :hide(inner, hidden) => terms.hide(entries[inner], terms.event_set(hidden))
+    }
+  }
+
+  Machine { start: entries[model.start], nodes: model.nodes, entries, terms }
+}
+
+// Returns the moves of a state that has been expanded, as a tidy list.
+pub fn Machine.moves(self, state: State) -> [Move] { known_moves(@known, state) }
+
+// Works out a state's moves, after those of its operands. It keeps a stack of its own, since a
+// chain of definitions can nest terms to any depth.
+pub fn Machine.expand(edit self, state: State) {
+  if @is_expanded(state) { return }
+  var pending: List<State> = [state]
+  while pending.pop() is some(next) {
+    if @is_expanded(next) { continue }
+    missing = @missing_operands(next)
+    if missing.is_empty() {
+      var moves = @derive(next)
+      tidy(edit moves)
+      @known.grow_to(@terms.count(), none)
+      @known[Int(next)] = moves
+    } else {
+      pending.push(next)
+      pending.extend(missing)
+    }
+  }
+}
+
+fn Machine.is_expanded(self, state: State) -> Bool { @known.get(Int(state)) is some(some(_)) }
+
+fn Machine.missing_operands(self, state: State) -> List<State> {
+  match @terms.term(state) {
+    :prefix(_, _) | :internal(_) => []
+    :external(options) => @terms.options(options).filter(it => not @is_expanded(it))
+    :parallel(left, _, right) => [left, right].filter(it => not @is_expanded(it))
+    :hide(inner, _) => [inner].filter(it => not @is_expanded(it))
+  }
+}
+
+fn Machine.derive(edit self, state: State) -> List<Move> {
+  match @terms.term(state) {
+    :prefix(event, next) => [Move { label: :visible(event), target: @entries[next] }]
+    :internal(node) => @internal_moves(node)
+    :external(options) => @external_moves(copy @terms.options(options))
+    :parallel(left, together, right) => @parallel_moves(left, together, right)
+    :hide(inner, hidden) => @hiding_moves(inner, hidden)
+  }
+}
+
+fn Machine.internal_moves(self, node: NodeId) -> List<Move> {
+  :internal(options) = @nodes[node] else panic("an :internal term is made from an :internal node")
+  options.map(option => Move { label: :hidden(none), target: @entries[option] })
+}
+
+// An event decides the choice, but an option's hidden step leaves it open.
+fn Machine.external_moves(edit self, options: [State]) -> List<Move> {
+  var moves = List<Move>()
+  for at, option in options {
+    for move in known_moves(@known, option) {
+      if move.label is :visible(_) {
+        moves.push(move)
+      } else {
+        var changed = copy options
+        changed[at] = move.target
+        moves.push(Move { label: move.label, target: @terms.external(changed) })
+      }
+    }
+  }
+
+  moves
+}
+
+// An event in `together` needs both sides at once. Either side takes any other step by itself.
+fn Machine.parallel_moves(edit self, left: State, together: SetId, right: State) -> List<Move> {
+  right_moves = known_moves(@known, right)
+  var moves = List<Move>()
+  for Move { label, target } in known_moves(@known, left) {
+    if label is :visible(event) and @terms.set_has(together, event) {
+      for partner in performing(right_moves, event) {
+        moves.push(Move { label, target: @terms.parallel(target, together, partner.target) })
+      }
+    } else {
+      moves.push(Move { label, target: @terms.parallel(target, together, right) })
+    }
+  }
+
+  for Move { label, target } in right_moves {
+    if label is :visible(event) and @terms.set_has(together, event) { continue }
+    moves.push(Move { label, target: @terms.parallel(left, together, target) })
+  }
+
+  moves
+}
+
+fn Machine.hiding_moves(edit self, inner: State, hidden: SetId) -> List<Move> {
+  known_moves(@known, inner).map(move => {
+    label: Label = match move.label {
+      :visible(event) if @terms.set_has(hidden, event) => :hidden(event)
+      else => move.label
+    }
+
+    Move { label, target: @terms.hide(move.target, hidden) }
+  })
+}
+
+// This borrows only `known`, so that its callers can add terms while they read the moves.
+fn known_moves(known: [List<Move>?], state: State) -> [Move] {
+  some(moves) = known[Int(state)] else panic("a state is expanded before its moves are read")
+  moves
+}

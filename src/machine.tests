@@ -1,0 +1,59 @@
+import ./events { Alphabet }
+
+// Lists every move that can be reached, as "state label target". States are numbered as they're
+// met, and a hidden step is in parentheses.
+fn drawn(text: Str) -> Text {
+  var alphabet = Alphabet()
+  var machine = Machine(Model.read("event a, b, c\n{text}", edit alphabet))
+  var states = Set.of([machine.start]), lines = List<Text>(), at = 0
+  while at < states.size {
+    state = states.key_at(at)
+    machine.expand(state)
+    for move in machine.moves(state) {
+      states.add(move.target)
+      label = match move.label {
+        :visible(event) => "{alphabet.name(event)}"
+        :hidden(some(event)) => "({alphabet.name(event)})"
+        :hidden(none) => "()"
+      }
+
+      lines.push("{at} {label} {states.position(move.target) else -1}")
+    }
+
+    at += 1
+  }
+
+  lines.join(", ")
+}
+
+test "events and names" {
+  expect drawn("P = STOP") == ""
+  expect drawn("P = a -> Q Q = b -> P") == "0 a 1, 1 b 0"
+}
+
+test "an event decides an external choice, and a hidden step doesn't" {
+  expect drawn("P = a -> P [] b -> STOP") == "0 a 0, 0 b 1"
+  expect drawn("P = a -> P |~| STOP") == "0 () 1, 0 () 2, 2 a 0"
+  expect drawn("P = a -> P [] (STOP |~| b -> P)") == "0 () 1, 0 () 2, 0 a 0, 1 a 0, 2 a 0, 2 b 0"
+}
+
+test "parallel parts share the events in their set, and no others" {
+  expect drawn("P = a -> STOP ||| b -> STOP") == "0 a 1, 0 b 2, 1 b 3, 2 a 3"
+  expect drawn(`P = a -> b -> STOP [| {b} |] b -> c -> STOP`) == "0 a 1, 1 b 2, 2 c 3"
+  expect drawn(`P = a -> STOP [| {a, b} |] b -> STOP`) == ""
+}
+
+test "a hidden event is a hidden step, which no other part can join" {
+  expect drawn(`P = a -> b -> STOP \ {a}`) == "0 (a) 1, 1 b 2"
+  expect drawn(`P = (a -> STOP \ {a}) [| {a} |] a -> STOP`) == "0 (a) 1"
+}
+
+test "loops through hiding and through choices come back to the same state" {
+  expect drawn(`P = a -> b -> P \ {b}`) == "0 a 1, 1 (b) 0"
+  expect drawn(`P = a -> Q \ {a} Q = b -> c -> P \ {b}`) == "0 (a) 1, 1 (b) 2, 2 c 3, 3 (a) 1"
+  expect drawn("P = a -> P [] (P |~| P)") == "0 () 0, 0 a 0"
+}
+
+test "repeated moves don't multiply" {
+  expect drawn("P = Q{` [| {a} |] Q`.repeat(60)} Q = R ||| R R = a -> R") == "0 a 0"
+}

@@ -1,0 +1,78 @@
+// Gives each state of a model a number. A state is a term, whose operands are states in turn, so
+// the parts that a step leaves alone are shared. Terms are simplified by laws of CSP as they're
+// made, which is what keeps a recursive model's states finite.
+import ./events { Event }
+import ./moves { State }
+import ./syntax { NodeId }
+
+pub type OptionsId = distinct u32
+pub type SetId = distinct u32
+
+pub type Term =
+  | prefix(Event, NodeId)
+  | internal(NodeId)     // the node that lists the options
+  | external(OptionsId)  // STOP is the choice with no options
+  | parallel(State, SetId, State)
+  | hide(State, SetId)
+
+pub type Terms {
+  terms: Set<Term> = Set(),
+  option_lists: Set<List<State>> = Set(),  // each is sorted, with no repeats
+  event_sets: Set<List<Event>> = Set(),    // likewise
+}
+
+pub fn Terms.new() -> Terms { Terms {} }
+
+pub fn Terms.count(self) -> Size { @terms.size }
+
+pub fn Terms.term(self, state: State) -> Term { @terms.key_at(Int(state)) }
+
+pub fn Terms.options(self, id: OptionsId) -> [State] { @option_lists.key_at(Int(id)) }
+
+pub fn Terms.set_has(self, set: SetId, event: Event) -> Bool {
+  members = @event_sets.key_at(Int(set))
+  members.get(members.partition_point(member => member < event)) == event
+}
+
+pub fn Terms.event_set(edit self, take members: List<Event>) -> SetId {
+  members.sort()
+  members.dedup()
+  SetId(number(edit @event_sets, members))
+}
+
+pub fn Terms.prefix(edit self, event: Event, next: NodeId) -> State { @state(:prefix(event, next)) }
+
+pub fn Terms.internal(edit self, node: NodeId) -> State { @state(:internal(node)) }
+
+// [] is associative and commutative, and P [] P is P, so a choice is just a set of options.
+pub fn Terms.external(edit self, options: [State]) -> State {
+  var flat = List<State>()
+  for option in options {
+    if @term(option) is :external(inner) { flat.extend(@options(inner)) } else { flat.push(option) }
+  }
+
+  flat.sort()
+  flat.dedup()
+  if flat is [only] { return only }
+  @state(:external(OptionsId(number(edit @option_lists, flat))))
+}
+
+pub fn Terms.parallel(edit self, left: State, together: SetId, right: State) -> State {
+  @state(:parallel(left, together, right))
+}
+
+// (P \ A) \ B hides both sets at once.
+pub fn Terms.hide(edit self, inner: State, hidden: SetId) -> State {
+  :hide(core, also_hidden) = @term(inner) else return @state(:hide(inner, hidden))
+  both = @event_set(@event_sets.key_at(Int(hidden)) + @event_sets.key_at(Int(also_hidden)))
+  @state(:hide(core, both))
+}
+
+fn Terms.state(edit self, term: Term) -> State { State(number(edit @terms, term)) }
+
+// Returns the item's position, after adding it if it's new.
+fn number<T: Key + Copy + Owned>(edit known: Set<T>, item: T) -> u32 {
+  if known.position(item) is some(position) { return u32(position) }
+  known.add(item)
+  u32(known.size - 1)
+}
