@@ -22,6 +22,18 @@ pub fn performing(moves: [Move], event: Event) -> [Move] {
   rest[..rest.partition_point(move => move.label == :visible(event))]
 }
 
+// Returns the events that a state accepts, or none if it has a hidden step to take. Such a state
+// won't last, so it doesn't refuse anything.
+pub fn offered_events(moves: [Move]) -> List<Event>? {
+  var events = List<Event>()
+  for move in moves {
+    :visible(event) = move.label else return none
+    if events.last() != event { events.push(event) }
+  }
+
+  events
+}
+
 fn rank(label: Label) -> Int {
   match label {
     :visible(event) => Int(event)
