@@ -7,7 +7,7 @@ const name_start = ascii_set_where(c => c is 'a'..='z' | 'A'..='Z' | '_')
 const name_part = ascii_set_where(c => c is 'a'..='z' | 'A'..='Z' | '0'..='9' | '_' | '.')
 
 // Deeper parentheses could overflow the stack.
-const max_nesting = 1000
+const max_nesting = 500
 
 // A name as it appears at one place in the file.
 data Name { text: Text, offset: Size }

@@ -67,7 +67,7 @@ test "a mistake in the grammar is reported where it is" {
   expect parsed("P = (STOP").starts_with("2:10 expected")
 }
 
-test "parentheses can be nested a thousand deep" {
-  expect parsed("P = {"(".repeat(1000)}STOP{")".repeat(1000)}") == "STOP"
-  expect parsed("P = {"(".repeat(1001)}") == "2:1006 parentheses are nested more than 1000 deep"
+test "parentheses can be nested 500 deep" {
+  expect parsed("P = {"(".repeat(500)}STOP{")".repeat(500)}") == "STOP"
+  expect parsed("P = {"(".repeat(501)}") == "2:506 parentheses are nested more than 500 deep"
 }
