@@ -24,11 +24,11 @@ pub fn performing(moves: [Move], event: Event) -> [Move] {
 
 // Returns the events that a state accepts, or none if it has a hidden step to take. Such a state
 // won't last, so it doesn't refuse anything.
-pub fn offered_events(moves: [Move]) -> List<Event>? {
-  var events = List<Event>()
+pub fn offered_events(moves: [Move]) -> Set<Event>? {
+  var events = Set<Event>()
   for move in moves {
     :visible(event) = move.label else return none
-    if events.last() != event { events.push(event) }
+    events.add(event)
   }
 
   events

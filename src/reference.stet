@@ -42,7 +42,7 @@ pub fn Reference.after(self, states: [State], event: Event) -> List<State> {
 // Returns the different sets of events that it could be left offering when its hidden steps are
 // over.
 pub fn Reference.menus(self, states: [State]) -> List<List<Event>> {
-  Set.of(states.filter_map(state => offered_events(@moves[Int(state)]))).into_list()
+  Set.of(states.filter_map(state => offered_events(@moves[Int(state)])?.keys())).into_list()
 }
 
 fn Reference.with_hidden_steps(self, seeds: [State]) -> List<State> {

@@ -1,0 +1,18 @@
+const a = Event(0)
+const b = Event(1)
+const c = Event(2)
+
+test "a design may keep any one menu, or more" {
+  menus: List<List<Event>> = [[a, b], [a, c]]
+  expect find_refusal(Set.of([a, b]), menus) is none
+  expect find_refusal(Set.of([a, c]), menus) is none
+  expect find_refusal(Set.of([a, b, c]), menus) is none
+}
+
+test "it may not refuse an event that's on every menu, or a part of each menu" {
+  menus: List<List<Event>> = [[a, b], [a, c]]
+  expect find_refusal(Set.of([b, c]), menus) == :guaranteed([a])
+  expect find_refusal(Set.of([a]), menus) == :every_option([b, c])
+}
+
+test "it may stop if the reference may" { expect find_refusal(Set(), [[a], []]) is none }
