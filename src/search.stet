@@ -1,0 +1,117 @@
+// Explores a design alongside the set of states that the reference could be in. It goes in rounds,
+// and round n has the pairs whose shortest visible history has n events. So the first round that
+// has a fault gives a shortest history.
+import ./events { Event }
+import ./machine { Machine }
+import ./moves { State, offered_events }
+import ./reference { Reference }
+import ./refusal { Refusal, find_refusal }
+import ./spin { SpinFinder }
+import ./tracker { Tracker, View }
+
+pub type Fault =
+  | spins(List<Event>)  // the hidden events that it repeats
+  | forbidden(Event)
+  | refuses(List<Event>, Refusal)  // the events that it offers, and what's missing
+
+pub data Counterexample { history: List<Event>, fault: Fault }
+
+data Pair { state: State, view: View }
+
+// The last event of a history, and the position of the pair that performed it.
+data LastEvent { event: Event, source: u32 }
+
+type Search {
+  design: Machine,
+  tracker: Tracker,
+  spins: SpinFinder = SpinFinder(),
+  pairs: Map<Pair, LastEvent?> = Map(),  // in the order that they were found
+}
+
+// Returns none if the design conforms. Of the faults that have a shortest history, it prefers a
+// spin, then a forbidden event, and then a refusal.
+pub fn find_counterexample(reference: Reference, take design: Machine) -> Counterexample? {
+  var tracker = Tracker(reference)
+  first = Pair { state: design.start, view: tracker.start() }
+  var search = Search { design, tracker }
+  search.pairs[first] = none
+
+  var start = 0
+  while start < search.pairs.size {
+    // A pair that hidden steps lead to has to join this round before an event can claim it for the
+    // next one.
+    search.follow_hidden_steps(start)
+    end = search.pairs.size
+    found = search.first_spin(start, end)
+      else search.follow_events(start, end)
+      else search.first_refusal(start, end)
+    if found is not none { return found }
+    start = end
+  }
+
+  none
+}
+
+fn Search.follow_hidden_steps(edit self, start: Int) {
+  var at = start
+  while at < @pairs.size {
+    Pair { state, view } = @pairs.key_at(at)
+    last_event = @pairs.value_at(at)
+    @design.expand(state)
+    for move in @design.moves(state) {
+      if move.label is :hidden(_) {
+        _ = @pairs.position_or_insert(Pair { state: move.target, view }, last_event)
+      }
+    }
+
+    at += 1
+  }
+}
+
+fn Search.first_spin(edit self, start: Int, end: Int) -> Counterexample? {
+  for at in start..end {
+    if @spins.find(edit @design, @pairs.key_at(at).state) is some(repeated) {
+      return @counterexample(at, :spins(repeated))
+    }
+  }
+
+  none
+}
+
+// Adds the next round's first pairs, unless it meets a forbidden event.
+fn Search.follow_events(edit self, start: Int, end: Int) -> Counterexample? {
+  for at in start..end {
+    Pair { state, view } = @pairs.key_at(at)
+    for move in @design.moves(state) {
+      :visible(event) = move.label else continue
+      next = @tracker.after(view, event) else return @counterexample(at, :forbidden(event))
+      last_event = LastEvent { event, source: u32(at) }
+      _ = @pairs.position_or_insert(Pair { state: move.target, view: next }, last_event)
+    }
+  }
+
+  none
+}
+
+fn Search.first_refusal(self, start: Int, end: Int) -> Counterexample? {
+  for at in start..end {
+    Pair { state, view } = @pairs.key_at(at)
+    offered = offered_events(@design.moves(state)) else continue
+    if find_refusal(offered, @tracker.menus(view)) is some(refusal) {
+      return @counterexample(at, :refuses(offered.keys(), refusal))
+    }
+  }
+
+  none
+}
+
+fn Search.counterexample(self, position: Int, take fault: Fault) -> Counterexample {
+  var history = List<Event>(), at = position
+  while @pairs.value_at(at) is some(LastEvent { event, source }) {
+    history.push(event)
+    at = source
+  }
+
+  history.reverse()
+  Counterexample { history, fault }
+}
