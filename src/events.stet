@@ -15,6 +15,8 @@ pub fn Alphabet.add(edit self, name: Str) -> Event {
 
 pub fn Alphabet.name(self, event: Event) -> Str { @names.key_at(Int(event)) }
 
+pub fn Alphabet.events(self) -> List<Event> { List.filled_by(@names.size, at => Event(u32(at))) }
+
 test "a name always stands for the same event" {
   var alphabet = Alphabet()
   plug = alphabet.add("plug")

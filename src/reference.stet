@@ -26,6 +26,14 @@ pub fn Reference.of(take machine: Machine) -> Reference {
   Reference { moves: all_moves }
 }
 
+// May do any of the events or refuse them all, so spinning is the only way not to conform to it.
+pub fn Reference.permissive(events: [Event]) -> Reference {
+  var moves = events.map(event => Move { label: :visible(event), target: State(0) })
+  moves.push(Move { label: :hidden(none), target: State(1) })
+  tidy(edit moves)
+  Reference { moves: [moves, []] }
+}
+
 // Returns the states that the reference could be in before any event, in order.
 pub fn Reference.initial(self) -> List<State> { @with_hidden_steps([State(0)]) }
 
@@ -37,6 +45,18 @@ pub fn Reference.after(self, states: [State], event: Event) -> List<State> {
   }
 
   @with_hidden_steps(targets)
+}
+
+// Returns the events that at least one of the states can do.
+pub fn Reference.allowed(self, states: [State]) -> List<Event> {
+  var events = Set<Event>()
+  for state in states {
+    for move in @moves[Int(state)] {
+      if move.label is :visible(event) { events.add(event) }
+    }
+  }
+
+  events.into_list()
 }
 
 // Returns the different sets of events that it could be left offering when its hidden steps are

@@ -10,8 +10,8 @@ import ./spin { SpinFinder }
 import ./tracker { Tracker, View }
 
 pub type Fault =
-  | spins(List<Event>)  // the hidden events that it repeats
-  | forbidden(Event)
+  | spins(List<Event>)             // the hidden events that it repeats
+  | forbidden(Event, List<Event>)  // the event, and those that the reference allows
   | refuses(List<Event>, Refusal)  // the events that it offers, and what's missing
 
 pub data Counterexample { history: List<Event>, fault: Fault }
@@ -84,7 +84,9 @@ fn Search.follow_events(edit self, start: Int, end: Int) -> Counterexample? {
     Pair { state, view } = @pairs.key_at(at)
     for move in @design.moves(state) {
       :visible(event) = move.label else continue
-      next = @tracker.after(view, event) else return @counterexample(at, :forbidden(event))
+      next = @tracker.after(view, event)
+        else return @counterexample(at, :forbidden(event, @tracker.allowed(view)))
+
       last_event = LastEvent { event, source: u32(at) }
       _ = @pairs.position_or_insert(Pair { state: move.target, view: next }, last_event)
     }

@@ -13,7 +13,7 @@ fn verdict(reference_text: Str, design_text: Str) -> Text {
   found = find_counterexample(reference, design) else return "conforms"
   fault = match found.fault {
     :spins(_) => "spins"
-    :forbidden(event) => "does {alphabet.name(event)}"
+    :forbidden(event, _) => "does {alphabet.name(event)}"
     :refuses(_, :guaranteed(events)) => "refuses {names(alphabet, events)}"
     :refuses(_, :every_option(events)) => "refuses all of {names(alphabet, events)}"
   }

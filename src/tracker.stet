@@ -26,6 +26,10 @@ pub fn Tracker.after(edit self, view: View, event: Event) -> View? {
   next
 }
 
+pub fn Tracker.allowed(self, view: View) -> List<Event> {
+  @reference.allowed(@views.key_at(Int(view)))
+}
+
 pub fn Tracker.menus(self, view: View) -> [List<Event>] { @views.value_at(Int(view)) }
 
 fn Tracker.view(edit self, states: List<State>) -> View {

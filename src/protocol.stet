@@ -1,0 +1,33 @@
+// A reference that has been read and found fit to judge designs by.
+import ./events { Alphabet }
+import ./machine { Machine }
+import ./model { Model }
+import ./reference { Reference }
+import ./search { Counterexample, find_counterexample }
+
+pub type Protocol { alphabet: Alphabet, reference: Reference }
+
+// A counterexample, with the names of its events.
+pub data Finding { alphabet: Alphabet, counterexample: Counterexample }
+
+pub data SpinningReference { finding: Finding }
+
+// Fails with a scan.ParseError or a SpinningReference.
+pub fn Protocol.read(text: Str) -> Protocol {
+  var alphabet = Alphabet()
+  model = Model.read(text, edit alphabet)
+  permissive = Reference.permissive(alphabet.events())
+  if find_counterexample(permissive, Machine(model)) is some(counterexample) {
+    fail SpinningReference { finding: Finding { alphabet, counterexample } }
+  }
+
+  Protocol { alphabet, reference: Reference.of(Machine(model)) }
+}
+
+// Returns none if the design conforms. Fails with a scan.ParseError.
+pub fn Protocol.check(self, design_text: Str) -> Finding? {
+  var alphabet = copy @alphabet
+  design = Machine(Model.read(design_text, edit alphabet))
+  counterexample = try find_counterexample(@reference, design)
+  Finding { alphabet, counterexample }
+}
