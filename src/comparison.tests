@@ -1,0 +1,166 @@
+// Compares the checker with the plain account in plain.tests, on random pairs of models.
+import random { Rng }
+import scan
+import ./events { Event }
+import ./plain { Action, Kind, Outlook, Process, Program, action_sets, first_fault }
+import ./protocol { Finding, Protocol, SpinningReference }
+
+// The plain account tries every history up to this length, or up to the one that was reported.
+const horizon = 4
+
+const loop_count = 3
+
+fn random_set(edit rng: Rng) -> List<Action> { action_sets[rng.below(action_sets.size)] }
+
+fn random_action(edit rng: Rng) -> Action { Action.all[rng.below(Action.all.size)] }
+
+fn random_call(edit rng: Rng) -> Process { :call(1 + rng.below(loop_count)) }
+
+// Returns the body of a definition that may call itself and the others.
+fn random_loop(edit rng: Rng, depth: Int) -> Process {
+  if depth == 0 {
+    return match rng.below(10) {
+      0 => :stop
+      1 => random_call(edit rng)
+      else => :prefix(random_action(edit rng), random_call(edit rng))
+    }
+  }
+
+  first = random_loop(edit rng, depth - 1)
+  match rng.below(12) {
+    0..=3 => :prefix(random_action(edit rng), first)
+    4..=7 => :external(first, random_loop(edit rng, depth - 1))
+    8..=9 => :internal(first, random_loop(edit rng, depth - 1))
+    10 => :hide(first, [random_action(edit rng)])
+    else => first
+  }
+}
+
+// Returns a way of putting the loops together.
+fn random_system(edit rng: Rng) -> Process {
+  first = random_call(edit rng)
+  second = random_call(edit rng)
+  hidden: List<Action> = [random_action(edit rng)]
+  match rng.below(7) {
+    0 => :parallel(first, random_set(edit rng), second)
+    1 => :hide(:parallel(first, random_set(edit rng), second), hidden)
+    2 => :parallel(:hide(first, hidden), random_set(edit rng), second)
+    3 => :external(:hide(first, hidden), second)
+    4 => :hide(first, hidden)
+    else => first
+  }
+}
+
+// Changes one part of a loop. Two unrelated models would nearly always differ at once.
+fn mutated(edit rng: Rng, process: Process) -> Process {
+  match (process, rng.below(5)) {
+    (:prefix(action, next), 0..=3) => :prefix(action, mutated(edit rng, next))
+    (:hide(inner, set), 0..=3) => :hide(mutated(edit rng, inner), set)
+    (:external(left, right), 0..=2) => :external(right, mutated(edit rng, left))
+    (:external(left, right), 3) => :internal(left, right)
+    (:internal(left, right), 0..=1) => :internal(right, mutated(edit rng, left))
+    (:internal(left, right), 2) => :external(left, right)
+    (:internal(left, _), 3) => left
+    else => random_loop(edit rng, 1)
+  }
+}
+
+fn random_pair(seed: Int) -> (Program, Program) {
+  var rng = random.new(seed)
+  var reference = Program { definitions: [random_system(edit rng)] }
+  for _ in 0..loop_count { reference.definitions.push(random_loop(edit rng, 2)) }
+  var design = copy reference
+  for _ in 0..2 {
+    at = 1 + rng.below(loop_count)
+    design.definitions[at] = mutated(edit rng, design.definitions[at])
+  }
+
+  (reference, design)
+}
+
+fn actions(finding: Finding, events: [Event]) -> List<Action> {
+  events.map(event => Action.from_name(finding.alphabet.name(event)) else panic("a, b or c"))
+}
+
+fn replayed(program: Program, finding: Finding) -> Outlook {
+  var outlook = program.start()
+  for action in actions(finding, finding.counterexample.history) {
+    outlook = program.after(outlook, action)
+  }
+
+  outlook
+}
+
+// Checks everything that the finding says, and returns its kind.
+fn confirmed(reference: Program, design: Program, finding: Finding) -> Kind {
+  allowed = replayed(reference, finding)
+  actual = replayed(design, finding)
+  match finding.counterexample.fault {
+    :spins(_) => {
+      expect actual.spins
+      :spin
+    }
+    :forbidden(event, others) => {
+      action = actions(finding, [event])[0]
+      expect actual.can_do(action) and not allowed.can_do(action)
+      expect Set.of(actions(finding, others)) == Set.of(Action.all.filter(it => allowed.can_do(it)))
+      :forbidden
+    }
+    :refuses(offered, refusal) => {
+      refused = Action.all.filter(it => not actions(finding, offered).has(it))
+      expect actual.can_refuse(refused) and not allowed.can_refuse(refused)
+      match refusal {
+        :guaranteed(events) =>
+          expect actions(finding, events).all(it => not allowed.can_refuse([it]))
+        :every_option(events) => expect not allowed.can_refuse(actions(finding, events))
+      }
+
+      :refusal
+    }
+  }
+}
+
+// The generated models are well formed, so only their recursion can be at fault.
+fn refused_recursion(mistake: scan.ParseError) -> Text {
+  expect mistake.message.contains("itself")
+  "unusable recursion"
+}
+
+// Compares one pair, and says which case it turned out to be.
+fn compare(reference: Program, design: Program) -> Text {
+  protocol = Protocol.read(reference.source()) catch e {
+    match e {
+      scan.ParseError(mistake) => return refused_recursion(mistake)
+      SpinningReference(spin) => {
+        length = spin.finding.counterexample.history.size
+        expect reference.first_spin(length) == length and replayed(reference, spin.finding).spins
+        return "spinning reference"
+      }
+    }
+  }
+
+  expect reference.first_spin(horizon) is none
+  expect protocol.check(reference.source()) is none
+  verdict = protocol.check(design.source()) catch mistake { return refused_recursion(mistake) }
+  some(finding) = verdict else {
+    expect first_fault(reference, design, horizon) is none
+    return "conforms"
+  }
+
+  length = finding.counterexample.history.size
+  kind = confirmed(reference, design, finding)
+  expect first_fault(reference, design, length) == (length, kind)
+  "{kind.name} {if length < 2 { "early" } else { "late" }}"
+}
+
+test "verdicts, histories and evidence agree with the plain account" {
+  set_time_limit(120s)
+  var counts = Map<Text, Int>()
+  for seed in 0..3000 {
+    (reference, design) = random_pair(seed)
+    counts.increment(compare(reference, design))
+  }
+
+  // Each of the nine cases has to come up often, or the comparison would show little.
+  expect counts.size == 9 and counts.all((_, count) => count >= 10)
+}

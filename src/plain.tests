@@ -1,0 +1,199 @@
+// A slow, obvious account of what models mean, to test the checker against. It rewrites whole
+// process trees by the textbook rules, simplifies nothing, and shares no code with the checker.
+
+pub type Action = a | b | c
+
+pub type Process =
+  | stop
+  | call(Int)
+  | prefix(Action, Process)
+  | external(Process, Process)
+  | internal(Process, Process)
+  | parallel(Process, List<Action>, Process)
+  | hide(Process, List<Action>)
+
+// The first definition is the one that runs.
+pub data Program { definitions: List<Process> }
+
+pub fn Program.source(self) -> Text {
+  var text = "event a, b, c\n"
+  for at, body in @definitions { text.add("P{at} = {written(body)}\n") }
+  text
+}
+
+fn written(process: Process) -> Text {
+  match process {
+    :stop => "STOP"
+    :call(at) => "P{at}"
+    :prefix(action, next) => "{action.name} -> {written(next)}"
+    :external(left, right) => "({written(left)} [] {written(right)})"
+    :internal(left, right) => "({written(left)} |~| {written(right)})"
+    :parallel(left, set, right) => "({written(left)} [| {written_set(set)} |] {written(right)})"
+    :hide(inner, set) => "({written(inner)} \\ {written_set(set)})"
+  }
+}
+
+fn written_set(set: [Action]) -> Text { "\{{set.map(it => it.name).join(", ")}}" }
+
+// A hidden step has no action.
+data Step { action: Action?, next: Process }
+
+fn Program.steps(self, process: Process) -> List<Step> {
+  match process {
+    :stop => []
+    :call(at) => @steps(@definitions[at])
+    :prefix(action, next) => [Step { action, next }]
+    :internal(left, right) => [
+      Step { action: none, next: left },
+      Step { action: none, next: right },
+    ]
+    :external(left, right) => {
+      @steps(left).map(it => if it.action is none {
+        Step { ..it, next: :external(it.next, right) }
+      } else {
+        it
+      })
+        + @steps(right).map(it => if it.action is none {
+          Step { ..it, next: :external(left, it.next) }
+        } else {
+          it
+        })
+    }
+    :parallel(left, set, right) => @parallel_steps(left, set, right)
+    :hide(inner, set) => @steps(inner).map(it => Step {
+      action: if it.is_in(set) { none } else { it.action },
+      next: :hide(it.next, set),
+    })
+  }
+}
+
+fn Program.parallel_steps(self, left: Process, set: [Action], right: Process) -> List<Step> {
+  lefts = @steps(left)
+  rights = @steps(right)
+  var steps = List<Step>()
+  for step in lefts {
+    if not step.is_in(set) {
+      steps.push(Step { ..step, next: :parallel(step.next, set, right) })
+    }
+
+    for other in rights {
+      if step.is_in(set) and step.action == other.action {
+        steps.push(Step { ..step, next: :parallel(step.next, set, other.next) })
+      }
+    }
+  }
+
+  for step in rights {
+    if not step.is_in(set) {
+      steps.push(Step { ..step, next: :parallel(left, set, step.next) })
+    }
+  }
+
+  steps
+}
+
+fn Step.is_in(self, set: [Action]) -> Bool { @action is some(action) and set.has(action) }
+
+// What a program can do after some history.
+pub type Outlook { pub readonly spins: Bool, states: Set<Process>, steps: List<List<Step>> }
+
+pub fn Program.start(self) -> Outlook { @outlook([:call(0)]) }
+
+pub fn Program.after(self, outlook: Outlook, action: Action) -> Outlook {
+  @outlook(
+    outlook.steps.flat_map(steps => steps.filter(it => it.action == action)).map(it => it.next)
+  )
+}
+
+fn Program.outlook(self, starts: [Process]) -> Outlook {
+  var states = Set<Process>()
+  for start in starts {
+    var settled = Set<Process>()
+    if not @settles(start, 0, edit settled) {
+      return Outlook { spins: true, states: Set(), steps: [] }
+    }
+
+    states.add_all(settled)
+  }
+
+  Outlook { spins: false, states, steps: states.map(state => @steps(state)) }
+}
+
+// The trees of a program that spins can grow forever, so a loop may never close. The tests'
+// programs are small, and those that settle do so well within these bounds.
+fn Program.settles(self, process: Process, depth: Int, edit settled: Set<Process>) -> Bool {
+  if settled.has(process) { return true }
+  if depth > 40 or settled.size > 2000 { return false }
+  for step in @steps(process) {
+    if step.action is none and not @settles(step.next, depth + 1, edit settled) { return false }
+  }
+
+  settled.add(process)
+  true
+}
+
+pub fn Outlook.can_do(self, action: Action) -> Bool {
+  @steps.any(steps => steps.any(step => step.action == action))
+}
+
+// Whether it can come to rest in a state that accepts none of the actions.
+pub fn Outlook.can_refuse(self, actions: [Action]) -> Bool {
+  @steps.any(steps => steps.all(step => step.action is not none and not step.is_in(actions)))
+}
+
+pub const action_sets: List<List<Action>> = [
+  [],
+  [:a],
+  [:b],
+  [:c],
+  [:a, :b],
+  [:a, :c],
+  [:b, :c],
+  [:a, :b, :c],
+]
+
+pub type Kind = spin | forbidden | refusal
+
+// Returns the length of the shortest history that ends in a fault, and the first kind of fault at
+// that length. It tries every history of up to `limit` events. The reference mustn't spin.
+pub fn first_fault(reference: Program, design: Program, limit: Int) -> (Int, Kind)? {
+  var outlooks: List<(Outlook, Outlook)> = [(reference.start(), design.start())]
+  for length in 0..=limit {
+    if outlooks.any(((_, actual)) => actual.spins) { return (length, :spin) }
+    if outlooks.any(
+      ((allowed, actual)) => Action.all.any(it => actual.can_do(it) and not allowed.can_do(it))
+    ) {
+      return (length, :forbidden)
+    }
+
+    if outlooks.any(
+      ((allowed, actual)) => action_sets.any(
+        it => actual.can_refuse(it) and not allowed.can_refuse(it)
+      )
+    ) {
+      return (length, :refusal)
+    }
+
+    if length == limit { break }
+    outlooks = outlooks.flat_map(((allowed, actual)) => {
+      Action.all
+        .filter(it => actual.can_do(it))
+        .map(it => (reference.after(allowed, it), design.after(actual, it)))
+    })
+  }
+
+  none
+}
+
+// Returns the length of the shortest history after which it can spin, up to `limit`.
+pub fn Program.first_spin(self, limit: Int) -> Int? {
+  var outlooks: List<Outlook> = [@start()]
+  for length in 0..=limit {
+    if outlooks.any(it => it.spins) { return length }
+    if length == limit { break }
+    outlooks =
+      outlooks.flat_map(now => Action.all.filter(it => now.can_do(it)).map(it => @after(now, it)))
+  }
+
+  none
+}
