@@ -164,3 +164,11 @@ test "verdicts, histories and evidence agree with the plain account" {
   // Each of the nine cases has to come up often, or the comparison would show little.
   expect counts.size == 9 and counts.all((_, count) => count >= 10)
 }
+
+test "thousands of hidden states with no loop among them aren't a spin" {
+  wide: Process =
+    :external(:internal(:stop, :prefix(:a, :stop)), :internal(:stop, :prefix(:b, :stop)))
+  program = Program { definitions: [:parallel(:call(1), [], :call(1)), :external(wide, wide)] }
+  expect not program.start().spins
+  expect Protocol.read(program.source()).check(program.source()) is none
+}

@@ -1,5 +1,6 @@
 // A slow, obvious account of what models mean, to test the checker against. It rewrites whole
 // process trees by the textbook rules, simplifies nothing, and shares no code with the checker.
+import graph
 
 pub type Action = a | b | c
 
@@ -95,7 +96,7 @@ fn Program.parallel_steps(self, left: Process, set: [Action], right: Process) ->
 fn Step.is_in(self, set: [Action]) -> Bool { @action is some(action) and set.has(action) }
 
 // What a program can do after some history.
-pub type Outlook { pub readonly spins: Bool, states: Set<Process>, steps: List<List<Step>> }
+pub type Outlook { pub readonly spins: Bool, steps: List<List<Step>> }
 
 pub fn Program.start(self) -> Outlook { @outlook([:call(0)]) }
 
@@ -106,26 +107,34 @@ pub fn Program.after(self, outlook: Outlook, action: Action) -> Outlook {
 }
 
 fn Program.outlook(self, starts: [Process]) -> Outlook {
-  var states = Set<Process>()
+  var settled = Set<Process>()
   for start in starts {
-    var settled = Set<Process>()
-    if not @settles(start, 0, edit settled) {
-      return Outlook { spins: true, states: Set(), steps: [] }
-    }
-
-    states.add_all(settled)
+    if not @settles(start, 0, edit settled) { return Outlook { spins: true, steps: [] } }
   }
 
-  Outlook { spins: false, states, steps: states.map(state => @steps(state)) }
+  states = graph.reachable(starts, state => @hidden_successors(state))
+  Outlook { spins: false, steps: states.map(state => @steps(state)) }
 }
 
-// The trees of a program that spins can grow forever, so a loop may never close. The tests'
-// programs are small, and those that settle do so well within these bounds.
+fn Program.hidden_successors(self, process: Process) -> List<Process> {
+  @steps(process).filter(step => step.action is none).map(step => step.next)
+}
+
+// The trees of a program that spins can grow forever, so a loop may never close. But the tests'
+// programs are small, and those that settle do so in far fewer than 60 steps. A process spins if a
+// running operand does, and trying those first finds a spin before the trees multiply.
 fn Program.settles(self, process: Process, depth: Int, edit settled: Set<Process>) -> Bool {
   if settled.has(process) { return true }
-  if depth > 40 or settled.size > 2000 { return false }
-  for step in @steps(process) {
-    if step.action is none and not @settles(step.next, depth + 1, edit settled) { return false }
+  if depth > 60 { return false }
+  running: List<Process> = match process {
+    :stop | :prefix(_, _) | :internal(_, _) => []
+    :call(at) => [@definitions[at]]
+    :external(left, right) | :parallel(left, _, right) => [left, right]
+    :hide(inner, _) => [inner]
+  }
+
+  for next in running + @hidden_successors(process) {
+    if not @settles(next, depth + 1, edit settled) { return false }
   }
 
   settled.add(process)
