@@ -1,10 +1,11 @@
 // The reference as a graph, and the sets of states that it could be in.
 import ./events { Event }
 import ./machine { Machine }
-import ./moves { Move, State, offered_events, performing, tidy }
+import ./moves { Move, State, is_tidy, offered_events, performing, tidy }
 
 // `moves` has a tidy list for each state. The first state is the start.
 pub type Reference { moves: List<List<Move>> }
+  claim every moves in @moves { is_tidy(moves) }
 
 // Explores the whole machine, and numbers the states that it can reach from 0.
 pub fn Reference.of(take machine: Machine) -> Reference {
@@ -35,10 +36,24 @@ pub fn Reference.permissive(events: [Event]) -> Reference {
 }
 
 // Returns the states that the reference could be in before any event, in order.
-pub fn Reference.initial(self) -> List<State> { @with_hidden_steps([State(0)]) }
+pub fn Reference.initial(self) -> List<State> {
+  // It's the smallest set that has the start and that no hidden step leaves.
+  claim result.has(State(0)) and @is_closed(result)
+  claim every other: List<State> {
+    if other.has(State(0)) and @is_closed(other) { is_within(result, other) }
+  }
+
+  @with_hidden_steps([State(0)])
+}
 
 // Returns the states that it could be in after `event`, in order. There are none if it forbids it.
 pub fn Reference.after(self, states: [State], event: Event) -> List<State> {
+  // It's the smallest set that has every target of the event and that no hidden step leaves.
+  claim @has_targets(result, states, event) and @is_closed(result)
+  claim every other: List<State> {
+    if @has_targets(other, states, event) and @is_closed(other) { is_within(result, other) }
+  }
+
   var targets = List<State>()
   for state in states {
     for move in performing(@moves[Int(state)], event) { targets.push(move.target) }
@@ -66,14 +81,66 @@ pub fn Reference.menus(self, states: [State]) -> List<List<Event>> {
 }
 
 fn Reference.with_hidden_steps(self, seeds: [State]) -> List<State> {
+  claim is_within(seeds, result) and @is_closed(result)
+  claim every other: List<State> {
+    if is_within(seeds, other) and @is_closed(other) { is_within(result, other) }
+  }
+
   var found = Set.of(seeds), done = 0
   while done < found.size {
-    for move in @moves[Int(found.key_at(done))] {
-      if move.label is :hidden(_) { found.add(move.target) }
+    invariant every seed in seeds { found.has(seed) }
+    invariant every at in 0..done {
+      every move in @moves_from(found.key_at(at)) {
+        move.label is :visible(_) or found.has(move.target)
+      }
     }
+
+    invariant every other: List<State> {
+      if is_within(seeds, other) and @is_closed(other) {
+        every state in found { other.has(state) }
+      }
+    }
+
+    add_hidden_targets(edit found, @moves[Int(found.key_at(done))])
 
     done += 1
   }
 
   found.into_list().sorted()
+}
+
+fn add_hidden_targets(edit found: Set<State>, moves: [Move]) {
+  claim found.size >= (old found).size
+  claim every at in 0..(old found).size { found.key_at(at) == (old found).key_at(at) }
+  claim every state: State {
+    found.has(state)
+      == ((old found).has(state)
+        or any move in moves { move.label is :hidden(_) and move.target == state })
+  }
+
+  for move in moves {
+    if move.label is :hidden(_) { found.add(move.target) }
+  }
+}
+
+spec fn Reference.moves_from(self, state: State) -> [Move] {
+  if Int(state) < @moves.size { @moves[Int(state)] } else { [] }
+}
+
+// Whether every hidden step from these states leads to one of them.
+spec fn Reference.is_closed(self, states: [State]) -> Bool {
+  every state in states {
+    every move in @moves_from(state) { move.label is :visible(_) or states.has(move.target) }
+  }
+}
+
+// Whether `targets` has every state that `event` leads to from one of `sources`.
+spec fn Reference.has_targets(self, targets: [State], sources: [State], event: Event) -> Bool {
+  every state in sources {
+    every move in @moves_from(state) { move.label != :visible(event) or targets.has(move.target) }
+  }
+}
+
+spec fn is_within(some_states: [State], all_states: [State]) -> Bool {
+  every state in some_states { all_states.has(state) }
 }
