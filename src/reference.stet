@@ -77,7 +77,39 @@ pub fn Reference.allowed(self, states: [State]) -> List<Event> {
 // Returns the different sets of events that it could be left offering when its hidden steps are
 // over.
 pub fn Reference.menus(self, states: [State]) -> List<List<Event>> {
-  Set.of(states.filter_map(state => offered_events(@moves[Int(state)])?.keys())).into_list()
+  claim every menu in result {
+    any state in states { @is_menu_of(menu, state) }
+  }
+
+  claim every state in states {
+    if @is_settled(state) {
+      any menu in result { @is_menu_of(menu, state) }
+    }
+  }
+
+  var menus = Set<List<Event>>()
+  for at, state in states {
+    invariant every menu in menus {
+      any source in states { @is_menu_of(menu, source) }
+    }
+
+    invariant every source in states[..at] {
+      if @is_settled(source) {
+        any menu in menus { @is_menu_of(menu, source) }
+      }
+    }
+
+    if @menu(state) is some(menu) { menus.add(menu) }
+  }
+
+  menus.into_list()
+}
+
+fn Reference.menu(self, state: State) -> List<Event>? {
+  claim (result is not none) == @is_settled(state)
+  claim if result is some(menu) { @is_menu_of(menu, state) }
+
+  offered_events(@moves[Int(state)])?.keys()
 }
 
 fn Reference.with_hidden_steps(self, seeds: [State]) -> List<State> {
@@ -138,6 +170,16 @@ spec fn Reference.is_closed(self, states: [State]) -> Bool {
 spec fn Reference.has_targets(self, targets: [State], sources: [State], event: Event) -> Bool {
   every state in sources {
     every move in @moves_from(state) { move.label != :visible(event) or targets.has(move.target) }
+  }
+}
+
+spec fn Reference.is_settled(self, state: State) -> Bool {
+  every move in @moves_from(state) { move.label is :visible(_) }
+}
+
+spec fn Reference.is_menu_of(self, menu: [Event], state: State) -> Bool {
+  @is_settled(state) and every event: Event {
+    menu.has(event) == any move in @moves_from(state) { move.label == :visible(event) }
   }
 }
 

@@ -12,6 +12,16 @@ pub type Tracker {
   views: Map<List<State>, List<List<Event>>> = Map(),  // each view's states, and its menus
   steps: Map<(View, Event), View?> = Map(),
 }
+  // What's remembered is always what the reference would say.
+  claim every states, menus in @views { menus == @reference.menus(states) }
+  claim every key, next in @steps {
+    Int(key.0) < @views.size and match next {
+      none => @reference.after(@views.key_at(Int(key.0)), key.1).is_empty()
+      some(view) => Int(view) < @views.size
+        and not @views.key_at(Int(view)).is_empty()
+        and @views.key_at(Int(view)) == @reference.after(@views.key_at(Int(key.0)), key.1)
+    }
+  }
 
 pub fn Tracker.new(reference: Reference) -> Tracker { Tracker { reference } }
 
@@ -19,6 +29,8 @@ pub fn Tracker.start(edit self) -> View { @view(@reference.initial()) }
 
 // Returns none if the reference forbids the event.
 pub fn Tracker.after(edit self, view: View, event: Event) -> View? {
+  claim @steps.get((view, event)) == some(result)
+
   if @steps.get((view, event)) is some(known) { return known }
   states = @reference.after(@views.key_at(Int(view)), event)
   next: View? = if states.is_empty() { none } else { @view(states) }
