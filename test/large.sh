@@ -1,0 +1,48 @@
+#!/bin/sh
+# Runs the built program, $PROGRAM, on models that have many states, or are very long or very deep.
+set -e
+set -u
+
+# Takes a reference, a design, the exit code to expect and the first line of the report.
+expect_report() {
+  code=0
+  "$PROGRAM" "$1" "$2" > out || code=$?
+  if [ "$code" != "$3" ] || [ "$(head -n 1 out)" != "$2: $4" ]; then
+    echo "$1 $2: got exit code $code and $(head -c 500 out)"
+    exit 1
+  fi
+}
+
+# A station with 11 bays, each of which runs the given steps in a loop.
+station() {
+  for i in $(seq 11); do echo "event plug$i, test$i, unplug$i"; done
+  echo "Station = $(seq -f 'Bay%g' -s ' ||| ' 11) \\ {$(seq -f 'test%g' -s ', ' 11)}"
+  for i in $(seq 11); do echo "Bay$i = $1 -> Bay$i" | sed "s/#/$i/g"; done
+}
+
+station 'plug# -> unplug#' > reference
+station 'plug# -> test# -> unplug#' > design  # 177,147 states
+expect_report reference design 0 conforms
+
+printf 'event a\nP = a -> P\n' > simple
+
+# A long sequence of hidden steps, which ends, and then one that doesn't.
+{ echo 'event a, h P = ('; yes 'h ->' | head -n 200000; } > steps
+{ cat steps; echo 'a -> P) \ {h}'; } > patient
+expect_report simple patient 0 conforms
+{ cat steps; echo 'P) \ {h}'; } > endless
+expect_report simple endless 1 'can spin internally'
+[ "$(sed -n 2p out)" = '  after: (no events)' ]
+
+# A fault after a long history, which is printed whole.
+{ echo 'event a P ='; yes 'a ->' | head -n 200000; echo STOP; } > tired
+expect_report simple tired 1 'can refuse something required'
+[ "$(sed -n 2p out | tr ' ' '\n' | grep -cx a)" = 200000 ]
+
+# Parallel parts that are nested through a long chain of definitions.
+awk 'BEGIN {
+  print "event a"
+  for (i = 0; i < 200000; i++) print "P" i " = STOP ||| P" i + 1
+  print "P200000 = a -> P200000"
+}' > deep
+expect_report simple deep 0 conforms
