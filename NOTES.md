@@ -22,3 +22,15 @@
 5. A design may drop what the reference leaves to its own choice, but it may never refuse an event
    that the reference guarantees to accept.
 6. Every check ends. A model with a mistake in it gets a message that says where, and no verdict.
+
+## Other rules
+
+- Of the faults with a shortest history, a spin is reported first, then a forbidden event, and then
+  a refusal. Other ties are broken arbitrarily, but the same files always give the same report.
+- A loop of hidden steps is a spin even if it has a way out, since nothing makes the charger take it.
+- A design only refuses an event in a state that has no hidden step left to take.
+- An event that the reference hides, or doesn't have, is forbidden unless the design hides it too.
+- A spin's report names the hidden events in one loop, on a line apart from the history.
+- A design's file that can't be used doesn't stop the others from being checked, and the run exits
+  with 2 even if another design has a fault.
+- Only a file's first mistake is reported. A mistake counts even in a definition that's never used.
