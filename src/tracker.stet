@@ -25,7 +25,11 @@ pub type Tracker {
 
 pub fn Tracker.new(reference: Reference) -> Tracker { Tracker { reference } }
 
-pub fn Tracker.start(edit self) -> View { @view(@reference.initial()) }
+pub fn Tracker.start(edit self) -> View {
+  claim @views.key_at(Int(result)) == @reference.initial()
+
+  @view(@reference.initial())
+}
 
 // Returns none if the reference forbids the event.
 pub fn Tracker.after(edit self, view: View, event: Event) -> View? {
