@@ -1,9 +1,14 @@
 // Compares the checker with the plain account in plain.tests, on random pairs of models.
 import random { Rng }
 import scan
-import ./events { Event }
+import tasks
+import ./events { Alphabet, Event }
+import ./machine { Machine }
+import ./model { Model }
 import ./plain { Action, Kind, Outlook, Process, Program, action_sets, first_fault }
 import ./protocol { Finding, Protocol, SpinningReference }
+import ./recursion { true_complaints }
+import ./reference { Reference }
 
 // The plain account tries every history up to this length, or up to the one that was reported.
 const horizon = 4
@@ -121,8 +126,8 @@ fn confirmed(reference: Program, design: Program, finding: Finding) -> Kind {
 }
 
 // The generated models are well formed, so only their recursion can be at fault.
-fn refused_recursion(mistake: scan.ParseError) -> Text {
-  expect mistake.message.contains("itself")
+fn refused_recursion(program: Program, mistake: scan.ParseError) -> Text {
+  expect true_complaints(program).has("{mistake.line}: {mistake.message}")
   "unusable recursion"
 }
 
@@ -130,7 +135,7 @@ fn refused_recursion(mistake: scan.ParseError) -> Text {
 fn compare(reference: Program, design: Program) -> Text {
   protocol = Protocol.read(reference.source()) catch e {
     match e {
-      scan.ParseError(mistake) => return refused_recursion(mistake)
+      scan.ParseError(mistake) => return refused_recursion(reference, mistake)
       SpinningReference(spin) => {
         length = spin.finding.counterexample.history.size
         expect reference.first_spin(length) == length and replayed(reference, spin.finding).spins
@@ -141,7 +146,11 @@ fn compare(reference: Program, design: Program) -> Text {
 
   expect reference.first_spin(horizon) is none
   expect protocol.check(reference.source()) is none
-  verdict = protocol.check(design.source()) catch mistake { return refused_recursion(mistake) }
+  verdict = protocol.check(design.source()) catch mistake {
+    return refused_recursion(design, mistake)
+  }
+
+  expect true_complaints(reference).is_empty() and true_complaints(design).is_empty()
   some(finding) = verdict else {
     expect first_fault(reference, design, horizon) is none
     return "conforms"
@@ -171,4 +180,44 @@ test "thousands of hidden states with no loop among them aren't a spin" {
   program = Program { definitions: [:parallel(:call(1), [], :call(1)), :external(wide, wide)] }
   expect not program.start().spins
   expect Protocol.read(program.source()).check(program.source()) is none
+}
+
+// Any operator can be inside any other, and any definition can be called from anywhere.
+fn random_tangle(edit rng: Rng, depth: Int) -> Process {
+  if depth == 0 {
+    return if rng.below(2) == 0 { :stop } else { :call(rng.below(loop_count)) }
+  }
+
+  first = random_tangle(edit rng, depth - 1)
+  match rng.below(12) {
+    0..=3 => :prefix(random_action(edit rng), first)
+    4..=6 => :external(first, random_tangle(edit rng, rng.below(depth)))
+    7..=8 => :internal(first, random_tangle(edit rng, rng.below(depth)))
+    9..=10 => :hide(first, random_set(edit rng))
+    else => :parallel(first, random_set(edit rng), random_tangle(edit rng, rng.below(depth)))
+  }
+}
+
+test "just the three kinds of recursion are refused, and any other model has an end of states" {
+  set_time_limit(120s)
+  var counts = Map<Text, Int>()
+  for seed in 0..3000 {
+    var rng = random.new(seed)
+    program = Program { definitions: List.filled_by(loop_count, _ => random_tangle(edit rng, 3)) }
+    var alphabet = Alphabet()
+    model = Model.read(program.source(), edit alphabet) catch mistake {
+      _ = refused_recursion(program, mistake)
+      counts.increment(mistake.message.cut(' ').1 else "")
+      continue
+    }
+
+    expect true_complaints(program).is_empty()
+    tasks.isolated(limits: tasks.Limits { memory: 1 << 28 }, () => {
+      _ = Reference.of(Machine(model))
+    })
+
+    counts.increment("accepted")
+  }
+
+  expect counts.size == 4 and counts.all((_, count) => count >= 100)
 }

@@ -39,3 +39,11 @@ test "other loops are allowed" {
   )
   expect mistake(text) is none
 }
+
+test "a mistake counts even in a definition that's never used" {
+  expect mistake("P = STOP\nQ = c -> Q") == "3: c isn't an event that's declared above"
+  expect mistake("P = STOP\nQ = R") == "3: no process is named R"
+  expect mistake("P = STOP\nQ = Q") == "3: Q leads back to itself with no event or |~| on the way"
+  expect mistake("P = STOP\nQ = a -> (Q ||| P)")
+    == "3: Q restarts itself inside a parallel part, so it could grow without end"
+}
