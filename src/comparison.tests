@@ -1,16 +1,18 @@
-// Compares the checker with the plain account in plain.tests, on random pairs of models.
+// Compares the checker with the plain accounts in plain.tests, exhaustive.tests and
+// recursion.tests, on random pairs of models.
 import random { Rng }
 import scan
 import tasks
 import ./events { Alphabet, Event }
+import ./exhaustive { Chart, shortest_fault }
 import ./machine { Machine }
 import ./model { Model }
-import ./plain { Action, Kind, Outlook, Process, Program, action_sets, first_fault }
+import ./plain { Action, Kind, Process, Program, action_sets, first_fault }
 import ./protocol { Finding, Protocol, SpinningReference }
 import ./recursion { true_complaints }
 import ./reference { Reference }
 
-// The plain account tries every history up to this length, or up to the one that was reported.
+// Without laws, the plain account tries every history up to this length, or up to a reported one.
 const horizon = 4
 
 const loop_count = 3
@@ -84,82 +86,100 @@ fn random_pair(seed: Int) -> (Program, Program) {
 }
 
 fn actions(finding: Finding, events: [Event]) -> List<Action> {
-  events.map(event => Action.from_name(finding.alphabet.name(event)) else panic("a, b or c"))
+  events.map(event => Action.from_name(finding.alphabet.name(event)) else panic("it's an Action"))
 }
 
-fn replayed(program: Program, finding: Finding) -> Outlook {
-  var outlook = program.start()
-  for action in actions(finding, finding.counterexample.history) {
-    outlook = program.after(outlook, action)
-  }
-
-  outlook
-}
-
-// Checks everything that the finding says, and returns its kind.
-fn confirmed(reference: Program, design: Program, finding: Finding) -> Kind {
-  allowed = replayed(reference, finding)
-  actual = replayed(design, finding)
-  match finding.counterexample.fault {
+// Checks everything that the finding says, and returns its length and its kind.
+fn confirmed(reference: Chart, design: Chart, finding: Finding) -> (Int, Kind) {
+  history = actions(finding, finding.counterexample.history)
+  allowed = reference.after(history)
+  actual = design.after(history)
+  kind: Kind = match finding.counterexample.fault {
     :spins(_) => {
-      expect actual.spins
+      expect design.can_spin(actual)
       :spin
     }
     :forbidden(event, others) => {
       action = actions(finding, [event])[0]
-      expect actual.can_do(action) and not allowed.can_do(action)
-      expect Set.of(actions(finding, others)) == Set.of(Action.all.filter(it => allowed.can_do(it)))
+      expect design.can_do(actual, action) and not reference.can_do(allowed, action)
+      expect Set.of(actions(finding, others))
+        == Set.of(Action.all.filter(it => reference.can_do(allowed, it)))
       :forbidden
     }
     :refuses(offered, refusal) => {
       refused = Action.all.filter(it => not actions(finding, offered).has(it))
-      expect actual.can_refuse(refused) and not allowed.can_refuse(refused)
+      expect design.can_refuse(actual, refused) and not reference.can_refuse(allowed, refused)
       match refusal {
         :guaranteed(events) =>
-          expect actions(finding, events).all(it => not allowed.can_refuse([it]))
-        :every_option(events) => expect not allowed.can_refuse(actions(finding, events))
+          expect actions(finding, events).all(it => not reference.can_refuse(allowed, [it]))
+        :every_option(events) => expect not reference.can_refuse(allowed, actions(finding, events))
       }
 
       :refusal
     }
   }
+
+  (history.size, kind)
 }
 
 // The generated models are well formed, so only their recursion can be at fault.
-fn refused_recursion(program: Program, mistake: scan.ParseError) -> Text {
+fn refused_recursion(program: Program, mistake: scan.ParseError) -> Verdict {
   expect true_complaints(program).has("{mistake.line}: {mistake.message}")
-  "unusable recursion"
+  :unusable_recursion
 }
 
-// Compares one pair, and says which case it turned out to be.
-fn compare(reference: Program, design: Program) -> Text {
+// What came of a pair of models. A fault or a spin has the length of its history.
+type Verdict = unusable_recursion | spinning_reference(Int) | conforms | faulty(Int, Kind)
+
+// Compares one pair through every history.
+fn compare(reference: Program, design: Program) -> Verdict {
   protocol = Protocol.read(reference.source()) catch e {
     match e {
       scan.ParseError(mistake) => return refused_recursion(reference, mistake)
       SpinningReference(spin) => {
-        length = spin.finding.counterexample.history.size
-        expect reference.first_spin(length) == length and replayed(reference, spin.finding).spins
-        return "spinning reference"
+        chart = Chart.of(reference)
+        (length, kind) = confirmed(chart, chart, spin.finding)
+        expect shortest_fault(chart, chart) == (length, kind) and kind is :spin
+        return :spinning_reference(length)
       }
     }
   }
 
-  expect reference.first_spin(horizon) is none
+  expect true_complaints(reference).is_empty()
+  reference_chart = Chart.of(reference)
+  expect shortest_fault(reference_chart, reference_chart) is none
   expect protocol.check(reference.source()) is none
-  verdict = protocol.check(design.source()) catch mistake {
+
+  finding = protocol.check(design.source()) catch mistake {
     return refused_recursion(design, mistake)
   }
 
-  expect true_complaints(reference).is_empty() and true_complaints(design).is_empty()
-  some(finding) = verdict else {
-    expect first_fault(reference, design, horizon) is none
-    return "conforms"
-  }
+  expect true_complaints(design).is_empty()
+  design_chart = Chart.of(design)
+  fault = finding.map(found => confirmed(reference_chart, design_chart, found))
+  expect fault == shortest_fault(reference_chart, design_chart)
+  if fault is some((length, kind)) { :faulty(length, kind) } else { :conforms }
+}
 
-  length = finding.counterexample.history.size
-  kind = confirmed(reference, design, finding)
-  expect first_fault(reference, design, length) == (length, kind)
-  "{kind.name} {if length < 2 { "early" } else { "late" }}"
+// Checks a verdict again without the laws that the charts rely on, as far as that can go.
+fn compare_without_laws(reference: Program, design: Program, verdict: Verdict) {
+  if verdict is :conforms | :faulty(_, _) { expect reference.first_spin(horizon) is none }
+  match verdict {
+    :unusable_recursion => {}
+    :spinning_reference(length) => expect reference.first_spin(length) == length
+    :conforms => expect first_fault(reference, design, horizon) is none
+    :faulty(length, kind) => expect first_fault(reference, design, length) == (length, kind)
+  }
+}
+
+// Sorts verdicts into nine cases. A fault is late if its history has at least `late` events.
+fn case_of(verdict: Verdict, late: Int) -> Text {
+  match verdict {
+    :unusable_recursion => "unusable recursion"
+    :spinning_reference(_) => "spinning reference"
+    :conforms => "conforms"
+    :faulty(length, kind) => "{kind.name} {if length < late { "early" } else { "late" }}"
+  }
 }
 
 test "verdicts, histories and evidence agree with the plain account" {
@@ -167,7 +187,9 @@ test "verdicts, histories and evidence agree with the plain account" {
   var counts = Map<Text, Int>()
   for seed in 0..3000 {
     (reference, design) = random_pair(seed)
-    counts.increment(compare(reference, design))
+    verdict = compare(reference, design)
+    compare_without_laws(reference, design, verdict)
+    counts.increment(case_of(verdict, late: 2))
   }
 
   // Each of the nine cases has to come up often, or the comparison would show little.

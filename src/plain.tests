@@ -37,9 +37,9 @@ fn written(process: Process) -> Text {
 fn written_set(set: [Action]) -> Text { "\{{set.map(it => it.name).join(", ")}}" }
 
 // A hidden step has no action.
-data Step { action: Action?, next: Process }
+pub data Step { action: Action?, next: Process }
 
-fn Program.steps(self, process: Process) -> List<Step> {
+pub fn Program.steps(self, process: Process) -> List<Step> {
   match process {
     :stop => []
     :call(at) => @steps(@definitions[at])
