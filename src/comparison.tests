@@ -95,8 +95,8 @@ fn confirmed(reference: Chart, design: Chart, finding: Finding) -> (Int, Kind) {
   allowed = reference.after(history)
   actual = design.after(history)
   kind: Kind = match finding.counterexample.fault {
-    :spins(_) => {
-      expect design.can_spin(actual)
+    :spins(repeated) => {
+      expect design.can_repeat(actual, actions(finding, repeated))
       :spin
     }
     :forbidden(event, others) => {

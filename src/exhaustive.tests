@@ -26,7 +26,7 @@ fn options(process: Process) -> List<Process> {
   options(left) + options(right)
 }
 
-data Edge { action: Action?, target: Int }
+data Edge { action: Action?, unseen: Action?, target: Int }
 
 // Every state of a program, by number. The first is the start.
 pub type Chart { edges: List<List<Edge>> }
@@ -37,7 +37,11 @@ pub fn Chart.of(program: Program) -> Chart {
     edges.push(program.steps(states.key_at(edges.size)).map(step => {
       next = simplified(step.next)
       states.add(next)
-      Edge { action: step.action, target: states.position(next) else panic("it was just added") }
+      Edge {
+        action: step.action,
+        unseen: step.unseen,
+        target: states.position(next) else panic("it was just added"),
+      }
     }))
   }
 
@@ -74,6 +78,28 @@ pub fn Chart.can_refuse(self, states: [Int], actions: [Action]) -> Bool {
 // Whether hidden steps lead from one of the states back to itself.
 pub fn Chart.can_spin(self, states: [Int]) -> Bool {
   states.any(state => @with_hidden_steps(@targets(state, none)).has(state))
+}
+
+// Whether a loop of hidden steps from one of the states has all of these actions, and no others.
+pub fn Chart.can_repeat(self, states: [Int], actions: [Action]) -> Bool {
+  all = Action.all.filter(it => actions.has(it))
+  states.any(state => {
+    walks = graph.reachable(@walks_on(state, [], all), ((at, done)) => @walks_on(at, done, all))
+    walks.has((state, all))
+  })
+}
+
+// Takes one hidden step that's among `allowed`. A walk is where it has got to, and what it has
+// done.
+fn Chart.walks_on(
+  self,
+  state: Int,
+  done: [Action],
+  allowed: [Action],
+) -> List<(Int, List<Action>)> {
+  @edges[state]
+    .filter(edge => edge.action is none and (edge.unseen is not some(it) or allowed.has(it)))
+    .map(edge => (edge.target, allowed.filter(it => done.has(it) or edge.unseen == it)))
 }
 
 // Returns the length of the shortest history that ends in a fault, and the first kind of fault at
@@ -116,4 +142,17 @@ test "a fault is found however late it comes" {
   steady = Chart.of(Program { definitions: [:hide(:prefix(:a, :prefix(:b, :call(0))), [:b])] })
   expect shortest_fault(steady, Chart.of(Program { definitions: [tired] })) == (40, :refusal)
   expect shortest_fault(steady, steady) is none
+}
+
+test "a loop has to have just the actions that are named" {
+  loops: Process = :prefix(:c, :internal(:call(1), :call(2)))
+  chart = Chart.of(Program {
+    definitions: [
+      :hide(loops, [:a, :b, :c]),
+      :prefix(:a, :prefix(:b, :call(1))),
+      :prefix(:b, :call(2)),
+    ],
+  })
+
+  expect action_sets.filter(it => chart.can_repeat(chart.after([]), it)) == [[:b], [:a, :b]]
 }

@@ -36,8 +36,8 @@ fn written(process: Process) -> Text {
 
 fn written_set(set: [Action]) -> Text { "\{{set.map(it => it.name).join(", ")}}" }
 
-// A hidden step has no action.
-pub data Step { action: Action?, next: Process }
+// A hidden step has no action. Unless it's an internal choice, it has the one that was hidden.
+pub data Step { action: Action?, unseen: Action? = none, next: Process }
 
 pub fn Program.steps(self, process: Process) -> List<Step> {
   match process {
@@ -63,6 +63,7 @@ pub fn Program.steps(self, process: Process) -> List<Step> {
     :parallel(left, set, right) => @parallel_steps(left, set, right)
     :hide(inner, set) => @steps(inner).map(it => Step {
       action: if it.is_in(set) { none } else { it.action },
+      unseen: if it.is_in(set) { it.action } else { it.unseen },
       next: :hide(it.next, set),
     })
   }
