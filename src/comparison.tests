@@ -5,6 +5,7 @@ import scan
 import tasks
 import ./events { Alphabet, Event }
 import ./exhaustive { Chart, shortest_fault }
+import ./large_models { random_large_pair }
 import ./machine { Machine }
 import ./model { Model }
 import ./plain { Action, Kind, Process, Program, action_sets, first_fault }
@@ -17,9 +18,10 @@ const horizon = 4
 
 const loop_count = 3
 
-fn random_set(edit rng: Rng) -> List<Action> { action_sets[rng.below(action_sets.size)] }
+// The small models use only a, b and c, so that their parts often meet.
+fn random_set(edit rng: Rng) -> List<Action> { action_sets[rng.below(8)] }
 
-fn random_action(edit rng: Rng) -> Action { Action.all[rng.below(Action.all.size)] }
+fn random_action(edit rng: Rng) -> Action { Action.all[rng.below(3)] }
 
 fn random_call(edit rng: Rng) -> Process { :call(1 + rng.below(loop_count)) }
 
@@ -194,6 +196,18 @@ test "verdicts, histories and evidence agree with the plain account" {
 
   // Each of the nine cases has to come up often, or the comparison would show little.
   expect counts.size == 9 and counts.all((_, count) => count >= 10)
+}
+
+test "so do those of larger models, with parallel parts anywhere and faults far from the start" {
+  set_time_limit(120s)
+  var counts = Map<Text, Int>()
+  for seed in 0..6000 {
+    (reference, design) = random_large_pair(seed)
+    counts.increment(case_of(compare(reference, design), late: horizon + 1))
+  }
+
+  counts.swap_remove("unusable recursion")  // These models seldom have any.
+  expect counts.size == 8 and counts.all((_, count) => count >= 10)
 }
 
 test "thousands of hidden states with no loop among them aren't a spin" {

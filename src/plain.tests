@@ -2,7 +2,7 @@
 // process trees by the textbook rules, simplifies nothing, and shares no code with the checker.
 import graph
 
-pub type Action = a | b | c
+pub type Action = a | b | c | d | e
 
 pub type Process =
   | stop
@@ -17,21 +17,39 @@ pub type Process =
 pub data Program { definitions: List<Process> }
 
 pub fn Program.source(self) -> Text {
-  var text = "event a, b, c\n"
+  var text = "event a, b, c, d, e\n"
   for at, body in @definitions { text.add("P{at} = {written(body)}\n") }
   text
 }
 
+// Writes only the parentheses that README.md's order of operators calls for.
 fn written(process: Process) -> Text {
+  own = looseness(process)
   match process {
     :stop => "STOP"
     :call(at) => "P{at}"
-    :prefix(action, next) => "{action.name} -> {written(next)}"
-    :external(left, right) => "({written(left)} [] {written(right)})"
-    :internal(left, right) => "({written(left)} |~| {written(right)})"
-    :parallel(left, set, right) => "({written(left)} [| {written_set(set)} |] {written(right)})"
-    :hide(inner, set) => "({written(inner)} \\ {written_set(set)})"
+    :prefix(action, next) => "{action.name} -> {operand(next, own)}"
+    :external(left, right) => "{operand(left, own)} [] {operand(right, own - 1)}"
+    :internal(left, right) => "{operand(left, own)} |~| {operand(right, own - 1)}"
+    :parallel(left, [], right) => "{operand(left, own)} ||| {operand(right, own - 1)}"
+    :parallel(left, set, right) => {
+      "{operand(left, own)} [| {written_set(set)} |] {operand(right, own - 1)}"
+    }
+    :hide(inner, set) => "{operand(inner, own)} \\ {written_set(set)}"
   }
+}
+
+fn operand(process: Process, loosest: Int) -> Text {
+  if looseness(process) <= loosest { written(process) } else { "({written(process)})" }
+}
+
+table looseness(process: Process) -> Int {
+  :stop or :call(_) or :prefix(_, _) => 0
+  :external(_, _)                    => 1
+  :internal(_, _)                    => 2
+  :parallel(_, [], _)                => 4
+  :parallel(_, _, _)                 => 3
+  :hide(_, _)                        => 5
 }
 
 fn written_set(set: [Action]) -> Text { "\{{set.map(it => it.name).join(", ")}}" }
@@ -151,16 +169,9 @@ pub fn Outlook.can_refuse(self, actions: [Action]) -> Bool {
   @steps.any(steps => steps.all(step => step.action is not none and not step.is_in(actions)))
 }
 
-pub const action_sets: List<List<Action>> = [
-  [],
-  [:a],
-  [:b],
-  [:c],
-  [:a, :b],
-  [:a, :c],
-  [:b, :c],
-  [:a, :b, :c],
-]
+// Every set of actions. The first 2^n are the sets of the first n actions.
+pub const action_sets: List<List<Action>> =
+  List.filled_by(1 << Action.all.size, bits => Action.all.filter(it => (bits >> Int(it)) % 2 == 1))
 
 pub type Kind = spin | forbidden | refusal
 
