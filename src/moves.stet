@@ -50,6 +50,10 @@ pub fn offered_events(moves: [Move]) -> Set<Event>? {
   events
 }
 
+pub spec fn accepts(moves: [Move], event: Event) -> Bool {
+  any move in moves { move.label == :visible(event) }
+}
+
 pub spec fn is_tidy(moves: [Move]) -> Bool {
   every i in 0..moves.size {
     every j in i..moves.size { rank(moves[i].label) <= rank(moves[j].label) }

@@ -1,7 +1,10 @@
 // The reference as a graph, and the sets of states that it could be in.
+part proofs/reference
+
+import ./behavior { Behavior, History, Run, reaches_end, reaches_start, reaches_target }
 import ./events { Event }
 import ./machine { Machine }
-import ./moves { Move, State, is_tidy, offered_events, performing, tidy }
+import ./moves { Move, State, accepts, is_tidy, offered_events, performing, tidy }
 
 // `moves` has a tidy list for each state. The first state is the start.
 pub type Reference { moves: List<List<Move>> }
@@ -35,6 +38,8 @@ pub fn Reference.permissive(events: [Event]) -> Reference {
   Reference { moves: [moves, []] }
 }
 
+pub spec fn Reference.behavior(self) -> Behavior { Behavior { start: State(0), moves: @moves } }
+
 // Returns the states that the reference could be in before any event, in order.
 pub fn Reference.initial(self) -> List<State> {
   // It's the smallest set that has the start and that no hidden step leaves.
@@ -42,6 +47,8 @@ pub fn Reference.initial(self) -> List<State> {
   claim every other: List<State> {
     if other.has(State(0)) and @is_closed(other) { is_within(result, other) }
   }
+
+  claim @behavior().is_after(History {}, result) by { initial_is_exact(self, result) }
 
   @with_hidden_steps([State(0)])
 }
@@ -54,6 +61,8 @@ pub fn Reference.after(self, states: [State], event: Event) -> List<State> {
     if @has_targets(other, states, event) and @is_closed(other) { is_within(result, other) }
   }
 
+  claim @behavior().is_step(states, event, result) by { step_is_exact(self, states, event, result) }
+
   var targets = List<State>()
   for state in states {
     for move in performing(@moves[Int(state)], event) { targets.push(move.target) }
@@ -64,11 +73,17 @@ pub fn Reference.after(self, states: [State], event: Event) -> List<State> {
 
 // Returns the events that at least one of the states can do.
 pub fn Reference.allowed(self, states: [State]) -> List<Event> {
+  claim every event: Event {
+    result.has(event) == any state in states { accepts(@moves_from(state), event) }
+  }
+
   var events = Set<Event>()
-  for state in states {
-    for move in @moves[Int(state)] {
-      if move.label is :visible(event) { events.add(event) }
+  for at, state in states {
+    invariant every event: Event {
+      events.has(event) == any source in states[..at] { accepts(@moves_from(source), event) }
     }
+
+    add_events(edit events, @moves[Int(state)])
   }
 
   events.into_list()
@@ -152,6 +167,16 @@ fn add_hidden_targets(edit found: Set<State>, moves: [Move]) {
 
   for move in moves {
     if move.label is :hidden(_) { found.add(move.target) }
+  }
+}
+
+fn add_events(edit events: Set<Event>, moves: [Move]) {
+  claim every event: Event {
+    events.has(event) == ((old events).has(event) or accepts(moves, event))
+  }
+
+  for move in moves {
+    if move.label is :visible(event) { events.add(event) }
   }
 }
 

@@ -1,0 +1,85 @@
+// What a process can do, in the words that the claims use. Nothing here runs, and it says nothing
+// of views, rounds or marks, so it doesn't share the checker's mistakes.
+import ./events { Event }
+import ./moves { Move, State }
+
+// A process as a graph. `moves` has a list for each state.
+pub spec data Behavior { start: State, moves: List<List<Move>> }
+
+// Some moves, one after another.
+pub spec type Run = empty | then(Run, Move)
+
+// The events that can be seen, in order.
+pub spec data History { events: List<Event> = [] }
+
+pub spec fn History.then(self, event: Event) -> History { History { events: @events + [event] } }
+
+// A run's history has its events, and none of its hidden steps.
+pub spec fn Run.history(self) -> History {
+  :then(earlier, move) = self else return History {}
+  match move.label {
+    :visible(event) => earlier.history().then(event)
+    :hidden(_) => earlier.history()
+  }
+}
+
+pub spec fn Behavior.moves_from(self, state: State) -> [Move] {
+  if Int(state) < @moves.size { @moves[Int(state)] } else { [] }
+}
+
+pub spec fn Behavior.end_of(self, run: Run) -> State {
+  if run is :then(_, move) { move.target } else { @start }
+}
+
+pub spec fn Behavior.has_run(self, run: Run) -> Bool {
+  :then(earlier, move) = run else return true
+  @has_run(earlier) and @moves_from(@end_of(earlier)).has(move)
+}
+
+// Whether it can be in the state after the history.
+pub spec fn Behavior.can_reach(self, history: History, state: State) -> Bool {
+  opaque
+  any run: Run {
+    @has_run(run) and run.history() == history and @end_of(run) == state
+  }
+}
+
+// Whether these are just the states that it can be in after the history.
+pub spec fn Behavior.is_after(self, history: History, states: [State]) -> Bool {
+  opaque
+  every state: State { states.has(state) == @can_reach(history, state) }
+}
+
+// Whether any history that leads to just `sources` leads to just `targets` after one more event.
+pub spec fn Behavior.is_step(self, sources: [State], event: Event, targets: [State]) -> Bool {
+  opaque
+  every history: History {
+    if @is_after(history, sources) { @is_after(history.then(event), targets) }
+  }
+}
+
+pub proof fn reaches_start(behavior: Behavior) {
+  claim behavior.can_reach(History {}, behavior.start)
+
+  reaches_end(behavior, :empty)
+}
+
+pub proof fn reaches_end(behavior: Behavior, run: Run) {
+  require behavior.has_run(run)
+  claim behavior.can_reach(run.history(), behavior.end_of(run))
+}
+
+pub proof fn reaches_target(behavior: Behavior, history: History, state: State, move: Move) {
+  require behavior.can_reach(history, state), behavior.moves_from(state).has(move)
+
+  spec longer = if move.label is :visible(event) { history.then(event) } else { history }
+  claim behavior.can_reach(longer, move.target)
+
+  prove every run: Run {
+    if behavior.has_run(run) and run.history() == history and behavior.end_of(run) == state {
+      behavior.can_reach(longer, move.target)
+    }
+  } by {
+    reaches_end(behavior, :then(run, move))
+  }
+}
