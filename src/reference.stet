@@ -92,15 +92,7 @@ pub fn Reference.allowed(self, states: [State]) -> List<Event> {
 // Returns the different sets of events that it could be left offering when its hidden steps are
 // over.
 pub fn Reference.menus(self, states: [State]) -> List<List<Event>> {
-  claim every menu in result {
-    any state in states { @is_menu_of(menu, state) }
-  }
-
-  claim every state in states {
-    if @is_settled(state) {
-      any menu in result { @is_menu_of(menu, state) }
-    }
-  }
+  claim @are_menus_of(result, states)
 
   var menus = Set<List<Event>>()
   for at, state in states {
@@ -200,6 +192,19 @@ spec fn Reference.has_targets(self, targets: [State], sources: [State], event: E
 
 spec fn Reference.is_settled(self, state: State) -> Bool {
   every move in @moves_from(state) { move.label is :visible(_) }
+}
+
+// Whether each settled state has its menu in the list, and the list has no others.
+pub spec fn Reference.are_menus_of(self, menus: [List<Event>], states: [State]) -> Bool {
+  opaque
+  (every menu in menus {
+    any state in states { @is_menu_of(menu, state) }
+  })
+    and every state in states {
+      if @is_settled(state) {
+        any menu in menus { @is_menu_of(menu, state) }
+      }
+    }
 }
 
 spec fn Reference.is_menu_of(self, menu: [Event], state: State) -> Bool {
