@@ -44,6 +44,20 @@ pub spec fn Behavior.can_reach(self, history: History, state: State) -> Bool {
   }
 }
 
+// Whether each of these states has a hidden step to one of them, so that it could stay there
+// forever.
+pub spec fn Behavior.is_trap(self, states: [State]) -> Bool {
+  every state in states {
+    any move in @moves_from(state) { move.label is :hidden(_) and states.has(move.target) }
+  }
+}
+
+// Whether it can take hidden steps forever, from this state on.
+pub spec fn Behavior.can_spin(self, state: State) -> Bool {
+  opaque
+  any states: List<State> { states.has(state) and @is_trap(states) }
+}
+
 // Whether these are just the states that it can be in after the history.
 pub spec fn Behavior.is_after(self, history: History, states: [State]) -> Bool {
   opaque

@@ -1,7 +1,8 @@
 // Runs a model by the operational semantics of CSP. A state's moves are only worked out when
 // they're first needed, so an early fault is found even in a design that's too large to explore.
+import ./behavior { Behavior }
 import ./model { Model }
-import ./moves { Label, Move, State, performing, tidy }
+import ./moves { Label, Move, State, is_tidy, performing, tidy }
 import ./syntax { Node, NodeId }
 import ./terms { SetId, Terms }
 
@@ -12,6 +13,9 @@ pub type Machine {
   terms: Terms,
   known: List<List<Move>?> = [],  // the moves of each state that has been expanded
 }
+  claim every entry in @known {
+    if entry is some(moves) { is_tidy(moves) }
+  }
 
 pub fn Machine.new(model: Model) -> Machine {
   var terms = Terms()
@@ -34,14 +38,23 @@ pub fn Machine.new(model: Model) -> Machine {
 }
 
 // Returns the moves of a state that has been expanded, as a tidy list.
-pub fn Machine.moves(self, state: State) -> [Move] { known_moves(@known, state) }
+pub fn Machine.moves(self, state: State) -> [Move] {
+  claim @knows(state) and result == @moves_from(state) and is_tidy(result)
+
+  known_moves(@known, state)
+}
 
 // Works out a state's moves, after those of its operands. It keeps a stack of its own, since a
 // chain of definitions can nest terms to any depth.
 pub fn Machine.expand(edit self, state: State) {
+  // Once a state's moves are known, they never change.
+  claim @knows(state) and @extends(old self)
+
   if @is_expanded(state) { return }
   var pending: List<State> = [state]
   while pending.pop() is some(next) {
+    invariant @extends(old self) and (@knows(state) or pending.has(state))
+
     if @is_expanded(next) { continue }
     missing = @missing_operands(next)
     if missing.is_empty() {
@@ -137,4 +150,26 @@ fn Machine.hiding_moves(edit self, inner: State, hidden: SetId) -> List<Move> {
 fn known_moves(known: [List<Move>?], state: State) -> [Move] {
   some(moves) = known[Int(state)] else panic("a state is expanded before its moves are read")
   moves
+}
+
+pub spec fn Machine.knows(self, state: State) -> Bool { @known.get(Int(state)) is some(some(_)) }
+
+pub spec fn Machine.moves_from(self, state: State) -> [Move] {
+  if @known.get(Int(state)) is some(some(moves)) { moves } else { [] }
+}
+
+pub spec fn Machine.extends(self, earlier: Machine) -> Bool {
+  @start == earlier.start and every state: State {
+    if earlier.knows(state) {
+      @knows(state) and @moves_from(state) == earlier.moves_from(state)
+    }
+  }
+}
+
+// Whether the machine has worked out a part of `whole`. The graph that it would have if it went on
+// to the end is one such, so what's true of them all is true of the model.
+pub spec fn Machine.is_part_of(self, whole: Behavior) -> Bool {
+  @start == whole.start and every state: State {
+    if @knows(state) { whole.moves_from(state) == @moves_from(state) }
+  }
 }

@@ -38,6 +38,8 @@ pub fn find_counterexample(reference: Reference, take design: Machine) -> Counte
 
   var start = 0
   while start < search.pairs.size {
+    invariant search.spins.is_right_about(search.design)
+
     // A pair that hidden steps lead to has to join this round before an event can claim it for the
     // next one.
     search.follow_hidden_steps(start)
@@ -53,8 +55,12 @@ pub fn find_counterexample(reference: Reference, take design: Machine) -> Counte
 }
 
 fn Search.follow_hidden_steps(edit self, start: Int) {
+  claim @design.extends(old @design)
+
   var at = start
   while at < @pairs.size {
+    invariant @design.extends(old @design)
+
     Pair { state, view } = @pairs.key_at(at)
     last_event = @pairs.value_at(at)
     @design.expand(state)
@@ -69,7 +75,12 @@ fn Search.follow_hidden_steps(edit self, start: Int) {
 }
 
 fn Search.first_spin(edit self, start: Int, end: Int) -> Counterexample? {
+  proved require @spins.is_right_about(@design)
+  claim if result is none { @spins.is_right_about(@design) }
+
   for at in start..end {
+    invariant @spins.is_right_about(@design)
+
     if @spins.find(edit @design, @pairs.key_at(at).state) is some(repeated) {
       return @counterexample(at, :spins(repeated))
     }
