@@ -4,10 +4,11 @@
 import ./events { Event }
 import ./machine { Machine }
 import ./moves { State, offered_events }
+import ./pairs { Pair, Pairs }
 import ./reference { Reference }
 import ./refusal { Refusal, find_refusal }
 import ./spin { SpinFinder }
-import ./tracker { Tracker, View }
+import ./tracker { Tracker }
 
 pub type Fault =
   | spins(List<Event>)             // the hidden events that it repeats
@@ -16,34 +17,23 @@ pub type Fault =
 
 pub data Counterexample { history: List<Event>, fault: Fault }
 
-data Pair { state: State, view: View }
-
-// The last event of a history, and the position of the pair that performed it.
-data LastEvent { event: Event, source: u32 }
-
-type Search {
-  design: Machine,
-  tracker: Tracker,
-  spins: SpinFinder = SpinFinder(),
-  pairs: Map<Pair, LastEvent?> = Map(),  // in the order that they were found
-}
+type Search { design: Machine, tracker: Tracker, spins: SpinFinder = SpinFinder(), pairs: Pairs }
 
 // Returns none if the design conforms. Of the faults that have a shortest history, it prefers a
 // spin, then a forbidden event, and then a refusal.
 pub fn find_counterexample(reference: Reference, take design: Machine) -> Counterexample? {
   var tracker = Tracker(reference)
   first = Pair { state: design.start, view: tracker.start() }
-  var search = Search { design, tracker }
-  search.pairs[first] = none
+  var search = Search { design, tracker, pairs: Pairs(first) }
 
   var start = 0
-  while start < search.pairs.size {
+  while start < search.pairs.count() {
     invariant search.spins.is_right_about(search.design)
 
     // A pair that hidden steps lead to has to join this round before an event can claim it for the
     // next one.
     search.follow_hidden_steps(start)
-    end = search.pairs.size
+    end = search.pairs.count()
     found = search.first_spin(start, end)
       else search.follow_events(start, end)
       else search.first_refusal(start, end)
@@ -58,16 +48,13 @@ fn Search.follow_hidden_steps(edit self, start: Int) {
   claim @design.extends(old @design)
 
   var at = start
-  while at < @pairs.size {
+  while at < @pairs.count() {
     invariant @design.extends(old @design)
 
-    Pair { state, view } = @pairs.key_at(at)
-    last_event = @pairs.value_at(at)
+    Pair { state, view } = @pairs.at(at)
     @design.expand(state)
     for move in @design.moves(state) {
-      if move.label is :hidden(_) {
-        _ = @pairs.position_or_insert(Pair { state: move.target, view }, last_event)
-      }
+      if move.label is :hidden(_) { @pairs.add_hidden(at, Pair { state: move.target, view }) }
     }
 
     at += 1
@@ -81,7 +68,7 @@ fn Search.first_spin(edit self, start: Int, end: Int) -> Counterexample? {
   for at in start..end {
     invariant @spins.is_right_about(@design)
 
-    if @spins.find(edit @design, @pairs.key_at(at).state) is some(repeated) {
+    if @spins.find(edit @design, @pairs.at(at).state) is some(repeated) {
       return @counterexample(at, :spins(repeated))
     }
   }
@@ -92,14 +79,13 @@ fn Search.first_spin(edit self, start: Int, end: Int) -> Counterexample? {
 // Adds the next round's first pairs, unless it meets a forbidden event.
 fn Search.follow_events(edit self, start: Int, end: Int) -> Counterexample? {
   for at in start..end {
-    Pair { state, view } = @pairs.key_at(at)
+    Pair { state, view } = @pairs.at(at)
     for move in @design.moves(state) {
       :visible(event) = move.label else continue
       next = @tracker.after(view, event)
         else return @counterexample(at, :forbidden(event, @tracker.allowed(view)))
 
-      last_event = LastEvent { event, source: u32(at) }
-      _ = @pairs.position_or_insert(Pair { state: move.target, view: next }, last_event)
+      @pairs.add_after(at, event, Pair { state: move.target, view: next })
     }
   }
 
@@ -108,7 +94,7 @@ fn Search.follow_events(edit self, start: Int, end: Int) -> Counterexample? {
 
 fn Search.first_refusal(self, start: Int, end: Int) -> Counterexample? {
   for at in start..end {
-    Pair { state, view } = @pairs.key_at(at)
+    Pair { state, view } = @pairs.at(at)
     offered = offered_events(@design.moves(state)) else continue
     if find_refusal(offered, @tracker.menus(view)) is some(refusal) {
       return @counterexample(at, :refuses(offered.keys(), refusal))
@@ -119,12 +105,5 @@ fn Search.first_refusal(self, start: Int, end: Int) -> Counterexample? {
 }
 
 fn Search.counterexample(self, position: Int, take fault: Fault) -> Counterexample {
-  var history = List<Event>(), at = position
-  while @pairs.value_at(at) is some(LastEvent { event, source }) {
-    history.push(event)
-    at = source
-  }
-
-  history.reverse()
-  Counterexample { history, fault }
+  Counterexample { history: @pairs.history(position), fault }
 }
