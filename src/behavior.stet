@@ -1,7 +1,7 @@
 // What a process can do, in the words that the claims use. Nothing here runs, and it says nothing
 // of views, rounds or marks, so it doesn't share the checker's mistakes.
 import ./events { Event }
-import ./moves { Move, State }
+import ./moves { Move, State, accepts }
 
 // A process as a graph. `moves` has a list for each state.
 pub spec data Behavior { start: State, moves: List<List<Move>> }
@@ -56,6 +56,39 @@ pub spec fn Behavior.is_trap(self, states: [State]) -> Bool {
 pub spec fn Behavior.can_spin(self, state: State) -> Bool {
   opaque
   any states: List<State> { states.has(state) and @is_trap(states) }
+}
+
+pub spec fn Behavior.can_spin_after(self, history: History) -> Bool {
+  any state: State { @can_reach(history, state) and @can_spin(state) }
+}
+
+pub spec fn Behavior.can_do(self, history: History, event: Event) -> Bool {
+  any state: State {
+    @can_reach(history, state) and accepts(@moves_from(state), event)
+  }
+}
+
+// Whether the state has no hidden step left to take.
+pub spec fn Behavior.is_settled(self, state: State) -> Bool {
+  every move in @moves_from(state) { move.label is :visible(_) }
+}
+
+// Whether it can settle, after the history, in a state that accepts none of the events.
+pub spec fn Behavior.can_refuse(self, history: History, events: [Event]) -> Bool {
+  any state: State {
+    @can_reach(history, state)
+      and @is_settled(state)
+      and every event in events { not accepts(@moves_from(state), event) }
+  }
+}
+
+// Whether it can settle, after the history, in a state that accepts just these events.
+pub spec fn Behavior.can_offer_only(self, history: History, events: [Event]) -> Bool {
+  any state: State {
+    @can_reach(history, state)
+      and @is_settled(state)
+      and every event: Event { events.has(event) == accepts(@moves_from(state), event) }
+  }
 }
 
 // Whether these are just the states that it can be in after the history.

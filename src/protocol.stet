@@ -17,17 +17,18 @@ pub fn Protocol.read(text: Str) -> Protocol {
   var alphabet = Alphabet()
   model = Model.read(text, edit alphabet)
   permissive = Reference.permissive(alphabet.events())
-  if find_counterexample(permissive, Machine(model)) is some(counterexample) {
+  var machine = Machine(model)
+  if find_counterexample(permissive, edit machine) is some(counterexample) {
     fail SpinningReference { finding: Finding { alphabet, counterexample } }
   }
 
-  Protocol { alphabet, reference: Reference.of(Machine(model)) }
+  Protocol { alphabet, reference: Reference.of(machine) }
 }
 
 // Returns none if the design conforms. Fails with a scan.ParseError.
 pub fn Protocol.check(self, design_text: Str) -> Finding? {
   var alphabet = copy @alphabet
-  design = Machine(Model.read(design_text, edit alphabet))
-  counterexample = try find_counterexample(@reference, design)
+  var design = Machine(Model.read(design_text, edit alphabet))
+  counterexample = try find_counterexample(@reference, edit design)
   Finding { alphabet, counterexample }
 }

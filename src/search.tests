@@ -9,8 +9,8 @@ fn names(alphabet: Alphabet, events: [Event]) -> Text {
 fn verdict(reference_text: Str, design_text: Str) -> Text {
   var alphabet = Alphabet()
   reference = Reference.of(Machine(Model.read("event a, b, c, h\n{reference_text}", edit alphabet)))
-  design = Machine(Model.read("event a, b, c, h\n{design_text}", edit alphabet))
-  found = find_counterexample(reference, design) else return "conforms"
+  var design = Machine(Model.read("event a, b, c, h\n{design_text}", edit alphabet))
+  found = find_counterexample(reference, edit design) else return "conforms"
   fault = match found.fault {
     :spins(_) => "spins"
     :forbidden(event, _) => "does {alphabet.name(event)}"

@@ -109,3 +109,17 @@ proof fn run_ends_inside(
     }
   }
 }
+
+// The reference can refuse just those sets of events that one of its menus has none of.
+pub proof fn menus_give_refusals(
+  reference: Reference,
+  history: History,
+  states: [State],
+  menus: [List<Event>],
+  events: [Event],
+) {
+  require reference.behavior().is_after(history, states), reference.are_menus_of(menus, states)
+  claim reference.behavior().can_refuse(history, events) == any menu in menus {
+    every event in events { not menu.has(event) }
+  }
+}
