@@ -12,6 +12,8 @@ pub spec type Run = empty | then(Run, Move)
 // The events that can be seen, in order.
 pub spec data History { events: List<Event> = [] }
 
+pub spec fn History.length(self) -> Int { @events.size }
+
 pub spec fn History.then(self, event: Event) -> History { History { events: @events + [event] } }
 
 // A run's history has its events, and none of its hidden steps.
@@ -105,6 +107,25 @@ pub spec fn Behavior.is_step(self, sources: [State], event: Event, targets: [Sta
   }
 }
 
+pub spec fn does_forbidden(reference: Behavior, design: Behavior, history: History) -> Bool {
+  any event: Event {
+    design.can_do(history, event) and not reference.can_do(history, event)
+  }
+}
+
+// An event that the reference guarantees is the case in which `events` has just one.
+pub spec fn refuses_required(reference: Behavior, design: Behavior, history: History) -> Bool {
+  any events: List<Event> {
+    design.can_refuse(history, events) and not reference.can_refuse(history, events)
+  }
+}
+
+pub spec fn has_fault(reference: Behavior, design: Behavior, history: History) -> Bool {
+  design.can_spin_after(history)
+    or does_forbidden(reference, design, history)
+    or refuses_required(reference, design, history)
+}
+
 pub proof fn reaches_start(behavior: Behavior) {
   claim behavior.can_reach(History {}, behavior.start)
 
@@ -128,5 +149,32 @@ pub proof fn reaches_target(behavior: Behavior, history: History, state: State, 
     }
   } by {
     reaches_end(behavior, :then(run, move))
+  }
+}
+
+pub proof fn reached_by_event(behavior: Behavior, history: History, event: Event, state: State) {
+  require behavior.can_reach(history.then(event), state)
+  claim behavior.can_do(history, event)
+
+  prove every run: Run {
+    if behavior.has_run(run) and run.history() == history.then(event) {
+      behavior.can_do(history, event)
+    }
+  } by {
+    run_has_last_event(behavior, history, event, run)
+  }
+}
+
+proof fn run_has_last_event(behavior: Behavior, history: History, event: Event, run: Run) {
+  require behavior.has_run(run), run.history() == history.then(event)
+  claim behavior.can_do(history, event)
+
+  if run is :then(earlier, move) {
+    if move.label is :hidden(_) {
+      run_has_last_event(behavior, history, event, earlier)
+    } else {
+      prove earlier.history() == history and move.label == :visible(event)
+      reaches_end(behavior, earlier)
+    }
   }
 }

@@ -1,16 +1,19 @@
 // Explores a design alongside the set of states that the reference could be in. It goes in rounds,
 // and round n has the pairs whose shortest visible history has n events. So the first round that
 // has a fault gives a shortest history.
-part proofs/search
+part proofs/truth, proofs/coverage
 
-import ./behavior { Behavior, History, reaches_start, reaches_target }
+import ./behavior {
+  Behavior, History, Run, does_forbidden, has_fault, refuses_required, reached_by_event,
+  reaches_start, reaches_target,
+}
 import ./events { Event }
 import ./machine { Machine }
 import ./moves { Move, State, accepts, offered_events }
 import ./pairs { Pair, Pairs, Visit }
-import ./reference { Reference, menus_give_refusals }
+import ./reference { Reference, menus_belong_to_states, menus_give_refusals }
 import ./refusal { Refusal, find_refusal }
-import ./spin { SpinFinder, spins }
+import ./spin { SpinFinder, settles, spins }
 import ./tracker { Tracker, View }
 
 pub type Fault =
@@ -34,6 +37,12 @@ pub fn find_counterexample(reference: Reference, edit design: Machine) -> Counte
     }
   }
 
+  // A design is only approved if no history ends in a fault, and no fault has a shorter history
+  // than the one that's reported.
+  claim every whole: Behavior {
+    if design.is_part_of(whole) { misses_nothing(result, reference.behavior(), whole) }
+  }
+
   var tracker = Tracker(reference)
   first = Pair { state: design.start, view: tracker.start() }
   var search = Search { tracker, pairs: Pairs(first) }
@@ -43,53 +52,124 @@ pub fn find_counterexample(reference: Reference, edit design: Machine) -> Counte
   while start < search.pairs.count() {
     invariant design.extends(old design) and search.tracker.reference == reference
     invariant search.spins.is_right_about(design) and search.is_true_of(design)
+    invariant search.is_round(start)
+      and search.pairs.visits[0] == Visit { pair: first, history: History {} }
+    invariant every at in 0..start { search.has_cleared(design, search.pairs.visits[at]) }
 
     // A pair that hidden steps lead to has to join this round before an event can claim it for the
     // next one.
     search.follow_hidden_steps(edit design, start)
     end = search.pairs.count()
-    found = search.first_spin(edit design, start, end)
-      else search.follow_events(design, start, end)
-      else search.first_refusal(design, start, end)
-    if found is not none { return found }
+    found = search.check_round(edit design, start, end)
+    if found is not none {
+      proof nothing_is_missed(search, design, found)
+      return found
+    }
+
     start = end
   }
 
+  proof nothing_is_missed(search, design, none)
   none
 }
 
+fn Search.check_round(edit self, edit design: Machine, start: Int, end: Int) -> Counterexample? {
+  proved require @is_true_of(design) and @spins.is_right_about(design)
+  proved require @is_round(start) and start < end and end == @pairs.visits.size
+  proved require every at in 0..start { @has_cleared(design, @pairs.visits[at]) }
+  proved require every at in start..end { @has_hidden_steps(design, @pairs.visits[at]) }
+  claim @is_true_of(design)
+    and @reports_truly(design, result)
+    and design.extends(old design)
+    and @extends(old self)
+  claim if result is none {
+    @spins.is_right_about(design)
+      and @is_round(end)
+      and every at in 0..end { @has_cleared(design, @pairs.visits[at]) }
+  }
+
+  claim if result is not none {
+    every visit in @pairs.visits { @has_checked(design, visit, result) }
+  }
+
+  spec length = @pairs.visits[start].history.length()
+  prove every at in start..end { @pairs.visits[at].history.length() == length }
+  spin = @first_spin(edit design, start, end)
+  prove every at in 0..start { @has_cleared(design, @pairs.visits[at]) }
+  prove every at in start..end { @has_hidden_steps(design, @pairs.visits[at]) }
+  if spin is not none { return spin }
+
+  forbidden = @follow_events(design, start, end)
+  prove every at in 0..start { @has_cleared(design, @pairs.visits[at]) }
+  prove every at in start..end {
+    @has_hidden_steps(design, @pairs.visits[at])
+      and settles(design, @pairs.visits[at].pair.state)
+      and @pairs.visits[at].history.length() == length
+  }
+
+  if forbidden is not none { return forbidden }
+
+  @first_refusal(design, start, end)
+}
+
 fn Search.follow_hidden_steps(edit self, edit design: Machine, start: Int) {
-  proved require @is_true_of(design)
-  claim @is_true_of(design) and design.extends(old design)
+  proved require @is_true_of(design) and @is_round(start)
+  claim @is_true_of(design)
+    and @is_round(start)
+    and design.extends(old design)
+    and @extends(old self)
+  claim every at in start..@pairs.visits.size { @has_hidden_steps(design, @pairs.visits[at]) }
 
   var at = start
   while at < @pairs.count() {
-    invariant @is_true_of(design) and design.extends(old design)
+    invariant @is_true_of(design)
+      and @is_round(start)
+      and design.extends(old design)
+      and @extends(old self)
+    invariant start <= at <= @pairs.visits.size
+    invariant every done in start..at { @has_hidden_steps(design, @pairs.visits[done]) }
 
-    Pair { state, view } = @pairs.at(at)
-    design.expand(state)
-    for move in design.moves(state) {
-      invariant @is_true_of(design)
-        and at < @pairs.visits.size
-        and @pairs.visits[at].pair == Pair { state, view }
-
-      if move.label is :hidden(_) {
-        proof hidden_step_is_true(design, @tracker, @pairs.visits[at], move)
-        @pairs.add_hidden(at, Pair { state: move.target, view })
-      }
-    }
-
+    design.expand(@pairs.at(at).state)
+    @add_hidden_targets(design, at)
     at += 1
+  }
+}
+
+fn Search.add_hidden_targets(edit self, design: Machine, source: Int) {
+  spec visit = (old @pairs).visits[source]
+  proved require @is_true_of(design) and @is_round(source) and source < @pairs.visits.size
+  claim @is_true_of(design)
+    and @is_round(source)
+    and @extends(old self)
+    and @has_hidden_steps(design, visit)
+
+  Pair { state, view } = @pairs.at(source)
+  moves = design.moves(state)
+  for done, move in moves {
+    invariant @is_true_of(design) and @is_round(source) and @extends(old self)
+    invariant every earlier in moves[..done] { @has_hidden_step(visit, earlier) }
+
+    if move.label is :hidden(_) {
+      proof hidden_step_is_true(design, @tracker, visit, move)
+      @pairs.add_hidden(source, Pair { state: move.target, view })
+    }
   }
 }
 
 fn Search.first_spin(edit self, edit design: Machine, start: Int, end: Int) -> Counterexample? {
   proved require @is_true_of(design) and @spins.is_right_about(design)
+  proved require 0 <= start and end == @pairs.visits.size
   claim design.extends(old design) and @reports_truly(design, result)
-  claim if result is none { @spins.is_right_about(design) }
+  claim if result is none {
+    @spins.is_right_about(design)
+      and every at in start..end { settles(design, @pairs.visits[at].pair.state) }
+  }
+
+  claim if result is some(found) { found.fault is :spins(_) and @is_among(found, start, end) }
 
   for at in start..end {
     invariant @spins.is_right_about(design) and design.extends(old design)
+    invariant every done in start..at { settles(design, @pairs.visits[done].pair.state) }
 
     if @spins.find(edit design, @pairs.at(at).state) is some(repeated) {
       return @counterexample(at, :spins(repeated))
@@ -101,52 +181,99 @@ fn Search.first_spin(edit self, edit design: Machine, start: Int, end: Int) -> C
 
 // Adds the next round's first pairs, unless it meets a forbidden event.
 fn Search.follow_events(edit self, design: Machine, start: Int, end: Int) -> Counterexample? {
+  spec length = (old @pairs).visits[start].history.length()
   proved require @is_true_of(design)
-  claim @is_true_of(design) and @tracker.extends(old @tracker) and @reports_truly(design, result)
+    and @is_round(start)
+    and start < end
+    and end == @pairs.visits.size
+  claim @is_true_of(design) and @reports_truly(design, result) and @adds_only(old self, length + 1)
+  claim if result is none {
+    every at in start..end { @has_events(design, @pairs.visits[at]) }
+  }
+
+  claim if result is some(found) {
+    found.fault is :forbidden(_, _) and @is_among(found, start, end)
+  }
 
   for at in start..end {
-    invariant @is_true_of(design) and @tracker.extends(old @tracker)
+    invariant @is_true_of(design) and @adds_only(old self, length + 1)
+    invariant every done in start..at { @has_events(design, @pairs.visits[done]) }
 
-    Pair { state, view } = @pairs.at(at)
-    for move in design.moves(state) {
-      invariant @is_true_of(design) and @tracker.extends(old @tracker)
-      invariant at < @pairs.visits.size and @pairs.visits[at].pair == Pair { state, view }
-
-      :visible(event) = move.label else continue
-      next = @tracker.after(view, event) else {
-        proof event_is_forbidden(design, @tracker, @pairs.visits[at], event)
-        return @counterexample(at, :forbidden(event, @tracker.allowed(view)))
-      }
-
-      proof event_is_true(design, @tracker, @pairs.visits[at], move, event, next)
-      @pairs.add_after(at, event, Pair { state: move.target, view: next })
+    if @add_event_targets(design, at) is some(event) {
+      proof event_is_forbidden(design, @tracker, @pairs.visits[at], event)
+      return @counterexample(at, :forbidden(event, @tracker.allowed(@pairs.at(at).view)))
     }
   }
 
   none
 }
 
-fn Search.first_refusal(self, design: Machine, start: Int, end: Int) -> Counterexample? {
-  proved require @is_true_of(design)
-  claim @reports_truly(design, result)
+// Returns the first event that the reference forbids, if there is one.
+fn Search.add_event_targets(edit self, design: Machine, source: Int) -> Event? {
+  spec visit = (old @pairs).visits[source]
+  proved require @is_true_of(design) and 0 <= source < @pairs.visits.size
+  proved require every other in @pairs.visits {
+    other.history.length() <= @pairs.visits[source].history.length() + 1
+  }
 
-  for at in start..end {
-    Pair { state, view } = @pairs.at(at)
-    offered = offered_events(design.moves(state)) else continue
-    menus = @tracker.menus(view)
-    if find_refusal(offered, menus) is some(refusal) {
-      proof refusal_is_true(
-        @tracker.reference,
-        @pairs.visits[at].history,
-        @tracker.states(view),
-        menus,
-        refusal,
-      )
-      return @counterexample(at, :refuses(offered.keys(), refusal))
-    }
+  claim @is_true_of(design) and @adds_only(old self, visit.history.length() + 1)
+  claim if result is none { @has_events(design, visit) }
+  claim if result is some(event) {
+    accepts(design.moves_from(visit.pair.state), event)
+      and @tracker.is_step(visit.pair.view, event, none)
+  }
+
+  Pair { state, view } = @pairs.at(source)
+  moves = design.moves(state)
+  for done, move in moves {
+    invariant @is_true_of(design) and @adds_only(old self, visit.history.length() + 1)
+    invariant every earlier in moves[..done] { @has_event(visit, earlier) }
+
+    :visible(event) = move.label else continue
+    next = @tracker.after(view, event) else return event
+    proof event_is_true(design, @tracker, visit, move, event, next)
+    @pairs.add_after(source, event, Pair { state: move.target, view: next })
   }
 
   none
+}
+
+fn Search.first_refusal(self, design: Machine, start: Int, end: Int) -> Counterexample? {
+  proved require @is_true_of(design) and 0 <= start and end <= @pairs.visits.size
+  claim @reports_truly(design, result)
+  claim if result is none {
+    every at in start..end { may_refuse(design, @tracker, @pairs.visits[at].pair) }
+  }
+
+  claim if result is some(found) {
+    found.fault is :refuses(_, _) and @is_among(found, start, end)
+  }
+
+  for at in start..end {
+    invariant every done in start..at { may_refuse(design, @tracker, @pairs.visits[done].pair) }
+
+    if @refusal(design, at) is some(found) { return found }
+  }
+
+  none
+}
+
+fn Search.refusal(self, design: Machine, position: Int) -> Counterexample? {
+  spec visit = @pairs.visits[position]
+  proved require @is_true_of(design) and 0 <= position < @pairs.visits.size
+  claim @reports_truly(design, result)
+  claim if result is none { may_refuse(design, @tracker, visit.pair) }
+  claim if result is some(found) {
+    found.fault is :refuses(_, _) and found.history == visit.history.events
+  }
+
+  Pair { state, view } = @pairs.at(position)
+  offered = try offered_events(design.moves(state))
+  menus = @tracker.menus(view)
+  proof menus_belong_to_states(@tracker.reference, @tracker.states(view), menus)
+  refusal = try find_refusal(offered, menus)
+  proof refusal_is_true(@tracker.reference, visit.history, @tracker.states(view), menus, refusal)
+  @counterexample(position, :refuses(offered.keys(), refusal))
 }
 
 fn Search.counterexample(self, position: Int, take fault: Fault) -> Counterexample {
@@ -169,5 +296,30 @@ pub spec fn Counterexample.is_true_of(self, reference: Behavior, design: Behavio
         and (refusal is :every_option(_)
           or every event in missing { not reference.can_refuse(history, [event]) })
     }
+  }
+}
+
+// Whether no fault should have been reported in place of the verdict.
+pub spec fn misses_nothing(
+  verdict: Counterexample?,
+  reference: Behavior,
+  design: Behavior,
+) -> Bool {
+  every history: History { misses_nothing_at(history, verdict, reference, design) }
+}
+
+spec fn misses_nothing_at(
+  history: History,
+  verdict: Counterexample?,
+  reference: Behavior,
+  design: Behavior,
+) -> Bool {
+  some(found) = verdict else return not has_fault(reference, design, history)
+  if history.length() < found.history.size { return not has_fault(reference, design, history) }
+  history.length() > found.history.size or match found.fault {
+    :spins(_) => true
+    :forbidden(_, _) => not design.can_spin_after(history)
+    :refuses(_, _) =>
+      not design.can_spin_after(history) and not does_forbidden(reference, design, history)
   }
 }

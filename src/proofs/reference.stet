@@ -123,3 +123,14 @@ pub proof fn menus_give_refusals(
     every event in events { not menu.has(event) }
   }
 }
+
+pub proof fn menus_belong_to_states(reference: Reference, states: [State], menus: [List<Event>]) {
+  require reference.are_menus_of(menus, states)
+  claim every menu in menus {
+    any state in states {
+      reference.behavior().is_settled(state) and every event: Event {
+        menu.has(event) == accepts(reference.behavior().moves_from(state), event)
+      }
+    }
+  }
+}

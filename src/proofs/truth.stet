@@ -1,4 +1,4 @@
-// Why the search's verdict is right.
+// Why a counterexample is true.
 part of search
 
 // The design can get to the pair's state by the visit's history, and the pair's view is just where
