@@ -107,6 +107,16 @@ pub spec fn Behavior.is_step(self, sources: [State], event: Event, targets: [Sta
   }
 }
 
+// Whether the two can do the same events, and refuse the same sets of them, after any history.
+pub spec fn Behavior.is_like(self, other: Behavior) -> Bool {
+  every history: History {
+    (every event: Event { @can_do(history, event) == other.can_do(history, event) })
+      and every events: List<Event> {
+        @can_refuse(history, events) == other.can_refuse(history, events)
+      }
+  }
+}
+
 pub spec fn does_forbidden(reference: Behavior, design: Behavior, history: History) -> Bool {
   any event: Event {
     design.can_do(history, event) and not reference.can_do(history, event)

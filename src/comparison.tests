@@ -249,7 +249,8 @@ test "just the three kinds of recursion are refused, and any other model has an 
 
     expect true_complaints(program).is_empty()
     tasks.isolated(limits: tasks.Limits { memory: 1 << 28 }, () => {
-      _ = Reference.of(Machine(model))
+      var machine = Machine(model)
+      _ = Reference.of(edit machine)
     })
 
     counts.increment("accepted")

@@ -22,7 +22,7 @@ pub fn Protocol.read(text: Str) -> Protocol {
     fail SpinningReference { finding: Finding { alphabet, counterexample } }
   }
 
-  Protocol { alphabet, reference: Reference.of(machine) }
+  Protocol { alphabet, reference: Reference.of(edit machine) }
 }
 
 // Returns none if the design conforms. Fails with a scan.ParseError.

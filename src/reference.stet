@@ -1,5 +1,5 @@
 // The reference as a graph, and the sets of states that it could be in.
-part proofs/reference
+part proofs/reference, proofs/renumbering
 
 import ./behavior { Behavior, History, Run, reaches_end, reaches_start, reaches_target }
 import ./events { Event }
@@ -11,23 +11,56 @@ pub type Reference { moves: List<List<Move>> }
   claim every moves in @moves { is_tidy(moves) }
 
 // Explores the whole machine, and numbers the states that it can reach from 0.
-pub fn Reference.of(take machine: Machine) -> Reference {
-  var states = Set.of([machine.start]), all_moves = List<List<Move>>()
-  while all_moves.size < states.size {
-    state = states.key_at(all_moves.size)
-    machine.expand(state)
-    var moves = List<Move>()
-    for Move { label, target } in machine.moves(state) {
-      states.add(target)
-      position = states.position(target) else panic("the target was just added")
-      moves.push(Move { label, target: State(u32(position)) })
-    }
-
-    tidy(edit moves)
-    all_moves.push(moves)
+pub fn Reference.of(edit machine: Machine) -> Reference {
+  claim machine.extends(old machine)
+  claim every whole: Behavior {
+    if machine.is_part_of(whole) { result.behavior().is_like(whole) }
   }
 
-  Reference { moves: all_moves }
+  var states = Set.of([machine.start]), all_moves = List<List<Move>>()
+  while all_moves.size < states.size {
+    invariant machine.extends(old machine)
+    invariant states.size > 0
+      and states.key_at(0) == machine.start
+      and all_moves.size <= states.size
+    invariant every moves in all_moves { is_tidy(moves) }
+    invariant every at in 0..all_moves.size {
+      machine.knows(states.key_at(at))
+        and is_renumbered(all_moves[at], machine.moves_from(states.key_at(at)), states.keys())
+    }
+
+    state = states.key_at(all_moves.size)
+    machine.expand(state)
+    all_moves.push(renumbered(machine.moves(state), edit states))
+  }
+
+  reference = Reference { moves: all_moves }
+  prove every whole: Behavior {
+    if machine.is_part_of(whole) { reference.behavior().is_like(whole) }
+  } by {
+    copy_is_alike(reference.behavior(), whole, states.keys())
+  }
+
+  reference
+}
+
+// Gives each target its position in `states`, where it's added if it's new.
+fn renumbered(moves: [Move], edit states: Set<State>) -> List<Move> {
+  claim is_tidy(result) and is_renumbered(result, moves, states.keys())
+  claim (old states).keys().is_prefix_of(states.keys())
+
+  var copies = List<Move>()
+  for done, Move { label, target } in moves {
+    invariant is_renumbered(copies, moves[..done], states.keys())
+    invariant (old states).keys().is_prefix_of(states.keys())
+
+    states.add(target)
+    position = states.position(target) else panic("the target was just added")
+    copies.push(Move { label, target: State(u32(position)) })
+  }
+
+  tidy(edit copies)
+  copies
 }
 
 // May do any of the events or refuse them all, so spinning is the only way not to conform to it.

@@ -8,7 +8,8 @@ fn names(alphabet: Alphabet, events: [Event]) -> Text {
 // Both models have the events a, b, c and h.
 fn verdict(reference_text: Str, design_text: Str) -> Text {
   var alphabet = Alphabet()
-  reference = Reference.of(Machine(Model.read("event a, b, c, h\n{reference_text}", edit alphabet)))
+  var machine = Machine(Model.read("event a, b, c, h\n{reference_text}", edit alphabet))
+  reference = Reference.of(edit machine)
   var design = Machine(Model.read("event a, b, c, h\n{design_text}", edit alphabet))
   found = find_counterexample(reference, edit design) else return "conforms"
   fault = match found.fault {

@@ -5,7 +5,8 @@ import ./model { Model }
 // Returns the reference's menus after a history, or "forbidden".
 fn menus_after(text: Str, history: Str) -> Text {
   var alphabet = Alphabet()
-  reference = Reference.of(Machine(Model.read("event a, b, c\n{text}", edit alphabet)))
+  var machine = Machine(Model.read("event a, b, c\n{text}", edit alphabet))
+  reference = Reference.of(edit machine)
   var tracker = Tracker(reference)
   var view = tracker.start()
   for name in history.words() {
