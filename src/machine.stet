@@ -173,3 +173,11 @@ pub spec fn Machine.is_part_of(self, whole: Behavior) -> Bool {
     if @knows(state) { whole.moves_from(state) == @moves_from(state) }
   }
 }
+
+// So a claim about every such graph is never an empty one.
+pub proof fn is_part_of_something(machine: Machine) {
+  claim any whole: Behavior { machine.is_part_of(whole) }
+
+  moves = machine.known.map(entry => entry else [])
+  prove machine.is_part_of(Behavior { start: machine.start, moves })
+}

@@ -3,7 +3,8 @@ import ./events { Alphabet }
 import ./machine { Machine }
 import ./model { Model }
 import ./reference { Reference }
-import ./search { Counterexample, find_counterexample }
+import ./search { find_counterexample }
+import ./verdict { Counterexample }
 
 pub type Protocol { alphabet: Alphabet, reference: Reference }
 

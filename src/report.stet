@@ -1,7 +1,7 @@
 // Puts a verdict into words.
 import ./events { Alphabet, Event }
 import ./protocol { Finding }
-import ./search { Fault }
+import ./verdict { Fault }
 
 // Returns the verdict on one line, and then any evidence on indented ones.
 pub fn describe(finding: Finding?) -> Text {

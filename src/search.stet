@@ -15,13 +15,7 @@ import ./reference { Reference, menus_belong_to_states, menus_give_refusals }
 import ./refusal { Refusal, find_refusal }
 import ./spin { SpinFinder, settles, spins }
 import ./tracker { Tracker, View }
-
-pub type Fault =
-  | spins(List<Event>)             // the hidden events that it repeats
-  | forbidden(Event, List<Event>)  // the event, and those that the reference allows
-  | refuses(List<Event>, Refusal)  // the events that it offers, and what's missing
-
-pub data Counterexample { history: List<Event>, fault: Fault }
+import ./verdict { Counterexample, Fault, misses_nothing, misses_nothing_at }
 
 type Search { tracker: Tracker, spins: SpinFinder = SpinFinder(), pairs: Pairs }
 
@@ -30,7 +24,8 @@ type Search { tracker: Tracker, spins: SpinFinder = SpinFinder(), pairs: Pairs }
 pub fn find_counterexample(reference: Reference, edit design: Machine) -> Counterexample? {
   claim design.extends(old design)
 
-  // The design can really do what it's blamed for, and the reference doesn't allow it.
+  // The design is only explored as far as it has to be, so `whole` is any way of going on from
+  // there. The design can really do what it's blamed for, and the reference doesn't allow it.
   claim if result is some(found) {
     every whole: Behavior {
       if design.is_part_of(whole) { found.is_true_of(reference.behavior(), whole) }
@@ -73,6 +68,7 @@ pub fn find_counterexample(reference: Reference, edit design: Machine) -> Counte
   none
 }
 
+// Checks the pairs from `start` to `end`, and adds the first pairs of the next round.
 fn Search.check_round(edit self, edit design: Machine, start: Int, end: Int) -> Counterexample? {
   proved require @is_true_of(design) and @spins.is_right_about(design)
   proved require @is_round(start) and start < end and end == @pairs.visits.size
@@ -278,48 +274,4 @@ fn Search.refusal(self, design: Machine, position: Int) -> Counterexample? {
 
 fn Search.counterexample(self, position: Int, take fault: Fault) -> Counterexample {
   Counterexample { history: @pairs.history(position), fault }
-}
-
-// Whether all that it says is true, except that it doesn't cover the events that a spin names.
-pub spec fn Counterexample.is_true_of(self, reference: Behavior, design: Behavior) -> Bool {
-  history = History { events: @history }
-  match @fault {
-    :spins(_) => design.can_spin_after(history)
-    :forbidden(event, allowed) => design.can_do(history, event)
-      and not reference.can_do(history, event)
-      and every other: Event { allowed.has(other) == reference.can_do(history, other) }
-    :refuses(offered, refusal) => {
-      :guaranteed(missing) | :every_option(missing) = refusal
-      design.can_offer_only(history, offered)
-        and (every event in missing { not offered.has(event) })
-        and not reference.can_refuse(history, missing)
-        and (refusal is :every_option(_)
-          or every event in missing { not reference.can_refuse(history, [event]) })
-    }
-  }
-}
-
-// Whether no fault should have been reported in place of the verdict.
-pub spec fn misses_nothing(
-  verdict: Counterexample?,
-  reference: Behavior,
-  design: Behavior,
-) -> Bool {
-  every history: History { misses_nothing_at(history, verdict, reference, design) }
-}
-
-spec fn misses_nothing_at(
-  history: History,
-  verdict: Counterexample?,
-  reference: Behavior,
-  design: Behavior,
-) -> Bool {
-  some(found) = verdict else return not has_fault(reference, design, history)
-  if history.length() < found.history.size { return not has_fault(reference, design, history) }
-  history.length() > found.history.size or match found.fault {
-    :spins(_) => true
-    :forbidden(_, _) => not design.can_spin_after(history)
-    :refuses(_, _) =>
-      not design.can_spin_after(history) and not does_forbidden(reference, design, history)
-  }
 }
