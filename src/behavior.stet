@@ -180,11 +180,6 @@ proof fn run_has_last_event(behavior: Behavior, history: History, event: Event, 
   claim behavior.can_do(history, event)
 
   if run is :then(earlier, move) {
-    if move.label is :hidden(_) {
-      run_has_last_event(behavior, history, event, earlier)
-    } else {
-      prove earlier.history() == history and move.label == :visible(event)
-      reaches_end(behavior, earlier)
-    }
+    if move.label is :hidden(_) { run_has_last_event(behavior, history, event, earlier) }
   }
 }

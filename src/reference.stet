@@ -19,11 +19,9 @@ pub fn Reference.of(edit machine: Machine) -> Reference {
 
   var states = Set.of([machine.start]), all_moves = List<List<Move>>()
   while all_moves.size < states.size {
-    invariant machine.extends(old machine)
     invariant states.size > 0
       and states.key_at(0) == machine.start
       and all_moves.size <= states.size
-    invariant every moves in all_moves { is_tidy(moves) }
     invariant every at in 0..all_moves.size {
       machine.knows(states.key_at(at))
         and is_renumbered(all_moves[at], machine.moves_from(states.key_at(at)), states.keys())
@@ -52,7 +50,6 @@ fn renumbered(moves: [Move], edit states: Set<State>) -> List<Move> {
   var copies = List<Move>()
   for done, Move { label, target } in moves {
     invariant is_renumbered(copies, moves[..done], states.keys())
-    invariant (old states).keys().is_prefix_of(states.keys())
 
     states.add(target)
     position = states.position(target) else panic("the target was just added")

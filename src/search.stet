@@ -11,7 +11,7 @@ import ./events { Event }
 import ./machine { Machine }
 import ./moves { Move, State, accepts, offered_events }
 import ./pairs { Pair, Pairs, Visit }
-import ./reference { Reference, menus_belong_to_states, menus_give_refusals }
+import ./reference { Reference, menus_belong_to_states }
 import ./refusal { Refusal, find_refusal }
 import ./spin { SpinFinder, settles, spins }
 import ./tracker { Tracker, View }
@@ -45,7 +45,6 @@ pub fn find_counterexample(reference: Reference, edit design: Machine) -> Counte
 
   var start = 0
   while start < search.pairs.count() {
-    invariant design.extends(old design) and search.tracker.reference == reference
     invariant search.spins.is_right_about(design) and search.is_true_of(design)
     invariant search.is_round(start)
       and search.pairs.visits[0] == Visit { pair: first, history: History {} }
@@ -141,9 +140,8 @@ fn Search.add_hidden_targets(edit self, design: Machine, source: Int) {
 
   Pair { state, view } = @pairs.at(source)
   moves = design.moves(state)
-  for done, move in moves {
+  for move in moves {
     invariant @is_true_of(design) and @is_round(source) and @extends(old self)
-    invariant every earlier in moves[..done] { @has_hidden_step(visit, earlier) }
 
     if move.label is :hidden(_) {
       proof hidden_step_is_true(design, @tracker, visit, move)
@@ -164,9 +162,6 @@ fn Search.first_spin(edit self, edit design: Machine, start: Int, end: Int) -> C
   claim if result is some(found) { found.fault is :spins(_) and @is_among(found, start, end) }
 
   for at in start..end {
-    invariant @spins.is_right_about(design) and design.extends(old design)
-    invariant every done in start..at { settles(design, @pairs.visits[done].pair.state) }
-
     if @spins.find(edit design, @pairs.at(at).state) is some(repeated) {
       return @counterexample(at, :spins(repeated))
     }
@@ -246,8 +241,6 @@ fn Search.first_refusal(self, design: Machine, start: Int, end: Int) -> Countere
   }
 
   for at in start..end {
-    invariant every done in start..at { may_refuse(design, @tracker, @pairs.visits[done].pair) }
-
     if @refusal(design, at) is some(found) { return found }
   }
 

@@ -33,7 +33,6 @@ pub fn SpinFinder.find(edit self, edit machine: Machine, start: State) -> List<E
   var path = List<Frame>()
   @enter(edit machine, edit path, start)
   while path.pop() is some(Frame { state, tried }) {
-    invariant machine.extends(old machine)
     invariant @is_searching(machine, path)
     invariant if path.is_empty() { @marked(start) is :settles } else { path[0].state == start }
 

@@ -13,6 +13,8 @@ proof fn initial_is_exact(reference: Reference, states: List<State>) {
   reached = states.filter(state => behavior.can_reach(History {}, state))
   reaches_start(behavior)
   reached_is_closed(reference, History {}, states, reached)
+
+  // The states that really are reached make a closed set too, so the smallest has no others.
   prove is_within(states, reached)
   prove every run: Run {
     if behavior.has_run(run) and run.history() == History {} { states.has(behavior.end_of(run)) }
@@ -46,8 +48,8 @@ proof fn step_is_exact(reference: Reference, sources: [State], event: Event, tar
       reaches_target(behavior, history, state, move)
     }
 
-    prove reference.has_targets(reached, sources, event)
-    prove is_within(targets, reached)
+    // As above, the smallest closed set has no others.
+    prove reference.has_targets(reached, sources, event) and is_within(targets, reached)
     prove every run: Run {
       if behavior.has_run(run) and run.history() == longer { targets.has(behavior.end_of(run)) }
     } by {
@@ -107,20 +109,6 @@ proof fn run_ends_inside(
       prove earlier.history() == history and move.label == :visible(event)
       reaches_end(reference.behavior(), earlier)
     }
-  }
-}
-
-// The reference can refuse just those sets of events that one of its menus has none of.
-pub proof fn menus_give_refusals(
-  reference: Reference,
-  history: History,
-  states: [State],
-  menus: [List<Event>],
-  events: [Event],
-) {
-  require reference.behavior().is_after(history, states), reference.are_menus_of(menus, states)
-  claim reference.behavior().can_refuse(history, events) == any menu in menus {
-    every event in events { not menu.has(event) }
   }
 }
 

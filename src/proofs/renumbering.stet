@@ -28,7 +28,6 @@ proof fn original_follows(copied: Behavior, whole: Behavior, originals: [State],
   claim originals.get(Int(copied.end_of(run))) is some(original)
     and whole.can_reach(run.history(), original)
 
-  reaches_start(whole)
   if run is :then(earlier, _) {
     original_follows(copied, whole, originals, earlier)
     source = originals[Int(copied.end_of(earlier))]
@@ -46,7 +45,6 @@ proof fn copy_follows(copied: Behavior, whole: Behavior, originals: [State], run
     originals.get(Int(state)) == whole.end_of(run) and copied.can_reach(run.history(), state)
   }
 
-  reaches_start(copied)
   if run is :then(earlier, _) {
     copy_follows(copied, whole, originals, earlier)
     prove every source: State {

@@ -106,12 +106,9 @@ proof fn refusal_is_true(
   }
 
   :guaranteed(named) | :every_option(named) = refusal
-  menus_give_refusals(reference, history, states, menus, named)
   prove every event in named {
     if every menu in menus { menu.has(event) } {
       not reference.behavior().can_refuse(history, [event])
     }
-  } by {
-    menus_give_refusals(reference, history, states, menus, [event])
   }
 }
