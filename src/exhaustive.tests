@@ -75,9 +75,17 @@ pub fn Chart.can_refuse(self, states: [Int], actions: [Action]) -> Bool {
   states.any(state => @edges[state].all(edge => edge.action is some(it) and not actions.has(it)))
 }
 
-// Whether hidden steps lead from one of the states back to itself.
-pub fn Chart.can_spin(self, states: [Int]) -> Bool {
-  states.any(state => @with_hidden_steps(@targets(state, none)).has(state))
+// Whether hidden steps can go on forever, in a set of states that they don't leave. If they can't,
+// each one leaves fewer states that it could be in, until there are none.
+fn Chart.can_spin(self, states: [Int]) -> Bool {
+  var reached = Set.of(states)
+  while not reached.is_empty() {
+    next = Set.of(reached.keys().flat_map(state => @targets(state, none)))
+    if next == reached { return true }
+    reached = next
+  }
+
+  false
 }
 
 // Whether a loop of hidden steps from one of the states has all of these actions, and no others.
