@@ -85,3 +85,13 @@ test "a verdict that can't be written exits with 3" with scenarios {
     expect process.wait_for_exit(1m) == 3
   })
 }
+
+test "a design's report doesn't depend on the designs before it, or on the run" with scenarios {
+  with_tool(() => {
+    write_file("first", "event y, x P = x -> P [] y -> P")
+    write_file("second", "event x, y P = x -> P [] y -> P")
+    apart = ["first", "second"].map(design => run_command("reference.csp {design}").stdout)
+    expect apart[0].contains("it can do: y") and apart[1].contains("it can do: x")
+    expect run_command("reference.csp first second first").stdout == apart[0] + apart[1] + apart[0]
+  })
+}

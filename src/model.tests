@@ -47,3 +47,9 @@ test "a mistake counts even in a definition that's never used" {
   expect mistake("P = STOP\nQ = a -> (Q ||| P)")
     == "3: Q restarts itself inside a parallel part, so it could grow without end"
 }
+
+test "a mistake in the text comes before a missing process, and that before any recursion" {
+  expect mistake("P = P\nQ = R\nS = c -> S\nT = d -> T")
+    == "4: c isn't an event that's declared above"
+  expect mistake("P = P\nQ = R\nS = T") == "3: no process is named R"
+}
