@@ -25,6 +25,12 @@ pub spec fn Counterexample.is_true_of(self, reference: Behavior, design: Behavio
         and not reference.can_refuse(history, missing)
         and (refusal is :every_option(_)
           or every event in missing { not reference.can_refuse(history, [event]) })
+        // Each refused event that the reference guarantees is named as such.
+        and every event: Event {
+          if not offered.has(event) and not reference.can_refuse(history, [event]) {
+            refusal is :guaranteed(_) and missing.has(event)
+          }
+        }
     }
   }
 }

@@ -105,6 +105,12 @@ proof fn refusal_is_true(
     not reference.behavior().can_refuse(history, missing)
   }
 
+  claim every event: Event {
+    if not reference.behavior().can_refuse(history, [event]) {
+      every menu in menus { menu.has(event) }
+    }
+  }
+
   :guaranteed(named) | :every_option(named) = refusal
   prove every event in named {
     if every menu in menus { menu.has(event) } {
