@@ -61,21 +61,43 @@ only as far as its first fault.
 
 ## What's proved, and what's tested
 
-Proved, for any input on which the code returns:
+The proofs begin at the states and steps that are worked out for the two models, and end at the
+verdict, before it's put into words. They hold for models of any size, whenever the check ends with
+a verdict. src/behavior.stet and src/verdict.stet define their terms.
 
-- Given the reference's states and their steps, the set of states that it could be in, at the start
-  and after each event, is exact. So are its menus, which are the sets of events that it could settle
-  on offering from there. Remembering those answers never changes them.
-- A settled design passes the refusal check exactly when it offers all of one of those menus. If it
-  refuses an event that's on every menu, it fails and that event is named. The events that are named
-  as missing really are required, and really are refused.
+Proved:
+
+- A design is only approved if there's no history after which it can do something forbidden, refuse
+  something required or spin. So it never passes if it can refuse an event that the reference
+  guarantees.
+- A reported fault is real. The design can have that history, and can then spin, or can do or refuse
+  what the report names where the reference can't. So it's never blamed for dropping what the
+  reference leaves to its own choice. The lists of what the design offers and what the reference
+  allows are exact.
+- No fault has a shorter history. Among the shortest, a spin is reported first and a refusal last.
+- The history has just the visible events of one of the design's runs. Hidden steps aren't in it,
+  and don't count toward any history's length.
+- A reported refusal names each event that the reference guarantees and that isn't among those
+  offered.
+- The graph that's made of the reference can do and refuse just what its steps say. The sets of
+  states that it could be in are exact, and remembering them never changes them.
 
 Only tested:
 
-- Reading a model, working out its steps, finding spins, the search that applies the rules above, and
-  the report. So the verdict as a whole, that its history is shortest and free of hidden steps, and
-  that every check ends, are tested and not proved. Besides examples, 3,000 random pairs of models
-  are compared with a separate, plain account of CSP, which tries every history up to the reported
-  length, or up to four events for a design that conforms.
+- Reading a model, refusing its recursion, and working out its steps from the operators. A slip
+  there could still give a wrong verdict.
+- That every check ends, that a reference which can spin is refused, and which hidden events a
+  spin's report names.
+- Matching the two files' events by name, handing the models to the search, the report's words and
+  the exit codes.
 
-Indexes and conversions that the compiler can't show to be safe are checked at run time.
+Besides examples, 9,000 random pairs of models are compared with a separate, plain account of CSP,
+which follows every history. They have up to five events and four parallel parts. It merges
+nested hidings and repeated options, as the checker does, so 3,000 small pairs among them are also
+compared with one that merges nothing, up to the reported length, or up to four events for a design
+that conforms. Another 3,000 random models test that just the three kinds of recursion are refused,
+and that the rest have an end of states.
+
+Checked at run time, where a failure stops the command with no verdict for that design or any later
+one: that the reference can always settle, that a state's steps are worked out before they're read,
+and any index or conversion that the compiler can't show to be safe.
