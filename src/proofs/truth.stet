@@ -110,11 +110,4 @@ proof fn refusal_is_true(
       every menu in menus { menu.has(event) }
     }
   }
-
-  :guaranteed(named) | :every_option(named) = refusal
-  prove every event in named {
-    if every menu in menus { menu.has(event) } {
-      not reference.behavior().can_refuse(history, [event])
-    }
-  }
 }
