@@ -95,3 +95,14 @@ test "a design's report doesn't depend on the designs before it, or on the run" 
     expect run_command("reference.csp first second first").stdout == apart[0] + apart[1] + apart[0]
   })
 }
+
+test "a comment that ends in a lone CR doesn't get the next line's fault approved" with scenarios {
+  with_tool(() => {
+    write_file("steady", "event a R = a -> R")
+    write_file("rogue", "event a, b\nD = a -> D -- usual\r  [] b -> D\n")
+    expect run_command("steady rogue") == CommandResult {
+      exit_code: 2,
+      stderr: "rogue:2:20: a comment has to end with LF or CR LF, not this kind of line break\n",
+    }
+  })
+}
