@@ -71,3 +71,32 @@ test "parentheses can be nested 500 deep" {
   expect parsed("P = {"(".repeat(500)}STOP{")".repeat(500)}") == "STOP"
   expect parsed("P = {"(".repeat(501)}") == "2:506 parentheses are nested more than 500 deep"
 }
+
+// Every line break that Unicode has, and the one that converting a file to CR LF twice leaves.
+const line_breaks: List<Text> = [
+  "\n",
+  "\r\n",
+  "\r\r\n",
+  "\r",
+  "\u{b}",
+  "\u{c}",
+  "\u{85}",
+  "\u{2028}",
+  "\u{2029}",
+]
+
+test "the line after a comment is never dropped" {
+  comment = each("--", "-- usual", "-- für später -- [] c -> P\t", "\n-- one\r\n-- two")
+  line_break = each(line_breaks)
+  outcome = parsed("P = a -> P {comment}{line_break}[] b -> P{each("", "\n", " -- last\r")}")
+  if line_break.ends_with("\n") {
+    expect outcome == "((a -> P) [] (b -> P))"
+  } else {
+    expect outcome.ends_with("a comment has to end with LF or CR LF, not this kind of line break")
+  }
+}
+
+test "a comment can hold any other character" (char: Char) {
+  if line_breaks.has("{char}") { return }
+  expect parsed("P = a -> P -- {char} [] c -> P\n[] b -> P") == "((a -> P) [] (b -> P))"
+}
