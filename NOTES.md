@@ -33,6 +33,9 @@
 - A spin's report names the hidden events in one loop, on a line apart from the history.
 - A design's file that can't be used doesn't stop the others from being checked, and the run exits
   with 2 even if another design has a fault.
-- Only a file's first mistake is reported. A process that's never defined is only noticed once the
-  whole file has been read, and recursion is checked after that.
+- A comment ends with LF, CR LF or the end of the file. If more text follows another kind of line
+  break in it, such as a lone CR, that's a mistake, since editors disagree on where the line ends.
+- Only a file's first mistake is reported. The ends of comments are checked before anything else. A
+  process that's never defined is only noticed once the whole file has been read, and recursion is
+  checked after that.
 - A mistake counts even in a definition that's never used.

@@ -1,8 +1,10 @@
 // Reads a model's text. README.md describes the language.
 import scan
+import unicode
 import ./events { Alphabet, Event }
 import ./syntax { Definition, Node, NodeId, Syntax }
 
+const comment_start = "--"
 const name_start = ascii_set_where(c => c is 'a'..='z' | 'A'..='Z' | '_')
 const name_part = ascii_set_where(c => c is 'a'..='z' | 'A'..='Z' | '0'..='9' | '_' | '.')
 
@@ -28,7 +30,8 @@ type Parser {
 
 // Fails with a scan.ParseError. The events that the model declares are added to `alphabet`.
 pub fn parse(text: Str, edit alphabet: Alphabet) -> Syntax {
-  var parser = Parser { input: scan.new(text, scan.Comments { line: "--" }) }
+  check_comments(text)
+  var parser = Parser { input: scan.new(text, scan.Comments { line: comment_start }) }
   while parser.input.skip_to_token() is not none {
     parser.declaration(edit alphabet) catch TooDeep {} {
       fail parser.input.error("parentheses are nested more than {max_nesting} deep")
@@ -43,6 +46,28 @@ pub fn parse(text: Str, edit alphabet: Alphabet) -> Syntax {
 
   if parser.definitions.is_empty() { fail parser.input.error("the file defines no process") }
   Syntax { nodes: parser.nodes, definitions: parser.definitions }
+}
+
+// The scanner only ends a comment at LF. Editors disagree about the other line breaks, so what
+// follows one may have been meant as part of the model, and either guess could give a wrong
+// verdict.
+fn check_comments(text: Str) {
+  var input = scan.new(text)
+  while not input.is_at_end() {
+    _ = input.eat_until_text(comment_start)
+    _ = input.eat_chars_while(c => not is_line_break(c))
+    line_end = input.offset()
+    if not unicode.trim(input.eat_until('\n')).is_empty() {
+      fail input.error_at(
+        line_end,
+        "a comment has to end with LF or CR LF, not this kind of line break",
+      )
+    }
+  }
+}
+
+fn is_line_break(c: Char) -> Bool {
+  c is '\n' | '\r' | '\u{b}' | '\u{c}' | '\u{85}' | '\u{2028}' | '\u{2029}'
 }
 
 fn Parser.declaration(edit self, edit alphabet: Alphabet) {
