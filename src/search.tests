@@ -1,3 +1,4 @@
+import tasks
 import ./events { Alphabet }
 import ./model { Model }
 
@@ -76,4 +77,12 @@ test "among equally short histories, a spin comes first and a refusal last" {
 
 test "an early fault is found in a design with far too many states to explore" {
   expect verdict("R = a -> R", "D = Q{" ||| Q".repeat(80)} Q = a -> b -> Q") == "<a> does b"
+}
+
+test "a spin at the start is found in a design with 24 hidden heartbeats" {
+  design = `D = a -> STOP` + " ||| Beat".repeat(24) + ` \ {c, h} Beat = c -> h -> Beat`
+  expect tasks.isolated(
+    limits: tasks.Limits { memory: 1 << 26 },
+    () => verdict("R = a -> R", design),
+  ) == "<> spins"
 }
