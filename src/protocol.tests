@@ -1,3 +1,4 @@
+import random { Rng }
 import tasks
 
 test "events are matched by name, whatever order they're declared in" {
@@ -30,5 +31,40 @@ test "a damaged design gets a verdict or a message" (position: u16, new_byte: u8
   if new_byte is some(byte) { damaged[at] = byte } else { damaged.truncate(at) }
   tasks.isolated(limits: tasks.Limits { cpu: :total(5s), memory: 1 << 28 }, () => {
     _ = protocol.check(damaged.utf8_lossy()) catch _ {}
+  })
+}
+
+// Ways for a part to stay busy with hidden steps. # stands for the part's number.
+const busy_parts: List<Text> = [
+  "send# -> wait# -> Part#",
+  "send# -> (STOP |~| wait# -> Part#)",
+  "send# -> (a -> Part# [] wait# -> Part#)",
+  "send# -> wait# -> Part# |~| wait# -> send# -> Part#",
+  "STOP |~| (a -> STOP |~| Part#)",
+]
+
+// After `length` events, hidden steps can lead it to a billion states or more.
+fn random_busy_model(edit rng: Rng, length: Int) -> Text {
+  numbers = List.filled_by(30 + rng.below(20), at => "{at}")
+  unseen = numbers.map(it => "send{it}, wait{it}").join(", ")
+  parts =
+    numbers.map(it => "Part{it}").join(if rng.below(2) == 0 { " ||| " } else { ` [| {a} |] ` })
+  var text = "event a, {unseen}\nP = {"a -> ".repeat(length)}({parts}) \\ \{{unseen}}\n"
+  for number in numbers {
+    text.add("Part# = {busy_parts[rng.below(busy_parts.size)]}\n".replace("#", number))
+  }
+
+  text
+}
+
+test "many busy parts are reported without going through all of their states" {
+  var rng = random.new(each(0..50))
+  length = rng.below(4)
+  text = random_busy_model(edit rng, length)
+  tasks.isolated(limits: tasks.Limits { memory: 1 << 26 }, () => {
+    expect Protocol.read("event a R = a -> R").check(text)?.counterexample is some(found)
+      and found.fault is :spins(_)
+      and found.history.size == length
+    expect Protocol.read(text) fails SpinningReference { .. }
   })
 }
