@@ -56,8 +56,9 @@ So that every check ends, three kinds of recursion are refused:
     P = a -> STOP [] (b -> P \ {b})    it loops through hiding that's an option of [], so hide outside
 
 Parentheses can be nested 500 deep. Otherwise only time and memory limit a model: a design with 4.8
-million states took about 30 seconds and 2.6 GB. The reference is always explored whole, but a design
-only as far as its first fault.
+million states took about 30 seconds and 2.6 GB. The reference is explored whole. A design is only
+explored through the histories that are no longer than its fault's, with all their hidden steps, and
+no further once a spin is found.
 
 ## What's proved, and what's tested
 

@@ -52,9 +52,9 @@ pub fn find_counterexample(reference: Reference, edit design: Machine) -> Counte
 
     // A pair that hidden steps lead to has to join this round before an event can claim it for the
     // next one.
-    search.follow_hidden_steps(edit design, start)
+    spin = search.follow_hidden_steps(edit design, start)
     end = search.pairs.count()
-    found = search.check_round(edit design, start, end)
+    found = spin else search.check_round(design, start, end)
     if found is not none {
       proof nothing_is_missed(search, design, found)
       return found
@@ -67,20 +67,16 @@ pub fn find_counterexample(reference: Reference, edit design: Machine) -> Counte
   none
 }
 
-// Checks the pairs from `start` to `end`, and adds the first pairs of the next round.
-fn Search.check_round(edit self, edit design: Machine, start: Int, end: Int) -> Counterexample? {
-  proved require @is_true_of(design) and @spins.is_right_about(design)
+// Checks the pairs from `start` to `end`, none of which can spin, and adds the first pairs of the
+// next round.
+fn Search.check_round(edit self, design: Machine, start: Int, end: Int) -> Counterexample? {
+  proved require @is_true_of(design)
   proved require @is_round(start) and start < end and end == @pairs.visits.size
   proved require every at in 0..start { @has_cleared(design, @pairs.visits[at]) }
-  proved require every at in start..end { @has_hidden_steps(design, @pairs.visits[at]) }
-  claim @is_true_of(design)
-    and @reports_truly(design, result)
-    and design.extends(old design)
-    and @extends(old self)
+  proved require every at in start..end { @has_settled(design, @pairs.visits[at]) }
+  claim @is_true_of(design) and @reports_truly(design, result) and @extends(old self)
   claim if result is none {
-    @spins.is_right_about(design)
-      and @is_round(end)
-      and every at in 0..end { @has_cleared(design, @pairs.visits[at]) }
+    @is_round(end) and every at in 0..end { @has_cleared(design, @pairs.visits[at]) }
   }
 
   claim if result is not none {
@@ -89,17 +85,10 @@ fn Search.check_round(edit self, edit design: Machine, start: Int, end: Int) -> 
 
   spec length = @pairs.visits[start].history.length()
   prove every at in start..end { @pairs.visits[at].history.length() == length }
-  spin = @first_spin(edit design, start, end)
-  prove every at in 0..start { @has_cleared(design, @pairs.visits[at]) }
-  prove every at in start..end { @has_hidden_steps(design, @pairs.visits[at]) }
-  if spin is not none { return spin }
-
   forbidden = @follow_events(design, start, end)
   prove every at in 0..start { @has_cleared(design, @pairs.visits[at]) }
   prove every at in start..end {
-    @has_hidden_steps(design, @pairs.visits[at])
-      and settles(design, @pairs.visits[at].pair.state)
-      and @pairs.visits[at].history.length() == length
+    @has_settled(design, @pairs.visits[at]) and @pairs.visits[at].history.length() == length
   }
 
   if forbidden is not none { return forbidden }
@@ -107,27 +96,45 @@ fn Search.check_round(edit self, edit design: Machine, start: Int, end: Int) -> 
   @first_refusal(design, start, end)
 }
 
-fn Search.follow_hidden_steps(edit self, edit design: Machine, start: Int) {
-  proved require @is_true_of(design) and @is_round(start)
+// Adds the rest of the round, unless it meets a spin. No other fault could be reported in place of
+// that, and busy parts multiply each other's states, so it stops there.
+fn Search.follow_hidden_steps(edit self, edit design: Machine, start: Int) -> Counterexample? {
+  proved require @is_true_of(design) and @is_round(start) and @spins.is_right_about(design)
   claim @is_true_of(design)
     and @is_round(start)
+    and @reports_truly(design, result)
     and design.extends(old design)
     and @extends(old self)
-  claim every at in start..@pairs.visits.size { @has_hidden_steps(design, @pairs.visits[at]) }
+  claim if result is none {
+    @spins.is_right_about(design)
+      and every at in start..@pairs.visits.size { @has_settled(design, @pairs.visits[at]) }
+  }
+
+  claim if result is some(found) {
+    found.fault is :spins(_) and @is_among(found, start, @pairs.visits.size)
+  }
 
   var at = start
   while at < @pairs.count() {
     invariant @is_true_of(design)
       and @is_round(start)
+      and @spins.is_right_about(design)
       and design.extends(old design)
       and @extends(old self)
     invariant start <= at <= @pairs.visits.size
-    invariant every done in start..at { @has_hidden_steps(design, @pairs.visits[done]) }
+    invariant every done in start..at { @has_settled(design, @pairs.visits[done]) }
 
-    design.expand(@pairs.at(at).state)
+    state = @pairs.at(at).state
+    if @spins.find(edit design, state) is some(repeated) {
+      return @counterexample(at, :spins(repeated))
+    }
+
+    design.expand(state)
     @add_hidden_targets(design, at)
     at += 1
   }
+
+  none
 }
 
 fn Search.add_hidden_targets(edit self, design: Machine, source: Int) {
@@ -148,26 +155,6 @@ fn Search.add_hidden_targets(edit self, design: Machine, source: Int) {
       @pairs.add_hidden(source, Pair { state: move.target, view })
     }
   }
-}
-
-fn Search.first_spin(edit self, edit design: Machine, start: Int, end: Int) -> Counterexample? {
-  proved require @is_true_of(design) and @spins.is_right_about(design)
-  proved require 0 <= start and end == @pairs.visits.size
-  claim design.extends(old design) and @reports_truly(design, result)
-  claim if result is none {
-    @spins.is_right_about(design)
-      and every at in start..end { settles(design, @pairs.visits[at].pair.state) }
-  }
-
-  claim if result is some(found) { found.fault is :spins(_) and @is_among(found, start, end) }
-
-  for at in start..end {
-    if @spins.find(edit design, @pairs.at(at).state) is some(repeated) {
-      return @counterexample(at, :spins(repeated))
-    }
-  }
-
-  none
 }
 
 // Adds the next round's first pairs, unless it meets a forbidden event.

@@ -38,6 +38,11 @@ spec fn Search.has_hidden_steps(self, design: Machine, visit: Visit) -> Bool {
     and every move in design.moves_from(visit.pair.state) { @has_hidden_step(visit, move) }
 }
 
+// The pair can't spin, and the pairs that its hidden steps lead to have been added.
+spec fn Search.has_settled(self, design: Machine, visit: Visit) -> Bool {
+  settles(design, visit.pair.state) and @has_hidden_steps(design, visit)
+}
+
 spec fn Search.has_event(self, visit: Visit, move: Move) -> Bool {
   move.label is not :visible(event) or any next in @pairs.visits {
     next.pair.state == move.target
@@ -65,8 +70,7 @@ spec fn may_refuse(design: Machine, tracker: Tracker, pair: Pair) -> Bool {
 }
 
 spec fn Search.has_cleared(self, design: Machine, visit: Visit) -> Bool {
-  @has_hidden_steps(design, visit)
-    and settles(design, visit.pair.state)
+  @has_settled(design, visit)
     and @has_events(design, visit)
     and may_refuse(design, @tracker, visit.pair)
 }
@@ -76,8 +80,8 @@ spec fn Search.has_checked(self, design: Machine, visit: Visit, verdict: Counter
   some(found) = verdict else return @has_cleared(design, visit)
   if visit.history.length() < found.history.size { return @has_cleared(design, visit) }
   visit.history.length() > found.history.size
-    or (@has_hidden_steps(design, visit)
-      and (found.fault is :spins(_) or settles(design, visit.pair.state))
+    or found.fault is :spins(_)
+    or (@has_settled(design, visit)
       and (found.fault is not :refuses(_, _) or @has_events(design, visit)))
 }
 
@@ -157,7 +161,9 @@ proof fn nothing_is_missed(search: Search, design: Machine, verdict: Counterexam
       if design.is_part_of(whole) { misses_nothing_at(history, verdict, reference, whole) }
     }
   } by {
-    if verdict is not some(found) or history.length() <= found.history.size {
+    if verdict is not some(found)
+        or history.length() < found.history.size
+        or (history.length() == found.history.size and found.fault is not :spins(_)) {
       prove every run: Run {
         if whole.has_run(run) and run.history() == history {
           any visit in search.pairs.visits { search.stands_for(visit, history, whole.end_of(run)) }
