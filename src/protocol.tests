@@ -68,3 +68,20 @@ test "many busy parts are reported without going through all of their states" {
     expect Protocol.read(text) fails SpinningReference { .. }
   })
 }
+
+// A depot whose bays take turns with one power module, so it has just one state more than it has
+// bays. `bays` defines Bays from Bay0, Bay1 and so on.
+fn depot_conforms(count: Int, bays: Str) -> Bool {
+  numbers = List.filled_by(count, at => at)
+  events = numbers.map(it => "on{it}, off{it}").join(", ")
+  power = "Power = {numbers.map(it => "on{it} -> off{it} -> Power").join(" [] ")}\n"
+  var design = "event {events}\nDepot = Bays [| \{{events}} |] Power\n{power}{bays}\n"
+  for at in numbers { design.add("Bay{at} = on{at} -> off{at} -> Bay{at}\n") }
+  tasks.isolated(limits: tasks.Limits { memory: 1 << 27 }, () => {
+    Protocol.read("event {events}\n{power}").check(design) is none
+  })
+}
+
+test "500 bays that take turns are checked in little memory" {
+  expect depot_conforms(500, "Bays = {List.filled_by(500, at => "Bay{at}").join(" ||| ")}")
+}
