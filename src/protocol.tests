@@ -85,3 +85,17 @@ fn depot_conforms(count: Int, bays: Str) -> Bool {
 test "500 bays that take turns are checked in little memory" {
   expect depot_conforms(500, "Bays = {List.filled_by(500, at => "Bay{at}").join(" ||| ")}")
 }
+
+test "so are they however their ||| are grouped and named" {
+  var rng = random.new(each(0..6))
+  var bays = "Bay0", groups = ""
+  for at in 1..500 {
+    bays = if rng.below(2) == 0 { "{bays} ||| Bay{at}" } else { "Bay{at} ||| ({bays})" }
+    if rng.below(2) == 0 {
+      groups.add("Group{at} = {bays}\n")
+      bays = "Group{at}"
+    }
+  }
+
+  expect depot_conforms(500, "{groups}Bays = {bays}")
+}
