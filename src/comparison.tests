@@ -210,6 +210,26 @@ test "so do those of larger models, with parallel parts anywhere and faults far 
   expect counts.size == 8 and counts.all((_, count) => count >= 10)
 }
 
+// Joins the parts with |||, adding each on either side.
+fn random_row(edit rng: Rng, parts: [Process]) -> Program {
+  var row = Process.stop
+  for part in parts {
+    row = if rng.below(2) == 0 { :parallel(row, [], part) } else { :parallel(part, [], row) }
+  }
+
+  Program { definitions: [row] }
+}
+
+test "regrouping a row of ||| neither loses a part nor repeats one" {
+  count = each(1..9)
+  var rng = random.new(each(0..10))
+  parts = List.filled_by(count, _ => Process.prefix(random_action(edit rng), :stop))
+  whole = random_row(edit rng, parts)
+  expect compare(whole, random_row(edit rng, parts)) == :conforms
+  expect compare(whole, random_row(edit rng, parts[1..]))
+    == :faulty(parts.count(it => it == parts[0]) - 1, :refusal)
+}
+
 test "thousands of hidden states with no loop among them aren't a spin" {
   wide: Process =
     :external(:internal(:stop, :prefix(:a, :stop)), :internal(:stop, :prefix(:b, :stop)))

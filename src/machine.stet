@@ -27,6 +27,7 @@ pub fn Machine.new(model: Model) -> Machine {
       :prefix(event, next) => terms.prefix(event, next)
       :internal(_) => terms.internal(id)
       :external(options) => terms.external(options.map(option => entries[option]))
+      :parallel(left, [], right) => terms.interleave(entries[left], entries[right])
       :parallel(left, together, right) => {
         terms.parallel(entries[left], terms.event_set(together), entries[right])
       }

@@ -19,6 +19,7 @@ pub type Terms {
   terms: Set<Term> = Set(),
   option_lists: Set<List<State>> = Set(),  // each is sorted, with no repeats
   event_sets: Set<List<Event>> = Set(),    // likewise
+  heights: Map<State, Int> = Map(),        // of the trees that `interleave` has made
 }
 
 pub fn Terms.new() -> Terms { Terms {} }
@@ -60,6 +61,36 @@ pub fn Terms.external(edit self, options: [State]) -> State {
 pub fn Terms.parallel(edit self, left: State, together: SetId, right: State) -> State {
   @state(:parallel(left, together, right))
 }
+
+// ||| is associative and commutative, so its parts can be kept in a balanced tree. That matters
+// because a part's step makes a new term at each level above it.
+pub fn Terms.interleave(edit self, left: State, right: State) -> State {
+  (tall, short) = @tallest_first(left, right)
+  var branch = tall, passed = List<State>()
+  while @height(branch) > @height(short) + 1 {
+    :parallel(taller, _, shorter) = @term(branch) else panic("only a parallel term has a height")
+    passed.push(taller)
+    branch = shorter
+  }
+
+  var tree = @side_by_side(branch, short)
+  for other in reverse passed { tree = @side_by_side(other, tree) }
+  tree
+}
+
+fn Terms.side_by_side(edit self, left: State, right: State) -> State {
+  (tall, short) = @tallest_first(left, right)
+  nothing = @event_set([])
+  tree = @parallel(tall, nothing, short)
+  @heights[tree] = @height(tall) + 1
+  tree
+}
+
+fn Terms.tallest_first(self, left: State, right: State) -> (State, State) {
+  if @height(left) < @height(right) { (right, left) } else { (left, right) }
+}
+
+fn Terms.height(self, state: State) -> Int { @heights.get(state) else 0 }
 
 // (P \ A) \ B hides both sets at once.
 pub fn Terms.hide(edit self, inner: State, hidden: SetId) -> State {

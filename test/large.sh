@@ -46,3 +46,11 @@ awk 'BEGIN {
   print "P200000 = a -> P200000"
 }' > deep
 expect_report simple deep 0 conforms
+
+# The same with a shared event, so that they can't be regrouped into a shallow tree.
+{ echo 'event b'; sed 's/|||/[| {b} |]/' deep; } > deep_shared
+expect_report simple deep_shared 0 conforms
+
+# Parts that double at each level, so that even a balanced tree is deep.
+{ echo 'Top = P0 ||| STOP'; sed 's/STOP ||| \(.*\)/\1 ||| \1/' deep; } > doubled
+expect_report simple doubled 0 conforms
