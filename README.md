@@ -79,7 +79,7 @@ Proved:
 - The history has just the visible events of one of the design's runs. Hidden steps aren't in it,
   and don't count toward any history's length.
 - A reported refusal names each event that the reference guarantees and that isn't among those
-  offered.
+  offered. It never asks for an event that the reference forbids.
 - The graph that's made of the reference can do and refuse just what its steps say. The sets of
   states that it could be in are exact, and remembering them never changes them.
 

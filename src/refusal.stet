@@ -33,6 +33,13 @@ pub fn find_refusal(offered: Set<Event>, menus: [List<Event>]) -> Refusal? {
     }
   }
 
+  // It never asks for an event that's on none of the menus.
+  claim if result is some(:every_option(named)) {
+    every event in named {
+      any menu in menus { menu.has(event) }
+    }
+  }
+
   if menus.any(menu => menu.all(event => offered.has(event))) { return none }
 
   guaranteed = menus[0].filter(event => not offered.has(event) and menus.all(it => it.has(event)))

@@ -245,6 +245,10 @@ fn Search.refusal(self, design: Machine, position: Int) -> Counterexample? {
 
   Pair { state, view } = @pairs.at(position)
   offered = try offered_events(design.moves(state))
+  prove every whole: Behavior {
+    if design.is_part_of(whole) { whole.can_offer_only(visit.history, offered.keys()) }
+  }
+
   menus = @tracker.menus(view)
   proof menus_belong_to_states(@tracker.reference, @tracker.states(view), menus)
   refusal = try find_refusal(offered, menus)

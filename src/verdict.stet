@@ -21,7 +21,7 @@ pub spec fn Counterexample.is_true_of(self, reference: Behavior, design: Behavio
     :refuses(offered, refusal) => {
       :guaranteed(missing) | :every_option(missing) = refusal
       design.can_offer_only(history, offered)
-        and (every event in missing { not offered.has(event) })
+        and (every event in missing { not offered.has(event) and reference.can_do(history, event) })
         and not reference.can_refuse(history, missing)
         and (refusal is :every_option(_)
           or every event in missing { not reference.can_refuse(history, [event]) })

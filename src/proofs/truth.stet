@@ -105,6 +105,10 @@ proof fn refusal_is_true(
     not reference.behavior().can_refuse(history, missing)
   }
 
+  claim every menu in menus {
+    every event in menu { reference.behavior().can_do(history, event) }
+  }
+
   claim every event: Event {
     if not reference.behavior().can_refuse(history, [event]) {
       every menu in menus { menu.has(event) }
