@@ -12,6 +12,15 @@
    as a mistake in the input.
 3. **Does a forbidden event count toward the history's length?** We say no. The spec has a history
    "after which" the fault happens, so all three kinds of fault are measured in the same way.
+4. **Should a process that's never used be a mistake?** A file describes its first process. If a
+   vendor writes the parts first and the whole charger last, only the first part is checked, and it
+   may conform where the charger wouldn't. We allow unused processes, with no warning. Refusing them
+   would catch that slip, but would also refuse a file that keeps spare definitions.
+5. **May a design hide one of the reference's own events?** We say yes, as CSP does. So a part that
+   does `power_on` at a forbidden time, and hides it, isn't blamed. If the reference's events can
+   always be seen in the real world, hiding one should be a mistake.
+6. **Should each design have a limit on time and memory?** There's none, so one design that's too
+   large leaves those after it on the command line with no verdict.
 
 ## Rules that must always hold
 

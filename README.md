@@ -22,7 +22,9 @@ Build it with `stet build -o tmp/conform`. Then give it a reference and one or m
       it can repeat forever, unseen: send, timeout
 
 It exits with 0 if every design conforms, 1 if one doesn't, 2 if a file or the command line can't be
-used, and 3 if output was lost.
+used, and 3 if output was lost. If memory runs out, it exits with 102 or the system kills it, and
+the remaining designs get no verdict. Put `--` before files that others have named, since one that's
+called `-h` would print the help and exit with 0.
 
 ## Writing a model
 
@@ -58,7 +60,9 @@ So that every check ends, three kinds of recursion are refused:
 Parentheses can be nested 500 deep. Otherwise only time and memory limit a model: a design with 4.8
 million states took about 30 seconds and 2.6 GB. The reference is explored whole. A design is only
 explored through the histories that are no longer than its fault's, with all their hidden steps, and
-no further once a spin is found.
+no further once a spin is found. Three shapes cost far more than their size suggests: hundreds of
+parts in one row of `[| set |]`, which parentheses can split up; a choice among tens of thousands of
+options; and a `[]` with more than a dozen options that each begin with a hidden step.
 
 ## What's proved, and what's tested
 
