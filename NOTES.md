@@ -2,25 +2,13 @@
 
 ## Open questions about the spec
 
-1. **May a design refuse everything when the reference chooses between events?** If the reference
-   picks `start` or `decline` by itself, it guarantees neither, but it always accepts one of them.
-   The spec speaks of "an event that the reference guarantees", and also of "refusals to respond".
-   We take the stricter reading, which is that of CSP's failures-divergences refinement: the design
-   may keep either option, but it may not drop both.
-2. **What if the reference itself can spin?** In CSP, every design conforms from that point on. That
-   would approve a faulty charger because of a slip in the reference, so such a reference is refused
-   as a mistake in the input.
-3. **Does a forbidden event count toward the history's length?** We say no. The spec has a history
-   "after which" the fault happens, so all three kinds of fault are measured in the same way.
-4. **Should a process that's never used be a mistake?** A file describes its first process. If a
+1. **Should a process that's never used be a mistake?** A file describes its first process. If a
    vendor writes the parts first and the whole charger last, only the first part is checked, and it
    may conform where the charger wouldn't. We allow unused processes, with no warning. Refusing them
    would catch that slip, but would also refuse a file that keeps spare definitions.
-5. **May a design hide one of the reference's own events?** We say yes, as CSP does. So a part that
+2. **May a design hide one of the reference's own events?** We say yes, as CSP does. So a part that
    does `power_on` at a forbidden time, and hides it, isn't blamed. If the reference's events can
    always be seen in the real world, hiding one should be a mistake.
-6. **Should each design have a limit on time and memory?** There's none, so one design that's too
-   large leaves those after it on the command line with no verdict.
 
 ## Rules that must always hold
 
@@ -34,6 +22,12 @@
 
 ## Other rules
 
+- Where the reference chooses among options by itself, a design may keep any of them, but it may not
+  drop them all.
+- A reference that can spin is refused, since in CSP every design would conform from that point on.
+- A forbidden event doesn't count toward the history's length.
+- A design has no limit of its own on time or memory, so one that's too large leaves those after it
+  on the command line with no verdict.
 - Of the faults with a shortest history, a spin is reported first, then a forbidden event, and then
   a refusal. Other ties are broken arbitrarily, but the same files always give the same report.
 - A loop of hidden steps is a spin even if it has a way out, since nothing makes the charger take it.
