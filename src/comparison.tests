@@ -184,30 +184,45 @@ fn case_of(verdict: Verdict, late: Int) -> Text {
   }
 }
 
+// Counts the pairs that reached a verdict, and the models among them that do a hidden event.
+data Coverage { verdicts: Int = 0, hiding_references: Int = 0, hiding_designs: Int = 0 }
+
+fn Coverage.add(edit self, reference: Program, design: Program, verdict: Verdict) {
+  if verdict is not :conforms | :faulty(_, _) { return }
+  @verdicts += 1
+  if Chart.of(reference).has_unseen_action() { @hiding_references += 1 }
+  if Chart.of(design).has_unseen_action() { @hiding_designs += 1 }
+}
+
 test "verdicts, histories and evidence agree with the plain account" {
   set_time_limit(120s)
-  var counts = Map<Text, Int>()
+  var counts = Map<Text, Int>(), coverage = Coverage {}
   for seed in 0..3000 {
     (reference, design) = random_pair(seed)
     verdict = compare(reference, design)
     compare_without_laws(reference, design, verdict)
     counts.increment(case_of(verdict, late: 2))
+    coverage.add(reference, design, verdict)
   }
 
   // Each of the nine cases has to come up often, or the comparison would show little.
   expect counts.size == 9 and counts.all((_, count) => count >= 10)
+  expect coverage == Coverage { verdicts: 1631, hiding_references: 713, hiding_designs: 794 }
 }
 
 test "so do those of larger models, with parallel parts anywhere and faults far from the start" {
   set_time_limit(120s)
-  var counts = Map<Text, Int>()
+  var counts = Map<Text, Int>(), coverage = Coverage {}
   for seed in 0..6000 {
     (reference, design) = random_large_pair(seed)
-    counts.increment(case_of(compare(reference, design), late: horizon + 1))
+    verdict = compare(reference, design)
+    counts.increment(case_of(verdict, late: horizon + 1))
+    coverage.add(reference, design, verdict)
   }
 
   counts.swap_remove("unusable recursion")  // These models seldom have any.
   expect counts.size == 8 and counts.all((_, count) => count >= 10)
+  expect coverage == Coverage { verdicts: 5189, hiding_references: 902, hiding_designs: 2312 }
 }
 
 // Joins the parts with |||, adding each on either side.

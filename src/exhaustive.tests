@@ -48,6 +48,11 @@ pub fn Chart.of(program: Program) -> Chart {
   Chart { edges }
 }
 
+// Whether some run does an action that's hidden.
+pub fn Chart.has_unseen_action(self) -> Bool {
+  @edges.any(edges => edges.any(edge => edge.unseen is not none))
+}
+
 fn Chart.targets(self, state: Int, action: Action?) -> List<Int> {
   @edges[state].filter(edge => edge.action == action).map(edge => edge.target)
 }
