@@ -106,3 +106,26 @@ test "a comment that ends in a lone CR doesn't get the next line's fault approve
     }
   })
 }
+
+// Writes a model that declares a charger's events on its first line.
+fn write_charger(file: Str, lines: [Str]) {
+  write_file(file, "event plug, power_on, unplug\n{lines.join("\n")}\n")
+}
+
+const idle = "Idle = plug -> power_on -> unplug -> Idle"
+const panel = "Panel = plug -> power_on -> unplug -> Panel"
+const self_test = "SelfTest = power_on -> STOP"
+
+test "a charger whose parts come first isn't approved on its first part alone" with scenarios {
+  with_tool(() => {
+    write_charger("ref.csp", [idle])
+    write_charger("parts.csp", [panel, self_test, "Charger = Panel ||| SelfTest"])
+    write_charger("whole.csp", ["Charger = Panel ||| SelfTest", panel, self_test])
+    expect run_command("ref.csp parts.csp whole.csp") == CommandResult {
+      exit_code: 2,
+      stdout: "whole.csp: can do something forbidden\n  after: (no events)\n"
+        + "  it can do: power_on\n  the reference allows only: plug\n",
+      stderr: "parts.csp:3:1: SelfTest is never used by Panel, the file's first process\n",
+    }
+  })
+}
