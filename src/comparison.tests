@@ -10,7 +10,7 @@ import ./machine { Machine }
 import ./model { Model }
 import ./plain { Action, Kind, Process, Program, action_sets, first_fault }
 import ./protocol { Finding, Protocol, SpinningReference }
-import ./recursion { true_complaints }
+import ./recursion { true_complaints, unused_definitions }
 import ./reference { Reference }
 
 // Without laws, the plain account tries every history up to this length, or up to a reported one.
@@ -292,4 +292,39 @@ test "just the three kinds of recursion are refused, and any other model has an 
   }
 
   expect counts.size == 4 and counts.all((_, count) => count >= 100)
+}
+
+test "a model whose recursion is allowed is refused just for its earliest unused process" {
+  protocol = Protocol.read("R = STOP")
+  var counts = Map<List<Int>, Int>()
+  for seed in 0..3000 {
+    var rng = random.new(seed)
+    program = Program { definitions: List.filled_by(loop_count, _ => random_tangle(edit rng, 2)) }
+    if not true_complaints(program).is_empty() { continue }
+    unused = unused_definitions(program)
+    expected =
+      unused.first().map(at => "{at + 2}:1: P{at} is never used by P0, the file's first process")
+    expect design_mistake(protocol, program.source()) == expected
+    expect reference_mistake(program.source()) == expected
+    counts.increment(unused)
+  }
+
+  expect counts.size == 4 and counts.all((_, count) => count >= 50)
+}
+
+fn design_mistake(protocol: Protocol, text: Str) -> Text? {
+  _ = protocol.check(text) catch mistake { return located(mistake) }
+  none
+}
+
+fn reference_mistake(text: Str) -> Text? {
+  _ = Protocol.read(text) catch e {
+    if e is scan.ParseError(mistake) { return located(mistake) }
+  }
+
+  none
+}
+
+fn located(mistake: scan.ParseError) -> Text {
+  "{mistake.line}:{mistake.column}: {mistake.message}"
 }

@@ -19,6 +19,16 @@ table Recursion  | message: Str {
 
 // Fails with a scan.ParseError. The events that the model declares are added to `alphabet`.
 pub fn Model.read(text: Str, edit alphabet: Alphabet) -> Model {
+  // A model leaves out none of the processes that its file defines.
+  claim if succeeds {
+    any parser.parse(source, _) returned parsed {
+      source == text
+        and result.nodes == parsed.nodes
+        and result.start == parsed.definitions[0].node
+        and every definition in parsed.definitions { parsed.is_used(definition.node) }
+    }
+  }
+
   syntax = parser.parse(text, edit alphabet)
   starts = Graph.of(syntax.nodes, (edges, node) => edges.add_all(started_with(node)))
   order = starts.reverse_toposort() catch cycle {

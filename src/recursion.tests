@@ -1,5 +1,5 @@
-// README.md's three kinds of refused recursion, worked out on plain process trees. It shares no
-// code with model.stet.
+// README.md's three kinds of refused recursion, and its unused processes, worked out on plain
+// process trees. It shares no code with model.stet.
 import graph
 import ./plain { Process, Program }
 
@@ -33,6 +33,14 @@ pub fn true_complaints(program: Program) -> List<Text> {
   }
 
   complaints
+}
+
+// Returns the positions of the definitions that the first one never uses, in order.
+pub fn unused_definitions(program: Program) -> List<Int> {
+  used = below(program, :call(0), _ => true)
+  List
+    .filled_by(program.definitions.size, at => at)
+    .filter(at => at > 0 and not used.has(:call(at)))
 }
 
 // Returns the operands of `top`, and theirs in turn, looking only inside those that are open.

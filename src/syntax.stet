@@ -18,3 +18,29 @@ pub data Definition { name: Text, node: NodeId, offset: Size }
 
 // The first definition is the process that the file describes.
 pub data Syntax { nodes: List<Node>, definitions: List<Definition> } where definitions.size > 0
+
+// Whether the first definition leads to the node, by any chain of operands and names. That's so if
+// there's no way to fence the first definition in and leave the node outside.
+pub spec fn Syntax.is_used(self, node: NodeId) -> Bool {
+  every inside: Set<Int> {
+    if @is_fenced_in(inside) { inside.has(node) }
+  }
+}
+
+// Whether these nodes include the first definition, and all of their own operands.
+pub spec fn Syntax.is_fenced_in(self, inside: Set<Int>) -> Bool {
+  inside.has(@definitions[0].node) and every id, node in @nodes {
+    every other: NodeId {
+      if inside.has(id) and node.has_operand(other) { inside.has(other) }
+    }
+  }
+}
+
+pub spec fn Node.has_operand(self, other: Int) -> Bool {
+  match self {
+    :stop => false
+    :named(inner) | :prefix(_, inner) | :hide(inner, _) => other == inner
+    :external(options) | :internal(options) => any option in options { other == option }
+    :parallel(left, _, right) => other == left or other == right
+  }
+}
