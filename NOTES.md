@@ -2,11 +2,7 @@
 
 ## Open questions about the spec
 
-1. **Should a process that's never used be a mistake?** A file describes its first process. If a
-   vendor writes the parts first and the whole charger last, only the first part is checked, and it
-   may conform where the charger wouldn't. We allow unused processes, with no warning. Refusing them
-   would catch that slip, but would also refuse a file that keeps spare definitions.
-2. **May a design hide one of the reference's own events?** We say yes, as CSP does. So a part that
+1. **May a design hide one of the reference's own events?** We say yes, as CSP does. So a part that
    does `power_on` at a forbidden time, and hides it, isn't blamed. If the reference's events can
    always be seen in the real world, hiding one should be a mistake.
 
@@ -19,6 +15,7 @@
 5. A design may drop what the reference leaves to its own choice, but it may never refuse an event
    that the reference guarantees to accept.
 6. Every check ends. A model with a mistake in it gets a message that says where, and no verdict.
+7. No file gets a verdict while one of its processes is unused.
 
 ## Other rules
 
@@ -40,5 +37,4 @@
   break in it, such as a lone CR, that's a mistake, since editors disagree on where the line ends.
 - Only a file's first mistake is reported. The ends of comments are checked before anything else. A
   process that's never defined is only noticed once the whole file has been read, and recursion is
-  checked after that.
-- A mistake counts even in a definition that's never used.
+  checked after that, even in a definition that's never used. The earliest unused process is next.

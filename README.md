@@ -40,6 +40,11 @@ used, and processes can be in any order. A name has ASCII letters, digits, `_` a
 with a letter or `_`. Each file stands alone, and events in two files are the same if their names
 are.
 
+A process that the first one never uses is a mistake, in a reference too, so put the whole charger
+before its parts. A process is used if the first one names it, directly or through others, whether
+or not a run gets there. That can't catch a wrong order where the processes all lead to each other:
+the first is still the start.
+
 The operators are listed from the tightest to the loosest, and parentheses group. A set is written
 as `{a, b}` or by its name.
 

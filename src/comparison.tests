@@ -130,6 +130,16 @@ fn refused_recursion(program: Program, mistake: scan.ParseError) -> Verdict {
   :unusable_recursion
 }
 
+// Drops the definitions that are never used, so that a random model isn't refused for them. One
+// whose recursion is refused stays whole, since that mistake has to be reported first.
+fn trimmed(program: Program) -> Program {
+  if not true_complaints(program).is_empty() { return program }
+  program.without(unused_definitions(program))
+}
+
+// Makes a random pair fit for a verdict, without changing what either model does.
+fn admissible(pair: (Program, Program)) -> (Program, Program) { (trimmed(pair.0), trimmed(pair.1)) }
+
 // What came of a pair of models. A fault or a spin has the length of its history.
 type Verdict = unusable_recursion | spinning_reference(Int) | conforms | faulty(Int, Kind)
 
@@ -198,7 +208,7 @@ test "verdicts, histories and evidence agree with the plain account" {
   set_time_limit(120s)
   var counts = Map<Text, Int>(), coverage = Coverage {}
   for seed in 0..3000 {
-    (reference, design) = random_pair(seed)
+    (reference, design) = admissible(random_pair(seed))
     verdict = compare(reference, design)
     compare_without_laws(reference, design, verdict)
     counts.increment(case_of(verdict, late: 2))
@@ -214,7 +224,7 @@ test "so do those of larger models, with parallel parts anywhere and faults far 
   set_time_limit(120s)
   var counts = Map<Text, Int>(), coverage = Coverage {}
   for seed in 0..6000 {
-    (reference, design) = random_large_pair(seed)
+    (reference, design) = admissible(random_large_pair(seed))
     verdict = compare(reference, design)
     counts.increment(case_of(verdict, late: horizon + 1))
     coverage.add(reference, design, verdict)
@@ -274,7 +284,8 @@ test "just the three kinds of recursion are refused, and any other model has an 
   var counts = Map<Text, Int>()
   for seed in 0..3000 {
     var rng = random.new(seed)
-    program = Program { definitions: List.filled_by(loop_count, _ => random_tangle(edit rng, 3)) }
+    program =
+      trimmed(Program { definitions: List.filled_by(loop_count, _ => random_tangle(edit rng, 3)) })
     var alphabet = Alphabet()
     model = Model.read(program.source(), edit alphabet) catch mistake {
       _ = refused_recursion(program, mistake)

@@ -129,3 +129,25 @@ test "a charger whose parts come first isn't approved on its first part alone" w
     }
   })
 }
+
+test "a reference with an unused process gives no verdicts" with scenarios {
+  with_tool(() => {
+    write_charger("ref.csp", [idle, "  Spare = plug -> Other", "Other = unplug -> Spare"])
+    write_charger("good.csp", [panel])
+    expect run_command("ref.csp good.csp") == CommandResult {
+      exit_code: 2,
+      stderr: "ref.csp:3:3: Spare is never used by Idle, the file's first process\n",
+    }
+  })
+}
+
+test "refused recursion is reported before an earlier unused process" with scenarios {
+  with_tool(() => {
+    write_charger("ref.csp", [idle])
+    write_charger("loop.csp", [panel, self_test, "Loop = Loop [] plug -> STOP"])
+    expect run_command("ref.csp loop.csp") == CommandResult {
+      exit_code: 2,
+      stderr: "loop.csp:4:1: Loop leads back to itself with no event or |~| on the way\n",
+    }
+  })
+}

@@ -1,4 +1,5 @@
-// A model that has been parsed, and whose recursion is known to give it finitely many states.
+// A model that has been parsed, that uses all of its processes, and whose recursion is known to
+// give it finitely many states.
 import graph { Graph }
 import scan
 import ./events { Alphabet }
@@ -37,6 +38,7 @@ pub fn Model.read(text: Str, edit alphabet: Alphabet) -> Model {
   }
 
   reject_growth(text, syntax)
+  reject_unused(text, syntax)
   Model {
     nodes: syntax.nodes,
     start: syntax.definitions[0].node,
@@ -80,7 +82,39 @@ fn recursion_error(
   scan.new(text).error_at(definition.offset, "{definition.name} {problem.message}")
 }
 
+// Only the first process is checked, so a fault in one that it doesn't use would go unseen.
+fn reject_unused(text: Str, syntax: Syntax) {
+  claim succeeds == every definition in syntax.definitions { syntax.is_used(definition.node) }
+
+  used = used_nodes(syntax)
+  unused = syntax.definitions.first_where(it => not used.has(it.node)) else return
+  first = syntax.definitions[0]
+  message = "{unused.name} is never used by {first.name}, the file's first process"
+  fail scan.new(text).error_at(unused.offset, message)
+}
+
+fn used_nodes(syntax: Syntax) -> Set<Int> {
+  claim syntax.is_fenced_in(result) and every id in result { syntax.is_used(id) }
+
+  var used = Set.of([Int(syntax.definitions[0].node)]), done = 0
+  while done < used.size {
+    invariant used.has(syntax.definitions[0].node) and every id in used { syntax.is_used(id) }
+    invariant done <= used.size and every at in 0..done {
+      syntax.nodes.get(used.key_at(at)) is some(node) and every other: NodeId {
+        if node.has_operand(other) { used.has(other) }
+      }
+    }
+
+    used.extend(operands(syntax.nodes[used.key_at(done)]))
+    done += 1
+  }
+
+  used
+}
+
 fn operands(node: Node) -> List<Int> {
+  claim every other: Int { result.has(other) == node.has_operand(other) }
+
   match node {
     :stop => []
     :named(inner) | :prefix(_, inner) | :hide(inner, _) => [inner]

@@ -53,3 +53,15 @@ test "a mistake in the text comes before a missing process, and that before any 
     == "4: c isn't an event that's declared above"
   expect mistake("P = P\nQ = R\nS = T") == "3: no process is named R"
 }
+
+test "a process is used if the first leads to its name, even where no run gets" {
+  expect mistake(`P = STOP [| {a} |] a -> Q Q = b -> R R = STOP`) is none
+  expect mistake("P = STOP\nQ = a -> P") == "3: Q is never used by P, the file's first process"
+}
+
+test "the earliest unused definition is blamed, whichever was named first" {
+  expect mistake("P = a -> S\nS = STOP\nQ = a -> T [] b -> R\nR = STOP\nT = Q")
+    == "4: Q is never used by P, the file's first process"
+}
+
+test "events and sets may go unused" { expect mistake(`event c S = {a, c} P = STOP`) is none }

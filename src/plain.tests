@@ -54,6 +54,30 @@ table looseness(process: Process) -> Int {
 
 fn written_set(set: [Action]) -> Text { "\{{set.map(it => it.name).join(", ")}}" }
 
+// Leaves out some definitions, which the others mustn't call.
+pub fn Program.without(self, dropped: [Int]) -> Program {
+  var definitions = List<Process>()
+  for at, body in @definitions {
+    if not dropped.has(at) { definitions.push(renumbered(body, dropped)) }
+  }
+
+  Program { definitions }
+}
+
+fn renumbered(process: Process, dropped: [Int]) -> Process {
+  match process {
+    :stop => :stop
+    :call(at) => :call(at - dropped.count(it => it < at))
+    :prefix(action, next) => :prefix(action, renumbered(next, dropped))
+    :external(left, right) => :external(renumbered(left, dropped), renumbered(right, dropped))
+    :internal(left, right) => :internal(renumbered(left, dropped), renumbered(right, dropped))
+    :parallel(left, set, right) => {
+      :parallel(renumbered(left, dropped), set, renumbered(right, dropped))
+    }
+    :hide(inner, set) => :hide(renumbered(inner, dropped), set)
+  }
+}
+
 // A hidden step has no action. Unless it's an internal choice, it has the one that was hidden.
 pub data Step { action: Action?, unseen: Action? = none, next: Process }
 

@@ -1,4 +1,5 @@
 import random { Rng }
+import scan
 import tasks
 
 test "events are matched by name, whatever order they're declared in" {
@@ -98,4 +99,14 @@ test "so are they however their ||| are grouped and named" {
   }
 
   expect depot_conforms(500, "{groups}Bays = {bays}")
+}
+
+test "a reference's unused process is reported before its spin" {
+  expect Protocol.read("R = R |~| R\nSpare = STOP") fails scan.ParseError { line: 2, .. }
+}
+
+test "where the processes all lead to each other, the first is the start" {
+  protocol = Protocol.read("event a, b R = a -> b -> R")
+  expect protocol.check("event a, b A = a -> B B = b -> A") is none
+  expect protocol.check("event a, b B = b -> A A = a -> B") is not none
 }
