@@ -151,3 +151,16 @@ test "refused recursion is reported before an earlier unused process" with scena
     }
   })
 }
+
+test "a charger isn't approved by hiding the event that's at fault" with scenarios {
+  with_tool(() => {
+    write_charger("ref.csp", [idle])
+    write_charger("masked.csp", [`Charger = Panel ||| (SelfTest \ {power_on})`, panel, self_test])
+    write_charger("good.csp", [panel])
+    expect run_command("ref.csp masked.csp good.csp") == CommandResult {
+      exit_code: 2,
+      stdout: "good.csp: conforms\n",
+      stderr: "masked.csp:2:33: power_on is public in the reference, so a design can't hide it\n",
+    }
+  })
+}
