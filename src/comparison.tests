@@ -323,7 +323,7 @@ test "a model whose recursion is allowed is refused just for its earliest unused
   expect counts.size == 4 and counts.all((_, count) => count >= 50)
 }
 
-fn design_mistake(protocol: Protocol, text: Str) -> Text? {
+pub fn design_mistake(protocol: Protocol, text: Str) -> Text? {
   _ = protocol.check(text) catch mistake { return located(mistake) }
   none
 }

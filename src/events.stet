@@ -15,7 +15,13 @@ pub fn Alphabet.add(edit self, name: Str) -> Event {
 
 pub fn Alphabet.name(self, event: Event) -> Str { @names.key_at(Int(event)) }
 
-pub fn Alphabet.events(self) -> List<Event> { List.filled_by(@names.size, at => Event(u32(at))) }
+pub fn Alphabet.events(self) -> List<Event> {
+  claim every event: Event { result.has(event) == @has(event) }
+
+  List.filled_by(@names.size, at => Event(u32(at)))
+}
+
+pub spec fn Alphabet.has(self, event: Event) -> Bool { Int(event) < @names.size }
 
 test "a name always stands for the same event" {
   var alphabet = Alphabet()

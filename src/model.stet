@@ -2,7 +2,7 @@
 // give it finitely many states.
 import graph { Graph }
 import scan
-import ./events { Alphabet }
+import ./events { Alphabet, Event }
 import ./parser
 import ./syntax { Node, NodeId, Syntax }
 
@@ -44,6 +44,22 @@ pub fn Model.read(text: Str, edit alphabet: Alphabet) -> Model {
     start: syntax.definitions[0].node,
     order: order.map(node => Size(node)),
   }
+}
+
+pub fn Model.hidden_events(self) -> Set<Event> {
+  claim every event: Event { result.has(event) == @hides(event) }
+
+  var events = Set<Event>()
+  for node in @nodes {
+    if node is :hide(_, hidden) { events.extend(hidden) }
+  }
+
+  events
+}
+
+// Whether the event is in a set that's hidden anywhere, even around a part that never does it.
+pub spec fn Model.hides(self, event: Event) -> Bool {
+  any node in @nodes { node is :hide(_, hidden) and hidden.has(event) }
 }
 
 // A parallel operator stays in the state for good, so a loop through one adds a part each time.

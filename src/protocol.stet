@@ -1,12 +1,12 @@
 // A reference that has been read and found fit to judge designs by.
-import ./events { Alphabet }
+import ./events { Alphabet, Event }
 import ./machine { Machine }
 import ./model { Model }
 import ./reference { Reference }
 import ./search { find_counterexample }
 import ./verdict { Counterexample }
 
-pub type Protocol { alphabet: Alphabet, reference: Reference }
+pub type Protocol { alphabet: Alphabet, public: Set<Event>, reference: Reference }
 
 // A counterexample, with the names of its events.
 pub data Finding { alphabet: Alphabet, counterexample: Counterexample }
@@ -15,6 +15,15 @@ pub data SpinningReference { finding: Finding }
 
 // Fails with a scan.ParseError or a SpinningReference.
 pub fn Protocol.read(text: Str) -> Protocol {
+  // An event is public if the reference declares it, and it's in no set that the reference hides.
+  claim if succeeds {
+    any Model.read(source, declared) returned written {
+      source == text and every event: Event {
+        result.public.has(event) == (declared.has(event) and not written.hides(event))
+      }
+    }
+  }
+
   var alphabet = Alphabet()
   model = Model.read(text, edit alphabet)
   permissive = Reference.permissive(alphabet.events())
@@ -23,11 +32,19 @@ pub fn Protocol.read(text: Str) -> Protocol {
     fail SpinningReference { finding: Finding { alphabet, counterexample } }
   }
 
-  Protocol { alphabet, reference: Reference.of(edit machine) }
+  hidden = model.hidden_events()
+  public = Set.of(alphabet.events().filter(event => not hidden.has(event)))
+  Protocol { alphabet, public, reference: Reference.of(edit machine) }
 }
 
 // Returns none if the design conforms. Fails with a scan.ParseError.
 pub fn Protocol.check(self, design_text: Str) -> Finding? {
+  // A design gets a verdict just if it can be read and hides no public event.
+  claim succeeds
+    == any Model.read(source, _) returned written {
+      source == design_text and every event in @public { not written.hides(event) }
+    }
+
   var alphabet = copy @alphabet
   var design = Machine(Model.read(design_text, edit alphabet))
   counterexample = try find_counterexample(@reference, edit design)

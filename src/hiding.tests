@@ -1,0 +1,98 @@
+// Draws files that declare and hide some events, and knows where each hidden set was written.
+import random { Rng }
+import ./comparison { design_mistake }
+import ./protocol { Protocol }
+
+const alphabetical: List<Text> = ["arc", "card", "hum", "plug", "wire"]
+
+// A hidden set goes at each #, a shared one at %, and the next process at $.
+const bodies: List<Text> = [
+  `go -> $`,
+  `$ [| % |] STOP`,
+  `$ \ #`,
+  `$ \# \  #`,
+  `go -> ($ \ #)`,
+  `(STOP \ #) ||| $ \ #`,
+  `$ [] (STOP \ #) |~| (go -> STOP \ #)`,
+  `STOP [| {go} |] go -> ($ \ #)`,
+  "$ \\ -- out of sight\n  #",
+]
+
+data HiddenSet { place: Text, events: List<Text> }
+data Draft { text: Text, declared: List<Text>, hidden: List<HiddenSet> = [] }
+
+fn random_subset(edit rng: Rng, events: [Text], percent: Int) -> List<Text> {
+  var subset = events.filter(_ => rng.below(100) < percent)
+  rng.shuffle(edit subset)
+  subset
+}
+
+fn written(events: [Text]) -> Text { "\{{events.join(", ")}}" }
+
+fn Draft.add_hidden(edit self, spelling: Str, events: [Text]) {
+  line = @text.count("\n") + 1
+  column = (@text.cut_last('\n').1 else @text).size + 1
+  @hidden.push(HiddenSet { place: "{line}:{column}", events })
+  @text.add(spelling)
+}
+
+fn random_draft(edit rng: Rng) -> Draft {
+  declared = random_subset(edit rng, alphabetical, 70)
+  named = random_subset(edit rng, declared, 50)
+  var draft = Draft { text: "event go", declared }
+  for event in declared { draft.text.add(", {event}") }
+  draft.text.add("\nNamed = {written(named)}")
+
+  // The processes don't run in the order that they're written.
+  for (name, next) in [("First", "Third"), ("Second", "STOP"), ("Third", "Second")] {
+    body = bodies[rng.below(bodies.size)].replace("%", "Named").replace("$", next)
+    pieces = body.split('#').list()
+    draft.text.add("\n{name} = {pieces[0]}")
+    for piece in pieces[1..] {
+      if rng.below(4) == 0 {
+        draft.add_hidden("Named", named)
+      } else {
+        events = random_subset(edit rng, declared, 25)
+        draft.add_hidden(written(events), events)
+      }
+
+      draft.text.add(piece)
+    }
+  }
+
+  draft
+}
+
+fn expected_mistake(reference: Draft, design: Draft) -> Text? {
+  for set in design.hidden {
+    for event in alphabetical {
+      is_public =
+        reference.declared.has(event) and reference.hidden.all(it => not it.events.has(event))
+      if is_public and set.events.has(event) {
+        return "{set.place}: {event} is public in the reference, so a design can't hide it"
+      }
+    }
+  }
+
+  none
+}
+
+test "a design is refused just for its earliest hidden set that has a public event" {
+  var refused = 0, allowed_to_hide = 0
+  for seed in 0..2000 {
+    var rng = random.new(seed)
+    reference = random_draft(edit rng)
+    design = random_draft(edit rng)
+    protocol = Protocol.read(reference.text)
+    expected = expected_mistake(reference, design)
+    expect design_mistake(protocol, design.text) == expected
+    expect protocol.check(reference.text) is none
+    if expected is not none {
+      refused += 1
+    } else if design.hidden.any(set => set.events.any(it => reference.declared.has(it))) {
+      allowed_to_hide += 1
+    }
+  }
+
+  expect refused >= 200 and allowed_to_hide >= 200
+}
