@@ -2,9 +2,7 @@
 
 ## Open questions about the spec
 
-1. **May a design hide one of the reference's own events?** We say yes, as CSP does. So a part that
-   does `power_on` at a forbidden time, and hides it, isn't blamed. If the reference's events can
-   always be seen in the real world, hiding one should be a mistake.
+None.
 
 ## Rules that must always hold
 
@@ -16,6 +14,8 @@
    that the reference guarantees to accept.
 6. Every check ends. A model with a mistake in it gets a message that says where, and no verdict.
 7. No file gets a verdict while one of its processes is unused.
+8. No design gets a verdict while it hides a public event.
+9. A usable reference conforms to itself.
 
 ## Other rules
 
@@ -37,4 +37,7 @@
   break in it, such as a lone CR, that's a mistake, since editors disagree on where the line ends.
 - Only a file's first mistake is reported. The ends of comments are checked before anything else. A
   process that's never defined is only noticed once the whole file has been read, and recursion is
-  checked after that, even in a definition that's never used. The earliest unused process is next.
+  checked after that, even in a definition that's never used. The earliest unused process is next,
+  and then a design's earliest hidden set that has a public event, or a reference's spin.
+- Of a hidden set's public events, the alphabetically first is named. As in a report's lists, that's
+  ASCII order, so capitals come before small letters.

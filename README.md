@@ -56,6 +56,12 @@ as `{a, b}` or by its name.
     P ||| Q         runs both separately
     P \ set         turns the set's events into hidden steps
 
+An event is public if the reference declares it, even if it never does it, and it's in no set that
+the reference hides. It's a mistake for a design to hide a set with a public event, even around a
+part that never does that event. A design may hide its own events, and its parts may do public
+events together. It may also hide any event that the reference hides anywhere, even if the reference
+does that event in the open elsewhere, so a fault in such an event can still be hidden.
+
 So that every check ends, three kinds of recursion are refused:
 
     P = P [] a -> STOP                 it takes no step before it's back at itself

@@ -137,8 +137,18 @@ fn trimmed(program: Program) -> Program {
   program.without(unused_definitions(program))
 }
 
-// Makes a random pair fit for a verdict, without changing what either model does.
-fn admissible(pair: (Program, Program)) -> (Program, Program) { (trimmed(pair.0), trimmed(pair.1)) }
+// Makes a random pair fit for a verdict, without changing what either model does. So that the
+// design keeps all of its hiding, the reference also hides those events, in an option that's STOP.
+fn admissible(pair: (Program, Program)) -> (Program, Program) {
+  var reference = trimmed(pair.0)
+  design = trimmed(pair.1)
+  public = Action.all.filter(it => design.hides(it) and not reference.hides(it))
+  if not public.is_empty() {
+    reference.definitions[0] = :external(reference.definitions[0], :hide(:stop, public))
+  }
+
+  (reference, design)
+}
 
 // What came of a pair of models. A fault or a spin has the length of its history.
 type Verdict = unusable_recursion | spinning_reference(Int) | conforms | faulty(Int, Kind)

@@ -96,3 +96,9 @@ test "a design is refused just for its earliest hidden set that has a public eve
 
   expect refused >= 200 and allowed_to_hide >= 200
 }
+
+test "a capital comes before a small letter, as it does in a report's lists" {
+  protocol = Protocol.read("event arc, Zap R = STOP")
+  expect design_mistake(protocol, `event arc, Zap D = STOP \ {arc, Zap}`)
+    == "1:27: Zap is public in the reference, so a design can't hide it"
+}

@@ -31,7 +31,7 @@ pub fn Machine.new(model: Model) -> Machine {
       :parallel(left, together, right) => {
         terms.parallel(entries[left], terms.event_set(together), entries[right])
       }
-      :hide(inner, hidden) => terms.hide(entries[inner], terms.event_set(hidden))
+      :hide(inner, hidden, _) => terms.hide(entries[inner], terms.event_set(hidden))
     }
   }
 

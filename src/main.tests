@@ -164,3 +164,56 @@ test "a charger isn't approved by hiding the event that's at fault" with scenari
     }
   })
 }
+
+test "a public event can't be hidden even if neither model does it" with scenarios {
+  with_tool(() => {
+    write_file("ref.csp", "event overheat, arc\nevent plug, power_on, unplug\n{idle}\n")
+    write_charger("named.csp", [
+      "event wire, overheat, arc",
+      `Quiet = {wire, overheat, arc}`,
+      `Charger = Panel \ {wire} \ Quiet`,
+      panel,
+    ])
+    write_charger("quiet.csp", [
+      "event overheat, arc",
+      `Charger = Panel \ {unplug, overheat}`,
+      panel,
+    ])
+    expect run_command("ref.csp named.csp quiet.csp") == CommandResult {
+      exit_code: 2,
+      stderr: "named.csp:4:28: arc is public in the reference, so a design can't hide it\n"
+        + "quiet.csp:3:19: overheat is public in the reference, so a design can't hide it\n",
+    }
+  })
+}
+
+test "a design may hide its own events and the reference's hidden ones" with scenarios {
+  with_tool(() => {
+    write_charger("ref.csp", [
+      "event audit",
+      `Network = Idle \ {audit}`,
+      "Idle = plug -> audit -> power_on -> unplug -> Idle",
+    ])
+    write_charger("fine.csp", [
+      "event audit, wire, never, spare",
+      `Unused = {plug, spare}`,
+      `Charger = (Panel [| {power_on, never} |] Relay) \ {audit, wire}`,
+      "Panel = plug -> audit -> power_on -> unplug -> Panel [] never -> Dead",
+      "Relay = wire -> power_on -> Relay",
+      "Dead = power_on -> STOP",
+    ])
+    expect run_command("ref.csp fine.csp ref.csp")
+      == CommandResult { stdout: "fine.csp: conforms\nref.csp: conforms\n" }
+  })
+}
+
+test "an unused process is reported before an earlier hidden public event" with scenarios {
+  with_tool(() => {
+    write_charger("ref.csp", [idle])
+    write_charger("both.csp", [`Charger = Panel \ {power_on}`, panel, self_test])
+    expect run_command("ref.csp both.csp") == CommandResult {
+      exit_code: 2,
+      stderr: "both.csp:4:1: SelfTest is never used by Charger, the file's first process\n",
+    }
+  })
+}

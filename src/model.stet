@@ -51,7 +51,7 @@ pub fn Model.hidden_events(self) -> Set<Event> {
 
   var events = Set<Event>()
   for node in @nodes {
-    if node is :hide(_, hidden) { events.extend(hidden) }
+    if node is :hide(_, hidden, _) { events.extend(hidden) }
   }
 
   events
@@ -59,7 +59,7 @@ pub fn Model.hidden_events(self) -> Set<Event> {
 
 // Whether the event is in a set that's hidden anywhere, even around a part that never does it.
 pub spec fn Model.hides(self, event: Event) -> Bool {
-  any node in @nodes { node is :hide(_, hidden) and hidden.has(event) }
+  any node in @nodes { node is :hide(_, hidden, _) and hidden.has(event) }
 }
 
 // A parallel operator stays in the state for good, so a loop through one adds a part each time.
@@ -78,7 +78,7 @@ fn reject_growth(text: Str, syntax: Syntax) {
     if not links.is_on_cycle(loops, id) { continue }
     problem: Recursion = match node {
       :parallel(_, _, _) => :in_parallel
-      :hide(_, _) if is_in_open_choice[id] => :in_open_choice
+      :hide(_, _, _) if is_in_open_choice[id] => :in_open_choice
       else => continue
     }
 
@@ -133,7 +133,7 @@ fn operands(node: Node) -> List<Int> {
 
   match node {
     :stop => []
-    :named(inner) | :prefix(_, inner) | :hide(inner, _) => [inner]
+    :named(inner) | :prefix(_, inner) | :hide(inner, _, _) => [inner]
     :external(options) | :internal(options) => options.map(option => Int(option))
     :parallel(left, _, right) => [left, right]
   }

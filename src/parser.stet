@@ -115,8 +115,10 @@ fn Parser.process(edit self) -> NodeId {
 
   var process = @interleaving()
   while @input.eat_token(`\`) {
+    _ = @input.skip_to_token()
+    offset = @input.offset()
     hidden = @event_set()
-    process = @add(:hide(process, hidden))
+    process = @add(:hide(process, hidden, offset))
   }
 
   process

@@ -10,7 +10,7 @@ fn shown(syntax: Syntax, alphabet: Alphabet, node: NodeId) -> Text {
       names = together.map(it => alphabet.name(it)).join(" ")
       "({shown(syntax, alphabet, left)} [{names}] {shown(syntax, alphabet, right)})"
     }
-    :hide(inner, hidden) => {
+    :hide(inner, hidden, _) => {
       "({shown(syntax, alphabet, inner)} hide {hidden.map(it => alphabet.name(it)).join(" ")})"
     }
   }

@@ -54,6 +54,20 @@ table looseness(process: Process) -> Int {
 
 fn written_set(set: [Action]) -> Text { "\{{set.map(it => it.name).join(", ")}}" }
 
+// Whether the action is in any of its hidden sets.
+pub fn Program.hides(self, action: Action) -> Bool { @definitions.any(it => it.hides(action)) }
+
+fn Process.hides(self, action: Action) -> Bool {
+  match self {
+    :stop | :call(_) => false
+    :prefix(_, next) => next.hides(action)
+    :external(left, right) | :internal(left, right) | :parallel(left, _, right) => {
+      left.hides(action) or right.hides(action)
+    }
+    :hide(inner, set) => set.has(action) or inner.hides(action)
+  }
+}
+
 // Leaves out some definitions, which the others mustn't call.
 pub fn Program.without(self, dropped: [Int]) -> Program {
   var definitions = List<Process>()

@@ -1,4 +1,5 @@
 // A reference that has been read and found fit to judge designs by.
+import scan
 import ./events { Alphabet, Event }
 import ./machine { Machine }
 import ./model { Model }
@@ -46,7 +47,23 @@ pub fn Protocol.check(self, design_text: Str) -> Finding? {
     }
 
   var alphabet = copy @alphabet
-  var design = Machine(Model.read(design_text, edit alphabet))
+  model = Model.read(design_text, edit alphabet)
+  @reject_public_hiding(design_text, model)
+  var design = Machine(model)
   counterexample = try find_counterexample(@reference, edit design)
   Finding { alphabet, counterexample }
+}
+
+// A public event happens in the real world whether or not a design hides it, so hiding one could
+// mask a fault.
+fn Protocol.reject_public_hiding(self, text: Str, design: Model) {
+  claim succeeds == every event in @public { not design.hides(event) }
+
+  for node in design.nodes {
+    :hide(_, hidden, offset) = node else continue
+    names = hidden.filter(event => @public.has(event)).map(event => @alphabet.name(event))
+    first = names.min() else continue
+    message = "{first} is public in the reference, so a design can't hide it"
+    fail scan.new(text).error_at(offset, message)
+  }
 }

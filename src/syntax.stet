@@ -11,12 +11,13 @@ pub type Node =
   | external(List<NodeId>)                 // P [] Q
   | internal(List<NodeId>)                 // P |~| Q
   | parallel(NodeId, List<Event>, NodeId)  // P [| shared |] Q, or P ||| Q
-  | hide(NodeId, List<Event>)              // P \ hidden
+  | hide(NodeId, List<Event>, Size)        // P \ hidden, and where the set begins in the file
 
 // `node` is the name's own node, and `offset` is where the definition begins in the file.
 pub data Definition { name: Text, node: NodeId, offset: Size }
 
-// The first definition is the process that the file describes.
+// The first definition is the process that the file describes. The definitions are in the file's
+// order, and so are the sets of the :hide nodes.
 pub data Syntax { nodes: List<Node>, definitions: List<Definition> } where definitions.size > 0
 
 // Whether the first definition leads to the node, by any chain of operands and names. That's so if
@@ -39,7 +40,7 @@ pub spec fn Syntax.is_fenced_in(self, inside: Set<Int>) -> Bool {
 pub spec fn Node.has_operand(self, other: Int) -> Bool {
   match self {
     :stop => false
-    :named(inner) | :prefix(_, inner) | :hide(inner, _) => other == inner
+    :named(inner) | :prefix(_, inner) | :hide(inner, _, _) => other == inner
     :external(options) | :internal(options) => any option in options { other == option }
     :parallel(left, _, right) => other == left or other == right
   }
