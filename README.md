@@ -77,12 +77,15 @@ options; and a `[]` with more than a dozen options that each begin with a hidden
 
 ## What's proved, and what's tested
 
-The proofs begin at the states and steps that are worked out for the two models, and end at the
-verdict, before it's put into words. They hold for models of any size, whenever the check ends with
-a verdict. src/behavior.stet and src/verdict.stet define their terms.
+The first two proofs begin at the parsed files. The others begin at the states and steps that are
+worked out for the two models, and end at the verdict, before it's put into words. They hold for
+models of any size, whenever the check ends with a verdict. src/syntax.stet, src/behavior.stet and
+src/verdict.stet define their terms.
 
 Proved:
 
+- There's no verdict while a process in either file is unused.
+- A design with no other mistake is refused if, and only if, it hides a set with a public event.
 - A design is only approved if there's no history after which it can do something forbidden, refuse
   something required or spin. So it never passes if it can refuse an event that the reference
   guarantees.
@@ -102,17 +105,20 @@ Only tested:
 
 - Reading a model, refusing its recursion, and working out its steps from the operators. A slip
   there could still give a wrong verdict.
+- Which mistake is reported first, and its place and words.
 - That every check ends, that a reference which can spin is refused, and which hidden events a
   spin's report names.
 - Matching the two files' events by name, handing the models to the search, the report's words and
   the exit codes.
 
 Besides examples, 9,000 random pairs of models are compared with a separate, plain account of CSP,
-which follows every history. They have up to five events and four parallel parts. It merges
+which follows every history. They have up to five events and four parallel parts. Of those pairs,
+6,820 reach a verdict, 3,106 of them with a design that does a hidden event. The account merges
 nested hidings and repeated options, as the checker does, so 3,000 small pairs among them are also
 compared with one that merges nothing, up to the reported length, or up to four events for a design
 that conforms. Another 3,000 random models test that just the three kinds of recursion are refused,
-and that the rest have an end of states.
+and that the rest have an end of states. Others test the messages for unused processes and hidden
+public events.
 
 Checked at run time, where a failure stops the command with no verdict for that design or any later
 one: that the reference can always settle, that a state's steps are worked out before they're read,
