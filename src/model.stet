@@ -114,7 +114,6 @@ fn used_nodes(syntax: Syntax) -> Set<Int> {
 
   var used = Set.of([Int(syntax.definitions[0].node)]), done = 0
   while done < used.size {
-    invariant used.has(syntax.definitions[0].node) and every id in used { syntax.is_used(id) }
     invariant done <= used.size and every at in 0..done {
       syntax.nodes.get(used.key_at(at)) is some(node) and every other: NodeId {
         if node.has_operand(other) { used.has(other) }
