@@ -2,7 +2,10 @@
 
 ## Open questions about the spec
 
-None.
+- Is a process's name "already in force" above the first place that names it? For now it isn't, so
+  a variable may take a name that's first used for anything further down, outside its scope.
+- A declared range has to be worked out in reading, to see whether it's empty. Should a result beyond
+  a billion there still wait for the other mistakes in reading? For now it's reported at once.
 
 ## Rules that must always hold
 
@@ -16,6 +19,11 @@ None.
 7. No file gets a verdict while one of its processes is unused.
 8. No design gets a verdict while it hides a public event.
 9. A usable reference conforms to itself.
+10. A usable file behaves just as its written-out form does, with the same verdict and as short a
+    history.
+11. No file gets a verdict while its written-out form has a value out of range.
+12. A file that was usable before there were numbers gets the same answers, even where faults tie.
+    `STOP` and `event` are the only reserved words.
 
 ## Other rules
 
@@ -36,8 +44,18 @@ None.
 - A comment ends with LF, CR LF or the end of the file. If more text follows another kind of line
   break in it, such as a lone CR, that's a mistake, since editors disagree on where the line ends.
 - Only a file's first mistake is reported. The ends of comments are checked before anything else. A
-  process that's never defined is only noticed once the whole file has been read, and recursion is
-  checked after that, even in a definition that's never used. The earliest unused process is next,
-  and then a design's earliest hidden set that has a public event, or a reference's spin.
-- Of a hidden set's public events, the alphabetically first is named. As in a report's lists, that's
-  ASCII order, so capitals come before small letters.
+  process that's never defined, or is given the wrong count of values, is only noticed once the whole
+  file has been read. Then come the written-out form's mistakes, and then its recursion, even in a
+  definition that's never used. The earliest unused process is next, and then a design's earliest
+  hidden set that has a public event, or a reference's spin.
+- Of a hidden set's public events, in all of its copies, the alphabetically first is named. As in a
+  report's lists, that's ASCII order, so capitals come before small letters.
+- A family's events share the file's one namespace, so after `event a(1..2)` it may write `a.1`, and
+  it can't declare that name as anything, above or below. `a.01` is another name, but `a(01)` is `a.1`.
+- Each `+`, `-` and `*` has a result that's held to a billion, even if the whole value is smaller.
+- The million counts each event of a family, each process with values once, and each copy. Events and
+  processes without values don't count.
+- The range of copies isn't a declared one, so it may go below zero, and an empty one is only a
+  mistake in the written-out form. A process that's named in no copy at all is still used.
+- A single copy stands by itself, with no operator, so it adds no hidden step and no parallel part.
+- In `([| set |] b: 1..n @ P)`, the set can't use b, and is worked out even for a single copy.
