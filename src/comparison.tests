@@ -1,7 +1,9 @@
 // Compares the checker with the plain accounts in plain.tests, exhaustive.tests and
 // recursion.tests, on random pairs of models.
+import codec
 import random { Rng }
 import scan
+import sha256
 import tasks
 import ./events { Alphabet, Event }
 import ./exhaustive { Chart, shortest_fault }
@@ -12,6 +14,7 @@ import ./plain { Action, Kind, Process, Program, action_sets, first_fault }
 import ./protocol { Finding, Protocol, SpinningReference }
 import ./recursion { true_complaints, unused_definitions }
 import ./reference { Reference }
+import ./report
 
 // Without laws, the plain account tries every history up to this length, or up to a reported one.
 const horizon = 4
@@ -243,6 +246,22 @@ test "so do those of larger models, with parallel parts anywhere and faults far 
   counts.swap_remove("unusable recursion")  // These models seldom have any.
   expect counts.size == 8 and counts.all((_, count) => count >= 10)
   expect coverage == Coverage { verdicts: 5189, hiding_references: 902, hiding_designs: 2312 }
+}
+
+// Which of two equally short faults is reported depends on how nodes and events are numbered.
+test "models without numbers keep their reports, word for word" {
+  set_time_limit(120s)
+  var reports = ""
+  for seed in 0..1500 {
+    for pair in [random_pair(seed), random_large_pair(seed)] {
+      (reference, design) = admissible(pair)
+      finding = Protocol.read(reference.source()).check(design.source()) catch _ { continue }
+      reports.add("{seed}: {report.describe(finding)}\n")
+    }
+  }
+
+  expect codec.hex(sha256.sha256(reports))
+    == "aa30ffd97b8b4373fd525d24861fd4fb8a71955a5c3c736c354545848a4f50f1"
 }
 
 // Joins the parts with |||, adding each on either side.
