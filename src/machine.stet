@@ -1,9 +1,10 @@
 // Runs a model by the operational semantics of CSP. A state's moves are only worked out when
 // they're first needed, so an early fault is found even in a design that's too large to explore.
 import ./behavior { Behavior }
+import ./expansion { Node }
 import ./model { Model }
 import ./moves { Label, Move, State, is_tidy, performing, tidy }
-import ./syntax { Node, NodeId }
+import ./syntax { NodeId }
 import ./terms { SetId, Terms }
 
 pub type Machine {
@@ -19,6 +20,7 @@ pub type Machine {
 
 pub fn Machine.new(model: Model) -> Machine {
   var terms = Terms()
+  sets = model.sets.map(members => terms.event_set(members))
   var entries = List.filled(model.nodes.size, terms.external([]))
   for id in model.order {
     entries[id] = match model.nodes[id] {
@@ -27,11 +29,13 @@ pub fn Machine.new(model: Model) -> Machine {
       :prefix(event, next) => terms.prefix(event, next)
       :internal(_) => terms.internal(id)
       :external(options) => terms.external(options.map(option => entries[option]))
-      :parallel(left, [], right) => terms.interleave(entries[left], entries[right])
-      :parallel(left, together, right) => {
-        terms.parallel(entries[left], terms.event_set(together), entries[right])
+      :parallel(left, together, right) if model.sets[together].is_empty() => {
+        terms.interleave(entries[left], entries[right])
       }
-      :hide(inner, hidden, _) => terms.hide(entries[inner], terms.event_set(hidden))
+      :parallel(left, together, right) => {
+        terms.parallel(entries[left], sets[together], entries[right])
+      }
+      :hide(inner, hidden, _) => terms.hide(entries[inner], sets[hidden])
     }
   }
 

@@ -3,11 +3,13 @@
 import graph { Graph }
 import scan
 import ./events { Alphabet, Event }
+import ./expansion { Node, WrittenOut, write_out }
 import ./parser
-import ./syntax { Node, NodeId, Syntax }
+import ./syntax { NodeId, Syntax }
 
 pub type Model {
   pub readonly nodes: List<Node>,
+  pub readonly sets: List<List<Event>>,
   pub readonly start: NodeId,
   pub readonly order: List<NodeId>,  // every node, after the nodes that start when it does
 }
@@ -22,25 +24,29 @@ table Recursion  | message: Str {
 pub fn Model.read(text: Str, edit alphabet: Alphabet) -> Model {
   // A model leaves out none of the processes that its file defines.
   claim if succeeds {
-    any parser.parse(source, _) returned parsed {
+    any parser.parse(source) returned parsed {
       source == text
-        and result.nodes == parsed.nodes
+        and (any write_out(given, _) returned written {
+          given == parsed and result.nodes == written.nodes and result.sets == written.sets
+        })
         and result.start == parsed.definitions[0].node
         and every definition in parsed.definitions { parsed.is_used(definition.node) }
     }
   }
 
-  syntax = parser.parse(text, edit alphabet)
-  starts = Graph.of(syntax.nodes, (edges, node) => edges.add_all(started_with(node)))
+  syntax = parser.parse(text)
+  form = write_out(syntax, edit alphabet)
+  starts = Graph.of(form.nodes, (edges, node) => edges.add_all(started_with(node)))
   order = starts.reverse_toposort() catch cycle {
     on_cycle = Set.of(cycle.nodes)
     fail recursion_error(text, syntax, :immediate, node => on_cycle.has(u32(node)))
   }
 
-  reject_growth(text, syntax)
+  reject_growth(text, syntax, form)
   reject_unused(text, syntax)
   Model {
-    nodes: syntax.nodes,
+    nodes: form.nodes,
+    sets: form.sets,
     start: syntax.definitions[0].node,
     order: order.map(node => Size(node)),
   }
@@ -49,32 +55,35 @@ pub fn Model.read(text: Str, edit alphabet: Alphabet) -> Model {
 pub fn Model.hidden_events(self) -> Set<Event> {
   claim every event: Event { result.has(event) == @hides(event) }
 
-  var events = Set<Event>()
+  var hidden_sets = Set<Size>()
   for node in @nodes {
-    if node is :hide(_, hidden, _) { events.extend(hidden) }
+    if node is :hide(_, hidden, _) { hidden_sets.add(hidden) }
   }
 
+  var events = Set<Event>()
+  for hidden in hidden_sets { events.extend(@sets[hidden]) }
   events
 }
 
 // Whether the event is in a set that's hidden anywhere, even around a part that never does it.
 pub spec fn Model.hides(self, event: Event) -> Bool {
-  any node in @nodes { node is :hide(_, hidden, _) and hidden.has(event) }
+  any node in @nodes {
+    node is :hide(_, hidden, _) and @sets.get(hidden) is some(members) and members.has(event)
+  }
 }
 
 // A parallel operator stays in the state for good, so a loop through one adds a part each time.
 // A loop through hiding is harmless, since one hiding directly inside another merges with it. But
 // they can't merge if there's an undecided choice between them.
-fn reject_growth(text: Str, syntax: Syntax) {
-  links = Graph.of(syntax.nodes, (edges, node) => edges.add_all(operands(node)))
+fn reject_growth(text: Str, syntax: Syntax, form: WrittenOut) {
+  links = Graph.of(form.nodes, (edges, node) => edges.add_all(operands(node)))
   loops = links.strongly_connected_components()
-  choices =
-    List.filled_by(syntax.nodes.size, id => id).filter(id => syntax.nodes[id] is :external(_))
+  choices = List.filled_by(form.nodes.size, id => id).filter(id => form.nodes[id] is :external(_))
   is_in_open_choice = links.reached_along(choices, (from, to) => {
-    loops.labels[from] == loops.labels[to] and syntax.nodes[from] is not :prefix(_, _)
+    loops.labels[from] == loops.labels[to] and form.nodes[from] is not :prefix(_, _)
   })
 
-  for id, node in syntax.nodes {
+  for id, node in form.nodes {
     if not links.is_on_cycle(loops, id) { continue }
     problem: Recursion = match node {
       :parallel(_, _, _) => :in_parallel
@@ -120,7 +129,7 @@ fn used_nodes(syntax: Syntax) -> Set<Int> {
       }
     }
 
-    used.extend(operands(syntax.nodes[used.key_at(done)]))
+    used.extend(syntax.nodes[used.key_at(done)].operands())
     done += 1
   }
 
@@ -128,8 +137,6 @@ fn used_nodes(syntax: Syntax) -> Set<Int> {
 }
 
 fn operands(node: Node) -> List<Int> {
-  claim every other: Int { result.has(other) == node.has_operand(other) }
-
   match node {
     :stop => []
     :named(inner) | :prefix(_, inner) | :hide(inner, _, _) => [inner]

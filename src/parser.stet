@@ -1,8 +1,7 @@
 // Reads a model's text. README.md describes the language.
 import scan
 import unicode
-import ./events { Alphabet, Event }
-import ./syntax { Definition, Node, NodeId, Syntax }
+import ./syntax { Definition, EventSet, Expression, NodeId, Syntax }
 
 const comment_start = "--"
 const name_start = ascii_set_where(c => c is 'a'..='z' | 'A'..='Z' | '_')
@@ -16,24 +15,26 @@ data Name { text: Text, offset: Size }
 
 // Events, sets and processes share one namespace.
 type Meaning =
-  | event(Event)
-  | set(List<Event>)
+  | event(Size)
+  | set(Size)
   | process(NodeId)
   | awaited(NodeId, Size)  // a process that isn't defined yet, and the offset of its first use
 
 type Parser {
   input: scan.Scanner,
   meanings: Map<Text, Meaning> = Map(),
-  nodes: List<Node> = [],
+  events: List<Text> = [],
+  named_sets: List<List<Size>> = [],
+  nodes: List<Expression> = [],
   definitions: List<Definition> = [],
 }
 
-// Fails with a scan.ParseError. The events that the model declares are added to `alphabet`.
-pub fn parse(text: Str, edit alphabet: Alphabet) -> Syntax {
+// Fails with a scan.ParseError.
+pub fn parse(text: Str) -> Syntax {
   check_comments(text)
   var parser = Parser { input: scan.new(text, scan.Comments { line: comment_start }) }
   while parser.input.skip_to_token() is not none {
-    parser.declaration(edit alphabet) catch TooDeep {} {
+    parser.declaration() catch TooDeep {} {
       fail parser.input.error("parentheses are nested more than {max_nesting} deep")
     }
   }
@@ -45,7 +46,12 @@ pub fn parse(text: Str, edit alphabet: Alphabet) -> Syntax {
   }
 
   if parser.definitions.is_empty() { fail parser.input.error("the file defines no process") }
-  Syntax { nodes: parser.nodes, definitions: parser.definitions }
+  Syntax {
+    events: parser.events,
+    named_sets: parser.named_sets,
+    nodes: parser.nodes,
+    definitions: parser.definitions,
+  }
 }
 
 // The scanner only ends a comment at LF. Editors disagree about the other line breaks, so what
@@ -70,20 +76,22 @@ fn is_line_break(c: Char) -> Bool {
   c is '\n' | '\r' | '\u{b}' | '\u{c}' | '\u{85}' | '\u{2028}' | '\u{2029}'
 }
 
-fn Parser.declaration(edit self, edit alphabet: Alphabet) {
+fn Parser.declaration(edit self) {
   if @input.eat_keyword("event", name_part) {
     loop {
       name = @name("an event's name")
-      @declare(name, :event(alphabet.add(name.text)))
+      @declare(name, :event(@events.size))
+      @events.push(name.text)
       if not @input.eat_token(",") { return }
     }
   }
 
   name = @name("an operator, a definition or an event declaration")
   if not @input.eat_token("=") { fail @input.error("expected = after {name.text}") }
-  if @input.skip_to_token() == '{' {
-    members = @event_set()
-    @declare(name, :set(members))
+  if @input.eat_token("\{") {
+    members = @members()
+    @declare(name, :set(@named_sets.size))
+    @named_sets.push(members)
   } else {
     @define_process(name)
   }
@@ -128,7 +136,7 @@ fn Parser.interleaving(edit self) -> NodeId {
   var left = @parallel()
   while @input.eat_token("|||") {
     right = @parallel()
-    left = @add(:parallel(left, [], right))
+    left = @add(:parallel(left, :listed([]), right))
   }
 
   left
@@ -160,7 +168,7 @@ fn Parser.external_choice(edit self) -> NodeId {
 
 // Reads `a -> b -> P` in a loop, so that a sequence can have any length.
 fn Parser.sequence(edit self) -> NodeId {
-  var prefixes = List<Event>()
+  var prefixes = List<Size>()
   while not @input.eat_token("(") {
     name = @name("an event or a process")
     if not @input.eat_token("->") { return @add_prefixes(prefixes, @process_named(name)) }
@@ -172,23 +180,25 @@ fn Parser.sequence(edit self) -> NodeId {
   @add_prefixes(prefixes, inner)
 }
 
-fn Parser.add_prefixes(edit self, prefixes: [Event], last: NodeId) -> NodeId {
+fn Parser.add_prefixes(edit self, prefixes: [Size], last: NodeId) -> NodeId {
   var process = last
   for event in reverse prefixes { process = @add(:prefix(event, process)) }
   process
 }
 
 // Reads `{a, b}`, or the name of such a set.
-fn Parser.event_set(edit self) -> List<Event> {
-  if not @input.eat_token("\{") {
-    name = @name("a set of events")
-    some(:set(members)) =
-      @meanings.get(name.text) else fail @error(name, "isn't a set that's defined above")
+fn Parser.event_set(edit self) -> EventSet {
+  if @input.eat_token("\{") { return :listed(@members()) }
+  name = @name("a set of events")
+  some(:set(position)) =
+    @meanings.get(name.text) else fail @error(name, "isn't a set that's defined above")
 
-    return members
-  }
+  :named(position)
+}
 
-  var members = List<Event>()
+// Reads the rest of a set, after its opening brace.
+fn Parser.members(edit self) -> List<Size> {
+  var members = List<Size>()
   while not @input.eat_token("}") {
     if not members.is_empty() and not @input.eat_token(",") { fail @input.error("expected , or }") }
     name = @name("an event")
@@ -198,7 +208,7 @@ fn Parser.event_set(edit self) -> List<Event> {
   members
 }
 
-fn Parser.event_named(self, name: Name) -> Event {
+fn Parser.event_named(self, name: Name) -> Size {
   some(:event(event)) =
     @meanings.get(name.text) else fail @error(name, "isn't an event that's declared above")
 
@@ -232,7 +242,7 @@ fn Parser.name(edit self, wanted: Str) -> Name {
   Name { text: @input.eat_while(name_part), offset }
 }
 
-fn Parser.add(edit self, take node: Node) -> NodeId {
+fn Parser.add(edit self, take node: Expression) -> NodeId {
   @nodes.push(node)
   @nodes.size - 1
 }

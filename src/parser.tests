@@ -1,30 +1,33 @@
 // Writes a node with parentheses around every operator.
-fn shown(syntax: Syntax, alphabet: Alphabet, node: NodeId) -> Text {
+fn shown(syntax: Syntax, node: NodeId) -> Text {
   match syntax.nodes[node] {
     :stop => "STOP"
     :named(_) => syntax.definitions.first_where(it => it.node == node)?.name else "?"
-    :prefix(event, next) => "({alphabet.name(event)} -> {shown(syntax, alphabet, next)})"
-    :external(options) => "({options.map(it => shown(syntax, alphabet, it)).join(" [] ")})"
-    :internal(options) => "({options.map(it => shown(syntax, alphabet, it)).join(" |~| ")})"
+    :prefix(event, next) => "({syntax.events[event]} -> {shown(syntax, next)})"
+    :external(options) => "({options.map(it => shown(syntax, it)).join(" [] ")})"
+    :internal(options) => "({options.map(it => shown(syntax, it)).join(" |~| ")})"
     :parallel(left, together, right) => {
-      names = together.map(it => alphabet.name(it)).join(" ")
-      "({shown(syntax, alphabet, left)} [{names}] {shown(syntax, alphabet, right)})"
+      "({shown(syntax, left)} [{shown_set(syntax, together)}] {shown(syntax, right)})"
     }
-    :hide(inner, hidden, _) => {
-      "({shown(syntax, alphabet, inner)} hide {hidden.map(it => alphabet.name(it)).join(" ")})"
-    }
+    :hide(inner, hidden, _) => "({shown(syntax, inner)} hide {shown_set(syntax, hidden)})"
   }
+}
+
+fn shown_set(syntax: Syntax, set: EventSet) -> Text {
+  members = match set {
+    :named(position) => syntax.named_sets[position]
+    :listed(listed) => listed
+  }
+
+  members.map(it => syntax.events[it]).join(" ")
 }
 
 // Returns the first definition, or the mistake. The text is line 2, after the events a, b and c.
 fn parsed(text: Str) -> Text {
-  var alphabet = Alphabet()
-  syntax = parse("event a, b, c\n{text}", edit alphabet) catch e {
-    return "{e.line}:{e.column} {e.message}"
-  }
+  syntax = parse("event a, b, c\n{text}") catch e { return "{e.line}:{e.column} {e.message}" }
 
   :named(body) = syntax.nodes[syntax.definitions[0].node] else panic("a name has a :named node")
-  shown(syntax, alphabet, body)
+  shown(syntax, body)
 }
 
 test "operators bind as they do in CSP" {

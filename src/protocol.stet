@@ -59,11 +59,19 @@ pub fn Protocol.check(self, design_text: Str) -> Finding? {
 fn Protocol.reject_public_hiding(self, text: Str, design: Model) {
   claim succeeds == every event in @public { not design.hides(event) }
 
-  for node in design.nodes {
-    :hide(_, hidden, offset) = node else continue
-    names = hidden.filter(event => @public.has(event)).map(event => @alphabet.name(event))
-    first = names.min() else continue
-    message = "{first} is public in the reference, so a design can't hide it"
-    fail scan.new(text).error_at(offset, message)
-  }
+  first_public = design.sets.map(members => @first_public(members))
+  offenses = design.nodes.filter_map(node => {
+    :hide(_, hidden, offset) = node else return none
+    some((offset, try first_public[hidden]))
+  })
+
+  (offset, event) = offenses.min_by(it => (it.0, @alphabet.name(it.1))) else return
+  message = "{@alphabet.name(event)} is public in the reference, so a design can't hide it"
+  fail scan.new(text).error_at(offset, message)
+}
+
+// Returns the alphabetically first of the events that are public.
+fn Protocol.first_public(self, events: [Event]) -> Event? {
+  public = events.filter(event => @public.has(event))
+  public.min_by(event => @alphabet.name(event))
 }

@@ -1,24 +1,31 @@
 // A model as it's written. Its nodes are in one list, and a name's node leads to its definition, so
 // recursion is a cycle.
-import ./events { Event }
 
 pub type NodeId = Size
 
-pub type Node =
+// An event or a named set is given by its position in the Syntax's list of them.
+pub type Expression =
   | stop
-  | named(NodeId)                          // a process's name, and its definition
-  | prefix(Event, NodeId)                  // event -> P
-  | external(List<NodeId>)                 // P [] Q
-  | internal(List<NodeId>)                 // P |~| Q
-  | parallel(NodeId, List<Event>, NodeId)  // P [| shared |] Q, or P ||| Q
-  | hide(NodeId, List<Event>, Size)        // P \ hidden, and where the set begins in the file
+  | named(NodeId)                       // a process's name, and its definition
+  | prefix(Size, NodeId)                // event -> P
+  | external(List<NodeId>)              // P [] Q
+  | internal(List<NodeId>)              // P |~| Q
+  | parallel(NodeId, EventSet, NodeId)  // P [| shared |] Q, or P ||| Q
+  | hide(NodeId, EventSet, Size)        // P \ hidden, and where the set begins in the file
+
+pub type EventSet = named(Size) | listed(List<Size>)
 
 // `node` is the name's own node, and `offset` is where the definition begins in the file.
 pub data Definition { name: Text, node: NodeId, offset: Size }
 
 // The first definition is the process that the file describes. The definitions are in the file's
-// order, and so are the sets of the :hide nodes.
-pub data Syntax { nodes: List<Node>, definitions: List<Definition> } where definitions.size > 0
+// order.
+pub data Syntax {
+  events: List<Text>,
+  named_sets: List<List<Size>>,
+  nodes: List<Expression>,
+  definitions: List<Definition>,
+} where definitions.size > 0
 
 // Whether the first definition leads to the node, by any chain of operands and names. That's so if
 // there's no way to fence the first definition in and leave the node outside.
@@ -37,11 +44,22 @@ pub spec fn Syntax.is_fenced_in(self, inside: Set<Int>) -> Bool {
   }
 }
 
-pub spec fn Node.has_operand(self, other: Int) -> Bool {
+pub spec fn Expression.has_operand(self, other: Int) -> Bool {
   match self {
     :stop => false
     :named(inner) | :prefix(_, inner) | :hide(inner, _, _) => other == inner
     :external(options) | :internal(options) => any option in options { other == option }
     :parallel(left, _, right) => other == left or other == right
+  }
+}
+
+pub fn Expression.operands(self) -> List<Int> {
+  claim every other: Int { result.has(other) == @has_operand(other) }
+
+  match self {
+    :stop => []
+    :named(inner) | :prefix(_, inner) | :hide(inner, _, _) => [inner]
+    :external(options) | :internal(options) => options.map(option => Int(option))
+    :parallel(left, _, right) => [left, right]
   }
 }
