@@ -12,7 +12,8 @@ pub type Node =
   | parallel(NodeId, Size, NodeId)  // P [| shared |] Q, or P ||| Q
   | hide(NodeId, Size, Size)        // P \ hidden, and where the set begins in the file
 
-// An expression's node has the same id as the expression.
+// An expression's node has the same id as the expression. It's :stop unless it has been written, as
+// a guard's never is.
 pub data WrittenOut { nodes: List<Node>, sets: List<List<Event>> }
 
 type Writer {
@@ -24,7 +25,7 @@ type Writer {
   pending: List<NodeId> = [],  // in place of recursion, since expressions can nest to any depth
 }
 
-// The events that the model declares are added to `alphabet`.
+// Fails with an Overflow. The events that the model declares are added to `alphabet`.
 pub fn write_out(syntax: Syntax, edit alphabet: Alphabet) -> WrittenOut {
   var writer = Writer { syntax, nodes: List.filled(syntax.nodes.size, Node.stop) }
   for name in syntax.events { writer.events.push(alphabet.add(name)) }
@@ -53,12 +54,22 @@ fn Writer.write(edit self, id: NodeId) -> Node {
     :internal(options) => :internal(options.map(option => @operand(option)))
     :parallel(left, together, right) => :parallel(@operand(left), @set(together), @operand(right))
     :hide(inner, hidden, offset) => :hide(@operand(inner), @set(hidden), offset)
+    :guarded(_, _) => panic("`operand` looks through these")
   }
 }
 
 // Returns the node that an operand stands for, which may not have been written yet.
-fn Writer.operand(edit self, id: NodeId) -> NodeId {
-  if @syntax.nodes[id] is not :named(_) { @pending.push(id) }
+fn Writer.operand(edit self, written: NodeId) -> NodeId {
+  var id = written
+  loop {
+    match @syntax.nodes[id] {
+      :named(_) => return id
+      :guarded(condition, inner) => if condition.holds() { id = inner } else { return id }
+      else => break
+    }
+  }
+
+  @pending.push(id)
   id
 }
 

@@ -35,7 +35,7 @@ pub fn Model.read(text: Str, edit alphabet: Alphabet) -> Model {
   }
 
   syntax = parser.parse(text)
-  form = write_out(syntax, edit alphabet)
+  form = write_out(syntax, edit alphabet) catch overflow { fail overflow.mistake(text) }
   starts = Graph.of(form.nodes, (edges, node) => edges.add_all(started_with(node)))
   order = starts.reverse_toposort() catch cycle {
     on_cycle = Set.of(cycle.nodes)

@@ -1,7 +1,10 @@
 // Reads a model's text. README.md describes the language.
+part parser_values
+
 import scan
 import unicode
 import ./syntax { Definition, EventSet, Expression, NodeId, Syntax }
+import ./values { Comparison, Condition, Number, Operation, Operator, Value }
 
 const comment_start = "--"
 const name_start = ascii_set_where(c => c is 'a'..='z' | 'A'..='Z' | '_')
@@ -13,12 +16,16 @@ const max_nesting = 500
 // A name as it appears at one place in the file.
 data Name { text: Text, offset: Size }
 
-// Events, sets and processes share one namespace.
+// Numbers, events, sets and processes share one namespace.
 type Meaning =
+  | value(Value)
   | event(Size)
   | set(Size)
   | process(NodeId)
   | awaited(NodeId, Size)  // a process that isn't defined yet, and the offset of its first use
+
+// What comes before a process in a sequence.
+type Lead = event(Size) | guard(Box<Condition>)
 
 type Parser {
   input: scan.Scanner,
@@ -92,6 +99,9 @@ fn Parser.declaration(edit self) {
     members = @members()
     @declare(name, :set(@named_sets.size))
     @named_sets.push(members)
+  } else if @is_at(digits) {
+    number = @number()
+    @declare(name, :value(:number(number)))
   } else {
     @define_process(name)
   }
@@ -99,6 +109,10 @@ fn Parser.declaration(edit self) {
 
 fn Parser.declare(edit self, name: Name, take meaning: Meaning) {
   if name.text is "STOP" | "event" { fail @error(name, "is a reserved word") }
+  if meaning is :value(_) and name.text.has('.') {
+    fail @error(name, "stands for a number, so it can't have a dot")
+  }
+
   match @meanings.get(name.text) {
     none => {}
     some(:awaited(_, _)) if meaning is :process(_) => {}
@@ -123,8 +137,7 @@ fn Parser.process(edit self) -> NodeId {
 
   var process = @interleaving()
   while @input.eat_token(`\`) {
-    _ = @input.skip_to_token()
-    offset = @input.offset()
+    offset = @next_offset()
     hidden = @event_set()
     process = @add(:hide(process, hidden, offset))
   }
@@ -166,23 +179,38 @@ fn Parser.external_choice(edit self) -> NodeId {
   if options is [only] { only } else { @add(:external(options)) }
 }
 
-// Reads `a -> b -> P` in a loop, so that a sequence can have any length.
+// Reads `a -> [n < 2] b -> P` in a loop, so that a sequence can have any length.
 fn Parser.sequence(edit self) -> NodeId {
-  var prefixes = List<Size>()
+  var leads = List<Lead>()
   while not @input.eat_token("(") {
+    if @eat_guard_start() {
+      leads.push(:guard(Box.of(@condition())))
+      continue
+    }
+
     name = @name("an event or a process")
-    if not @input.eat_token("->") { return @add_prefixes(prefixes, @process_named(name)) }
-    prefixes.push(@event_named(name))
+    if not @input.eat_token("->") { return @add_leads(leads, @process_named(name)) }
+    leads.push(:event(@event_named(name)))
   }
 
   inner = @process()
   @input.expect_token(")")
-  @add_prefixes(prefixes, inner)
+  @add_leads(leads, inner)
 }
 
-fn Parser.add_prefixes(edit self, prefixes: [Size], last: NodeId) -> NodeId {
+fn Parser.eat_guard_start(edit self) -> Bool {
+  @input.skip_to_token() == '[' and @input.rest.get(1) is not some(']' | '|') and @input.eat("[")
+}
+
+fn Parser.add_leads(edit self, leads: [Lead], last: NodeId) -> NodeId {
   var process = last
-  for event in reverse prefixes { process = @add(:prefix(event, process)) }
+  for lead in reverse leads {
+    process = @add(match lead {
+      :event(event) => :prefix(event, process)
+      :guard(condition) => :guarded(condition, process)
+    })
+  }
+
   process
 }
 
@@ -224,6 +252,7 @@ fn Parser.process_named(edit self, name: Name) -> NodeId {
   match @meanings.get(name.text) {
     some(:process(node)) | some(:awaited(node, _)) => node
     some(:event(_)) => fail @error(name, "is an event, so -> has to follow it")
+    some(:value(_)) => fail @error(name, "is a number, but a process is needed here")
     some(:set(_)) => fail @error(name, "is a set, but a process is needed here")
     none => {
       node = @add(:stop)  // The definition will replace this.
@@ -233,13 +262,20 @@ fn Parser.process_named(edit self, name: Name) -> NodeId {
   }
 }
 
-fn Parser.name(edit self, wanted: Str) -> Name {
-  if not (@input.skip_to_token() is some(first) and name_start.has(first)) {
-    fail @input.error("expected {wanted}")
-  }
-
+fn Parser.name(edit self, wanted: Str, parts: AsciiSet = name_part) -> Name {
+  if not @is_at(name_start) { fail @input.error("expected {wanted}") }
   offset = @input.offset()
-  Name { text: @input.eat_while(name_part), offset }
+  Name { text: @input.eat_while(parts), offset }
+}
+
+// Whether the next token begins with one of these bytes.
+fn Parser.is_at(edit self, starts: AsciiSet) -> Bool {
+  @input.skip_to_token() is some(first) and starts.has(first)
+}
+
+fn Parser.next_offset(edit self) -> Size {
+  _ = @input.skip_to_token()
+  @input.offset()
 }
 
 fn Parser.add(edit self, take node: Expression) -> NodeId {

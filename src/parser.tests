@@ -4,6 +4,7 @@ fn shown(syntax: Syntax, node: NodeId) -> Text {
     :stop => "STOP"
     :named(_) => syntax.definitions.first_where(it => it.node == node)?.name else "?"
     :prefix(event, next) => "({syntax.events[event]} -> {shown(syntax, next)})"
+    :guarded(condition, inner) => "([{condition.comparison.symbol}] {shown(syntax, inner)})"
     :external(options) => "({options.map(it => shown(syntax, it)).join(" [] ")})"
     :internal(options) => "({options.map(it => shown(syntax, it)).join(" |~| ")})"
     :parallel(left, together, right) => {
@@ -36,6 +37,7 @@ test "operators bind as they do in CSP" {
   expect parsed(`P = P |~| P [| {a} |] P [|{}|] P`) == "(((P |~| P) [a] P) [] P)"
   expect parsed(`P = P ||| P [| {a, b} |] P`) == "(P [] (P [a b] P))"
   expect parsed(`P = P ||| P \ {a} \ {b}`) == "(((P [] P) hide a) hide b)"
+  expect parsed("P = [1<2] a -> [1>=2] P [][1==2] P") == "(([<] (a -> ([>=] P))) [] ([==] P))"
   expect parsed("P = a -> (P |~| STOP)") == "(a -> (P |~| STOP))"
 }
 
@@ -70,7 +72,24 @@ test "a mistake in the grammar is reported where it is" {
   expect parsed("P = (STOP").starts_with("2:10 expected")
 }
 
+test "a mistake in a number or a guard is reported where it is, even behind a false guard" {
+  expect parsed("N = 1000000001") == "2:5 1000000001 is over a billion"
+  expect parsed("P = [0 > 1] [{"9".repeat(30)} > 0] P") == "2:14 {"9".repeat(30)} is over a billion"
+  expect parsed("N = 1_000") == "2:5 1_000 isn't a number in digits"
+  expect parsed("N = 1 + 1") == "2:7 expected an operator, a definition or an event declaration"
+  expect parsed("N.max = 1") == "2:1 N.max stands for a number, so it can't have a dot"
+  expect parsed("a = 1") == "2:1 a is declared twice"
+  expect parsed("N = 1 P = N") == "2:11 N is a number, but a process is needed here"
+  expect parsed("P = [0 > 1] [N > 0] P N = 1")
+    == "2:14 N isn't a variable or a number that's named above"
+  expect parsed("P = [-1 < 0] P") == "2:6 expected a value"
+  expect parsed("P = [1 = 1] P") == "2:8 expected ==, !=, <, <=, > or >="
+  expect parsed("P = a -> [] P") == "2:10 expected an event or a process"
+}
+
 test "parentheses can be nested 500 deep" {
+  expect parsed("P = [{"(".repeat(500)}1{")".repeat(500)} < 2] P") == "([<] P)"
+  expect parsed("P = [{"(".repeat(501)}") == "2:507 parentheses are nested more than 500 deep"
   expect parsed("P = {"(".repeat(500)}STOP{")".repeat(500)}") == "STOP"
   expect parsed("P = {"(".repeat(501)}") == "2:506 parentheses are nested more than 500 deep"
 }

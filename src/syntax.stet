@@ -1,5 +1,6 @@
 // A model as it's written. Its nodes are in one list, and a name's node leads to its definition, so
 // recursion is a cycle.
+import ./values { Condition }
 
 pub type NodeId = Size
 
@@ -8,6 +9,7 @@ pub type Expression =
   | stop
   | named(NodeId)                       // a process's name, and its definition
   | prefix(Size, NodeId)                // event -> P
+  | guarded(Box<Condition>, NodeId)     // [n < 2] P
   | external(List<NodeId>)              // P [] Q
   | internal(List<NodeId>)              // P |~| Q
   | parallel(NodeId, EventSet, NodeId)  // P [| shared |] Q, or P ||| Q
@@ -47,7 +49,7 @@ pub spec fn Syntax.is_fenced_in(self, inside: Set<Int>) -> Bool {
 pub spec fn Expression.has_operand(self, other: Int) -> Bool {
   match self {
     :stop => false
-    :named(inner) | :prefix(_, inner) | :hide(inner, _, _) => other == inner
+    :named(inner) | :prefix(_, inner) | :guarded(_, inner) | :hide(inner, _, _) => other == inner
     :external(options) | :internal(options) => any option in options { other == option }
     :parallel(left, _, right) => other == left or other == right
   }
@@ -58,7 +60,7 @@ pub fn Expression.operands(self) -> List<Int> {
 
   match self {
     :stop => []
-    :named(inner) | :prefix(_, inner) | :hide(inner, _, _) => [inner]
+    :named(inner) | :prefix(_, inner) | :guarded(_, inner) | :hide(inner, _, _) => [inner]
     :external(options) | :internal(options) => options.map(option => Int(option))
     :parallel(left, _, right) => [left, right]
   }

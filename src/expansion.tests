@@ -1,0 +1,63 @@
+import ./model { Model }
+import ./protocol { Protocol }
+
+// Returns a model's mistake, if it has one. The text is line 2, after the events a and b.
+fn mistake(text: Str) -> Text? {
+  var alphabet = Alphabet()
+  _ = Model.read("event a, b\n{text}", edit alphabet) catch e {
+    return "{e.line}:{e.column}: {e.message}"
+  }
+
+  none
+}
+
+// Whether each model conforms to the other. Both have the events a and b.
+fn are_alike(first: Str, second: Str) -> Bool {
+  [(first, second), (second, first)].all(((reference, design)) => {
+    Protocol.read("event a, b\n{reference}").check("event a, b\n{design}") is none
+  })
+}
+
+fn holds(condition: Str) -> Bool { are_alike("Two = 2 P = [{condition}] a -> P", "P = a -> P") }
+
+test "a guard is its process or STOP, and binds like an event" {
+  expect are_alike("P = [1 < 2] a -> P [] [2 < 1] b -> P", "P = a -> P")
+  expect are_alike("P = [2 < 1] a -> P [] b -> P", "P = b -> P")
+  expect are_alike("P = [1 < 2] a -> [1 < 2] [2 < 1] b -> P", "P = a -> STOP")
+  expect are_alike("P = [2 < 1] a -> P |~| b -> P", "P = STOP |~| b -> P")
+}
+
+test "each comparison holds just when it should" {
+  n = each(1..=3)
+  expect ["==", "!=", "<", "<=", ">", ">="].map(symbol => holds("{n}{symbol}Two"))
+    == [n == 2, n != 2, n < 2, n <= 2, n > 2, n >= 2]
+}
+
+test "arithmetic has the usual precedence" {
+  expect holds("1 + Two * 3 == 7") and holds("(1 + Two) * 3 == 9") and holds("2*3*4-1 == 023")
+  expect holds("9 - 3 - Two == 4") and holds("9 - 3 + Two == 8") and holds("9 - (3 + Two) == 4")
+  expect holds("1 - 3 < 0") and holds("(1 - 3) * (1 - 4) == 6")
+}
+
+test "no result is beyond a billion either way, even on the way to a smaller one" {
+  expect holds("999999999 + 1 == 1000000000") and holds("0 - 1000000000 < 0")
+  expect mistake("P = [1000000000 + 1 - 5 > 0] STOP")
+    == "2:17: the result, 1000000001, is beyond a billion"
+  expect mistake("P = [0 > 0 - 1000000000 - 1] STOP")
+    == "2:25: the result, -1000000001, is beyond a billion"
+  expect mistake("N = 1000000000 P = [N * N * N * 0 == 0] STOP")
+    == "2:23: the result, 1000000000000000000, is beyond a billion"
+}
+
+test "nothing behind a false guard is worked out, but a process named there is used" {
+  expect mistake("P = [0 > 1] [1000000 * 1000000 > 0] STOP") is none
+  expect mistake("P = [0 > 1] (P ||| Q) Q = a -> Q") is none
+  expect are_alike(`P = a -> [0 > 1] (P \ {a})`, "P = a -> STOP")
+  expect mistake("P = [0 < 1] P") == "2:1: P leads back to itself with no event or |~| on the way"
+}
+
+test "the written-out form's mistakes come after those of reading, and before recursion" {
+  text = "P = P\nQ = [1000000 * 1000000 > 0] STOP"
+  expect mistake(text) == "3:14: the result, 1000000000000, is beyond a billion"
+  expect mistake("{text}\nR = S") == "4:5: no process is named S"
+}

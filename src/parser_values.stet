@@ -1,0 +1,68 @@
+// Reads numbers, and what's made of them.
+part of parser
+
+const digits = ascii_set("0123456789")
+
+// Without dots, `low..high` can't be taken for one name.
+const value_name_part = ascii_set_where(c => c is 'a'..='z' | 'A'..='Z' | '0'..='9' | '_')
+
+// Reads the rest of a guard, after its opening bracket.
+fn Parser.condition(edit self) -> Condition {
+  left = @value()
+  comparison = Comparison.all.first_where(it => @input.eat_token(it.symbol))
+    else fail @input.error("expected ==, !=, <, <=, > or >=")
+  right = @value()
+  @input.expect_token("]")
+  Condition { left, comparison, right }
+}
+
+fn Parser.value(edit self) -> Value {
+  max_depth max_nesting + 1
+
+  first = @product()
+  var operations = List<Operation>()
+  while @operator([:plus, :minus]) is some((operator, offset)) {
+    operations.push(Operation { operator, operand: @product(), offset })
+  }
+
+  if operations.is_empty() { first } else { :chain(first, operations) }
+}
+
+fn Parser.product(edit self) -> Value {
+  first = @factor()
+  var operations = List<Operation>()
+  while @operator([:times]) is some((operator, offset)) {
+    operations.push(Operation { operator, operand: @factor(), offset })
+  }
+
+  if operations.is_empty() { first } else { :chain(first, operations) }
+}
+
+// Reads one of the operators if it's next, and returns it with its offset.
+fn Parser.operator(edit self, wanted: [Operator]) -> (Operator, Size)? {
+  offset = @next_offset()
+  operator = try wanted.first_where(it => @input.eat_token(it.symbol))
+  (operator, offset)
+}
+
+fn Parser.factor(edit self) -> Value {
+  if @input.eat_token("(") {
+    inner = @value()
+    @input.expect_token(")")
+    return inner
+  }
+
+  if @is_at(digits) { return :number(@number()) }
+  name = @name("a value", value_name_part)
+  some(:value(value)) = @meanings.get(name.text)
+    else fail @error(name, "isn't a variable or a number that's named above")
+
+  value
+}
+
+fn Parser.number(edit self) -> Number {
+  word = Name { offset: @next_offset(), text: @input.eat_word(value_name_part) }
+  if not word.text.bytes.all(c => digits.has(c)) { fail @error(word, "isn't a number in digits") }
+  some(whole) = word.text.to_int() else fail @error(word, "is over a billion")
+  Number.of(whole) else fail @error(word, "is over a billion")
+}

@@ -1,0 +1,72 @@
+// Whole numbers, and the arithmetic and comparisons that a model can write with them.
+import scan
+
+const billion = 1_000_000_000
+
+pub type Number = Int where -billion <= it <= billion
+
+// A chain is worked out from left to right. It's flat, so that only parentheses make a value deep.
+pub type Value = number(Number) | chain(Value, List<Operation>)
+
+// `offset` is where the operator is in the file.
+pub data Operation { operator: Operator, operand: Value, offset: Size }
+
+pub table Operator | symbol: Str {
+  plus             | "+"
+  minus            | "-"
+  times            | "*"
+}
+
+// The parser tries these in order, so < has to come after <=.
+pub table Comparison | symbol: Str {
+  equal              | "=="
+  unequal            | "!="
+  at_most            | "<="
+  below              | "<"
+  at_least           | ">="
+  above              | ">"
+}
+
+pub data Condition { left: Value, comparison: Comparison, right: Value }
+
+pub type Overflow { exact: Int, offset: Size }
+
+pub fn Overflow.mistake(self, text: Str) -> scan.ParseError {
+  scan.new(text).error_at(@offset, "the result, {@exact}, is beyond a billion")
+}
+
+// Fails with an Overflow.
+pub fn Value.work_out(self) -> Number {
+  match self {
+    :number(number) => number
+    :chain(first, operations) => {
+      var total = first.work_out()
+      for operation in operations { total = operation.apply(total, operation.operand.work_out()) }
+      total
+    }
+  }
+}
+
+fn Operation.apply(self, left: Number, right: Number) -> Number {
+  exact: Int = match @operator {
+    :plus => left + right
+    :minus => left - right
+    :times => left * right
+  }
+
+  Number.of(exact) else fail Overflow { exact, offset: @offset }
+}
+
+// Fails with an Overflow.
+pub fn Condition.holds(self) -> Bool {
+  left = @left.work_out()
+  right = @right.work_out()
+  match @comparison {
+    :equal => left == right
+    :unequal => left != right
+    :at_most => left <= right
+    :below => left < right
+    :at_least => left >= right
+    :above => left > right
+  }
+}
