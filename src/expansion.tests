@@ -61,3 +61,44 @@ test "the written-out form's mistakes come after those of reading, and before re
   expect mistake(text) == "3:14: the result, 1000000000000, is beyond a billion"
   expect mistake("{text}\nR = S") == "4:5: no process is named S"
 }
+
+test "a family's event is the ordinary one that has its values after dots" {
+  expect are_alike(
+    "Top = 8 event f(1..2, 6..Top), f.3(0..1) P = f(1, 8) -> f(2, 06) -> f.2.7 -> f.3.1 -> f.3(0) -> P",
+    "event f.3.0, f.3.1, f.2.7, f.2.6, f.1.8 P = f.1.8 -> f.2.6 -> f.2.7 -> f.3.1 -> f.3.0 -> P",
+  )
+}
+
+test "a set has a family's events that begin with the given values" {
+  (members, left) = each(
+    ("f", ""),
+    ("f(1)", "f.2.0 -> f.2.1 ->"),
+    ("f(2)", "f.1.0 -> f.1.1 ->"),
+    ("f(2, 0), f.1.1", "f.1.0 -> f.2.1 ->"),
+  )
+
+  // With this, neither model hides an event that's public in the other.
+  ending = `g -> (STOP \ {f})`
+  run = "P = f(1, 0) -> f(1, 1) -> f(2, 0) -> f(2, 1) -> {ending}"
+  expect are_alike(
+    "event f(1..2, 0..1), g S = \{{members}} {run} \\ {each("S", "\{{members}}")}",
+    "event f(1..2, 0..1), g P = {left} {ending}",
+  )
+}
+
+test "an event out of range is a mistake, even where no run gets, unless a false guard is first" {
+  family = "event f(1..2, 6..7)\n"
+  expect mistake(family + "P = f(0, 6) -> P") == "3:5: f(0, 6) is out of range"
+  expect mistake(family + `P = STOP [| {a} |] a -> f(1, 8) -> STOP`)
+    == "3:25: f(1, 8) is out of range"
+  expect mistake(family + `P = STOP \ {f(1 - 2)}`) == "3:13: f(-1) is out of range"
+  expect mistake(family + `Spare = {f(3)} P = STOP`) == "3:10: f(3) is out of range"
+  expect mistake(family + `P = [0 > 1] (f(0, 6) -> P \ {f(3)})`) is none
+}
+
+test "a family that's too large isn't made, and is only refused once the file has been read" {
+  family = "N = 1000000000 event f(0..N, 0..N, 0..N)\n"
+  expect mistake(family + "P = f.7.8.9 -> P")
+    == "2:22: over a million events, processes and copies are made from values"
+  expect mistake(family + "P = f.7.8.9 -> Q") == "3:16: no process is named Q"
+}

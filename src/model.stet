@@ -6,6 +6,7 @@ import ./events { Alphabet, Event }
 import ./expansion { Node, WrittenOut, write_out }
 import ./parser
 import ./syntax { NodeId, Syntax }
+import ./values { Overflow }
 
 pub type Model {
   pub readonly nodes: List<Node>,
@@ -26,7 +27,7 @@ pub fn Model.read(text: Str, edit alphabet: Alphabet) -> Model {
   claim if succeeds {
     any parser.parse(source) returned parsed {
       source == text
-        and (any write_out(given, _) returned written {
+        and (any write_out(_, given, _) returned written {
           given == parsed and result.nodes == written.nodes and result.sets == written.sets
         })
         and result.start == parsed.definitions[0].node
@@ -35,7 +36,10 @@ pub fn Model.read(text: Str, edit alphabet: Alphabet) -> Model {
   }
 
   syntax = parser.parse(text)
-  form = write_out(syntax, edit alphabet) catch overflow { fail overflow.mistake(text) }
+  form = write_out(text, syntax, edit alphabet) catch Overflow(overflow) {
+    fail overflow.mistake(text)
+  }
+
   starts = Graph.of(form.nodes, (edges, node) => edges.add_all(started_with(node)))
   order = starts.reverse_toposort() catch cycle {
     on_cycle = Set.of(cycle.nodes)

@@ -3,8 +3,9 @@ part parser_values
 
 import scan
 import unicode
-import ./syntax { Definition, EventSet, Expression, NodeId, Syntax }
-import ./values { Comparison, Condition, Number, Operation, Operator, Value }
+import ./numbered { NumberedNames }
+import ./syntax { Definition, EventSet, Expression, Family, Mention, NodeId, Syntax }
+import ./values { Comparison, Condition, Number, Operation, Operator, Range, Value }
 
 const comment_start = "--"
 const name_start = ascii_set_where(c => c is 'a'..='z' | 'A'..='Z' | '_')
@@ -19,19 +20,21 @@ data Name { text: Text, offset: Size }
 // Numbers, events, sets and processes share one namespace.
 type Meaning =
   | value(Value)
-  | event(Size)
+  | family(Size)
+  | member(Size, List<Number>)  // an event such as amps.1.6, and the numbers that end its name
   | set(Size)
   | process(NodeId)
   | awaited(NodeId, Size)  // a process that isn't defined yet, and the offset of its first use
 
 // What comes before a process in a sequence.
-type Lead = event(Size) | guard(Box<Condition>)
+type Lead = event(Mention) | guard(Box<Condition>)
 
 type Parser {
   input: scan.Scanner,
   meanings: Map<Text, Meaning> = Map(),
-  events: List<Text> = [],
-  named_sets: List<List<Size>> = [],
+  numbered: NumberedNames = NumberedNames(),
+  families: List<Family> = [],
+  named_sets: List<List<Mention>> = [],
   nodes: List<Expression> = [],
   definitions: List<Definition> = [],
 }
@@ -54,7 +57,7 @@ pub fn parse(text: Str) -> Syntax {
 
   if parser.definitions.is_empty() { fail parser.input.error("the file defines no process") }
   Syntax {
-    events: parser.events,
+    families: parser.families,
     named_sets: parser.named_sets,
     nodes: parser.nodes,
     definitions: parser.definitions,
@@ -86,9 +89,7 @@ fn is_line_break(c: Char) -> Bool {
 fn Parser.declaration(edit self) {
   if @input.eat_keyword("event", name_part) {
     loop {
-      name = @name("an event's name")
-      @declare(name, :event(@events.size))
-      @events.push(name.text)
+      @declare_family()
       if not @input.eat_token(",") { return }
     }
   }
@@ -107,24 +108,48 @@ fn Parser.declaration(edit self) {
   }
 }
 
+fn Parser.declare_family(edit self) {
+  name = @name("an event's name")
+  @declare(name, :family(@families.size))
+  var ranges = List<Range>()
+  while @has_item(is_first: ranges.is_empty()) { ranges.push(@declared_range()) }
+  if not ranges.is_empty()
+      and @numbered.add_family(@families.size, name.text, ranges) is some(taken) {
+    fail @error(name, "has the event {taken}, but that name is already in use")
+  }
+
+  @families.push(Family { name: name.text, ranges, offset: name.offset })
+}
+
 fn Parser.declare(edit self, name: Name, take meaning: Meaning) {
   if name.text is "STOP" | "event" { fail @error(name, "is a reserved word") }
   if meaning is :value(_) and name.text.has('.') {
     fail @error(name, "stands for a number, so it can't have a dot")
   }
 
-  match @meanings.get(name.text) {
+  match @meaning(name) {
     none => {}
     some(:awaited(_, _)) if meaning is :process(_) => {}
     some(:awaited(_, _)) => fail @error(name, "was already used as a process")
     some(_) => fail @error(name, "is declared twice")
   }
 
+  @set_meaning(name, meaning)
+}
+
+fn Parser.set_meaning(edit self, name: Name, take meaning: Meaning) {
+  @numbered.add_single(name.text)
   @meanings[name.text] = meaning
 }
 
+fn Parser.meaning(self, name: Name) -> Meaning? {
+  if @meanings.get(name.text) is some(meaning) { return meaning }
+  (family, numbers) = try @numbered.find(name.text)
+  :member(family, numbers)
+}
+
 fn Parser.define_process(edit self, name: Name) {
-  node = if @meanings.get(name.text) is some(:awaited(known, _)) { known } else { @add(:stop) }
+  node = if @meaning(name) is some(:awaited(known, _)) { known } else { @add(:stop) }
   @declare(name, :process(node))
   body = @process()
   @nodes[node] = :named(body)
@@ -189,8 +214,11 @@ fn Parser.sequence(edit self) -> NodeId {
     }
 
     name = @name("an event or a process")
-    if not @input.eat_token("->") { return @add_leads(leads, @process_named(name)) }
-    leads.push(:event(@event_named(name)))
+    given = @values()
+    if not @input.eat_token("->") { return @add_leads(leads, @process_named(name, given)) }
+    event = @events_named(name, given)
+    @check_count(name, event.values.size, @families[event.target].ranges.size)
+    leads.push(:event(event))
   }
 
   inner = @process()
@@ -218,45 +246,55 @@ fn Parser.add_leads(edit self, leads: [Lead], last: NodeId) -> NodeId {
 fn Parser.event_set(edit self) -> EventSet {
   if @input.eat_token("\{") { return :listed(@members()) }
   name = @name("a set of events")
-  some(:set(position)) =
-    @meanings.get(name.text) else fail @error(name, "isn't a set that's defined above")
+  some(:set(position)) = @meaning(name) else fail @error(name, "isn't a set that's defined above")
 
   :named(position)
 }
 
 // Reads the rest of a set, after its opening brace.
-fn Parser.members(edit self) -> List<Size> {
-  var members = List<Size>()
+fn Parser.members(edit self) -> List<Mention> {
+  var members = List<Mention>()
   while not @input.eat_token("}") {
     if not members.is_empty() and not @input.eat_token(",") { fail @input.error("expected , or }") }
     name = @name("an event")
-    members.push(@event_named(name))
+    members.push(@events_named(name, @values()))
   }
 
   members
 }
 
-fn Parser.event_named(self, name: Name) -> Size {
-  some(:event(event)) =
-    @meanings.get(name.text) else fail @error(name, "isn't an event that's declared above")
-
-  event
+// Returns the events that begin with the given values, which may be too few to pick just one.
+fn Parser.events_named(self, name: Name, take given: List<Value>) -> Mention {
+  match @meaning(name) {
+    some(:family(target)) => {
+      wanted = @families[target].ranges.size
+      if given.size > wanted { @check_count(name, given.size, wanted) }
+      Mention { target, values: given, offset: name.offset }
+    }
+    some(:member(target, numbers)) => {
+      @check_count(name, given.size, 0)
+      own = numbers.last_items(@families[target].ranges.size)
+      Mention { target, values: own.map(it => Value.number(it)), offset: name.offset }
+    }
+    else => fail @error(name, "isn't an event that's declared above")
+  }
 }
 
-fn Parser.process_named(edit self, name: Name) -> NodeId {
+fn Parser.process_named(edit self, name: Name, given: [Value]) -> NodeId {
+  @check_count(name, given.size, 0)
   if name.text == "STOP" { return @add(:stop) }
   if name.text == "event" {
     fail @input.error_at(name.offset, "expected an event or a process")
   }
 
-  match @meanings.get(name.text) {
+  match @meaning(name) {
     some(:process(node)) | some(:awaited(node, _)) => node
-    some(:event(_)) => fail @error(name, "is an event, so -> has to follow it")
+    some(:family(_) | :member(_, _)) => fail @error(name, "is an event, so -> has to follow it")
     some(:value(_)) => fail @error(name, "is a number, but a process is needed here")
     some(:set(_)) => fail @error(name, "is a set, but a process is needed here")
     none => {
       node = @add(:stop)  // The definition will replace this.
-      @meanings[name.text] = :awaited(node, name.offset)
+      @set_meaning(name, :awaited(node, name.offset))
       node
     }
   }

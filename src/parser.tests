@@ -3,7 +3,7 @@ fn shown(syntax: Syntax, node: NodeId) -> Text {
   match syntax.nodes[node] {
     :stop => "STOP"
     :named(_) => syntax.definitions.first_where(it => it.node == node)?.name else "?"
-    :prefix(event, next) => "({syntax.events[event]} -> {shown(syntax, next)})"
+    :prefix(event, next) => "({syntax.families[event.target].name} -> {shown(syntax, next)})"
     :guarded(condition, inner) => "([{condition.comparison.symbol}] {shown(syntax, inner)})"
     :external(options) => "({options.map(it => shown(syntax, it)).join(" [] ")})"
     :internal(options) => "({options.map(it => shown(syntax, it)).join(" |~| ")})"
@@ -20,7 +20,7 @@ fn shown_set(syntax: Syntax, set: EventSet) -> Text {
     :listed(listed) => listed
   }
 
-  members.map(it => syntax.events[it]).join(" ")
+  members.map(it => syntax.families[it.target].name).join(" ")
 }
 
 // Returns the first definition, or the mistake. The text is line 2, after the events a, b and c.
@@ -85,6 +85,37 @@ test "a mistake in a number or a guard is reported where it is, even behind a fa
   expect parsed("P = [-1 < 0] P") == "2:6 expected a value"
   expect parsed("P = [1 = 1] P") == "2:8 expected ==, !=, <, <=, > or >="
   expect parsed("P = a -> [] P") == "2:10 expected an event or a process"
+}
+
+test "a mistake in a family is reported where it is, even behind a false guard" {
+  expect parsed("event f(1..2, 3..2)") == "2:15 the range 3..2 is empty"
+  expect parsed("event f(1 - 2..2)") == "2:9 the range -1..2 goes below zero"
+  expect parsed("event f(0..2 * 1000000000)") == "2:14 the result, 2000000000, is beyond a billion"
+  expect parsed("event f()") == "2:9 expected a value"
+  expect parsed("event f(1..2 3..4)") == "2:14 expected , or )"
+  expect parsed("event f(1..2) P = [0 > 1] f -> P") == "2:27 f takes 1 value, not 0"
+  expect parsed(`event f(1..2) S = {f(1, 1)}`) == "2:20 f takes 1 value, not 2"
+  expect parsed("event f(1..2) P = f.1(1) -> P") == "2:19 f.1 takes 0 values, not 1"
+  expect parsed("P = a(1) -> P") == "2:5 a takes 0 values, not 1"
+  expect parsed(`event f(1..2) P = P \ f`) == "2:23 f isn't a set that's defined above"
+}
+
+test "only a family's own events can be written by hand" {
+  name = each("f.1", "f.1.5", "f.3.6", "f.01.6", "f.1.6.", "f.1.6.1", "f..1.6", "f.1.4294967302")
+  expect parsed("event f(1..2, 6..7)\nP = {name} -> P")
+    == "3:5 {name} isn't an event that's declared above"
+  expect parsed("event f(1..2, 6..7), {name} P = STOP") == "STOP"
+  expect parsed("event {name}, f(1..2, 6..7) P = STOP") == "STOP"
+}
+
+test "a family's events can't share a name with anything, above or below" {
+  expect parsed("event f(1..2)\n{each("event f.2", "event f.2(0..0)", "      f.2 = STOP")}")
+    == "3:7 f.2 is declared twice"
+  expect parsed("{each("event f.2", "event f.2(0..0)", `f.2 = {}`, "P = f.2")}\nevent f(1..2)")
+    == "3:7 f has the event f.2, but that name is already in use"
+  expect parsed("event f(1..2, 6..7), f.2(7..9)")
+    == "2:22 f.2 has the event f.2.7, but that name is already in use"
+  expect parsed("event f(1..2, 6..7), f.2(8..9), f.3(6..7) P = STOP") == "STOP"
 }
 
 test "parentheses can be nested 500 deep" {

@@ -6,6 +6,49 @@ const digits = ascii_set("0123456789")
 // Without dots, `low..high` can't be taken for one name.
 const value_name_part = ascii_set_where(c => c is 'a'..='z' | 'A'..='Z' | '0'..='9' | '_')
 
+// Reads what comes before or after an item of `(x, y)`, and returns whether an item is next. With
+// no items, there are no parentheses.
+fn Parser.has_item(edit self, is_first: Bool) -> Bool {
+  if is_first { return @input.eat_token("(") }
+  if @input.eat_token(")") { return false }
+  if not @input.eat_token(",") { fail @input.error("expected , or )") }
+  true
+}
+
+// Reads the values after a name, if it has any.
+fn Parser.values(edit self) -> List<Value> {
+  var given = List<Value>()
+  while @has_item(is_first: given.is_empty()) { given.push(@value()) }
+  given
+}
+
+fn Parser.check_count(self, name: Name, given: Size, wanted: Size) {
+  if given != wanted {
+    fail @error(name, "takes {wanted.with_noun("value", "values")}, not {given}")
+  }
+}
+
+fn Parser.declared_range(edit self) -> Range {
+  offset = @next_offset()
+  low = @constant()
+  @input.expect_token("..")
+  high = @constant()
+  if low > high {
+    fail @input.error_at(offset, "the range {low}..{high} is empty")
+  }
+
+  if low < 0 {
+    fail @input.error_at(offset, "the range {low}..{high} goes below zero")
+  }
+
+  Range { low, high }
+}
+
+fn Parser.constant(edit self) -> Number {
+  value = @value()
+  value.work_out() catch overflow { fail overflow.mistake(@input.text) }
+}
+
 // Reads the rest of a guard, after its opening bracket.
 fn Parser.condition(edit self) -> Condition {
   left = @value()
@@ -54,8 +97,8 @@ fn Parser.factor(edit self) -> Value {
 
   if @is_at(digits) { return :number(@number()) }
   name = @name("a value", value_name_part)
-  some(:value(value)) = @meanings.get(name.text)
-    else fail @error(name, "isn't a variable or a number that's named above")
+  some(:value(value)) =
+    @meaning(name) else fail @error(name, "isn't a variable or a number that's named above")
 
   value
 }

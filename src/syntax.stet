@@ -1,21 +1,27 @@
 // A model as it's written. Its nodes are in one list, and a name's node leads to its definition, so
 // recursion is a cycle.
-import ./values { Condition }
+import ./values { Condition, Range, Value }
 
 pub type NodeId = Size
 
-// An event or a named set is given by its position in the Syntax's list of them.
 pub type Expression =
   | stop
   | named(NodeId)                       // a process's name, and its definition
-  | prefix(Size, NodeId)                // event -> P
+  | prefix(Mention, NodeId)             // event -> P
   | guarded(Box<Condition>, NodeId)     // [n < 2] P
   | external(List<NodeId>)              // P [] Q
   | internal(List<NodeId>)              // P |~| Q
   | parallel(NodeId, EventSet, NodeId)  // P [| shared |] Q, or P ||| Q
   | hide(NodeId, EventSet, Size)        // P \ hidden, and where the set begins in the file
 
-pub type EventSet = named(Size) | listed(List<Size>)
+// A name, with the values that are written after it. `target` is a position in `families`.
+pub data Mention { target: Size, values: List<Value>, offset: Size }
+
+// A named set is given by its position. A member with too few values is all that begin with them.
+pub type EventSet = named(Size) | listed(List<Mention>)
+
+// An event that's declared by itself is a family with no ranges.
+pub data Family { name: Text, ranges: List<Range>, offset: Size }
 
 // `node` is the name's own node, and `offset` is where the definition begins in the file.
 pub data Definition { name: Text, node: NodeId, offset: Size }
@@ -23,8 +29,8 @@ pub data Definition { name: Text, node: NodeId, offset: Size }
 // The first definition is the process that the file describes. The definitions are in the file's
 // order.
 pub data Syntax {
-  events: List<Text>,
-  named_sets: List<List<Size>>,
+  families: List<Family>,
+  named_sets: List<List<Mention>>,
   nodes: List<Expression>,
   definitions: List<Definition>,
 } where definitions.size > 0

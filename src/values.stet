@@ -29,6 +29,24 @@ pub table Comparison | symbol: Str {
 
 pub data Condition { left: Value, comparison: Comparison, right: Value }
 
+// It includes both ends.
+pub data Range { low: Number, high: Number }
+
+pub fn Range.count(self) -> Int {
+  if @low > @high { 0 } else { @high - @low + 1 }
+}
+
+pub fn Range.numbers(self) -> List<Number> { List.filled_by(@count(), at => Number(@low + at)) }
+
+// Whether each number is in the range at its position. There may be more ranges than numbers.
+pub fn are_within(numbers: [Number], ranges: [Range]) -> Bool {
+  for at, number in numbers {
+    if number < ranges[at].low or number > ranges[at].high { return false }
+  }
+
+  true
+}
+
 pub type Overflow { exact: Int, offset: Size }
 
 pub fn Overflow.mistake(self, text: Str) -> scan.ParseError {
