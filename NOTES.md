@@ -44,10 +44,10 @@
 - A comment ends with LF, CR LF or the end of the file. If more text follows another kind of line
   break in it, such as a lone CR, that's a mistake, since editors disagree on where the line ends.
 - Only a file's first mistake is reported. The ends of comments are checked before anything else. A
-  process that's never defined, or is given the wrong count of values, is only noticed once the whole
-  file has been read. Then come the written-out form's mistakes, and then its recursion, even in a
-  definition that's never used. The earliest unused process is next, and then a design's earliest
-  hidden set that has a public event, or a reference's spin.
+  process that's never defined, or is given the wrong count of values above its definition, is only
+  noticed once the whole file has been read. Then come the written-out form's mistakes, and then its
+  recursion, even in a process without parameters that's never used. The earliest unused process is
+  next, and then a design's earliest hidden set that has a public event, or a reference's spin.
 - Of a hidden set's public events, in all of its copies, the alphabetically first is named. As in a
   report's lists, that's ASCII order, so capitals come before small letters.
 - A family's events share the file's one namespace, so after `event a(1..2)` it may write `a.1`, and

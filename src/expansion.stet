@@ -18,9 +18,15 @@ pub type Node =
   | parallel(NodeId, Size, NodeId)  // P [| shared |] Q, or P ||| Q
   | hide(NodeId, Size, Size)        // P \ hidden, and where the set begins in the file
 
-// An expression's node has the same id as the expression. It's :stop unless it has been written, as
-// a guard's never is.
-pub data WrittenOut { nodes: List<Node>, sets: List<List<Event>> }
+// A process with its values, if it takes any. `definition` is a position in the file's definitions.
+pub data Instance { definition: Size, node: NodeId }
+
+// Where no variable is in scope, an expression's node has the same id as the expression, which
+// keeps the order that ties between faults are broken in. An id that's left over has a :stop.
+pub data WrittenOut { nodes: List<Node>, sets: List<List<Event>>, processes: List<Instance> }
+
+// A node that has yet to be written, from an expression and the values of the variables in scope.
+data Job { node: NodeId, expression: NodeId, variables: List<Number> }
 
 // A run of the file's events, by position. Those that begin with the same values are together.
 data Span { start: Int, count: Int }
@@ -34,7 +40,10 @@ type Writer {
   made: Int = 0,
   sets: Set<List<Span>> = Set(),
   named_sets: List<Size> = [],
-  pending: List<NodeId> = [],  // in place of recursion, since expressions can nest to any depth
+  processes: List<Instance> = [],
+  callable: Map<NodeId, Size> = Map(),  // the position of each definition that has parameters
+  called: Map<(NodeId, List<Number>), NodeId> = Map(),
+  pending: List<Job> = [],  // in place of recursion, since expressions can nest to any depth
 }
 
 // Fails with a scan.ParseError or an Overflow. The events that the model declares are added to
@@ -43,20 +52,26 @@ pub fn write_out(text: Str, syntax: Syntax, edit alphabet: Alphabet) -> WrittenO
   var writer = Writer { text, syntax, nodes: List.filled(syntax.nodes.size, Node.stop) }
   for family in syntax.families { writer.declare(family, edit alphabet) }
   for members in syntax.named_sets {
-    set = writer.listed_set(members)
+    set = writer.listed_set(members, [])
     writer.named_sets.push(set)
   }
 
-  for definition in syntax.definitions {
-    writer.pending.push(definition.node)
-    while writer.pending.pop() is some(id) {
-      node = writer.write(id)
-      writer.nodes[id] = node
+  for position, definition in syntax.definitions {
+    if definition.ranges.is_empty() {
+      _ = writer.add_process(position, [])
+    } else {
+      writer.callable[definition.node] = position
     }
   }
 
+  writer.pending.reverse()  // The first definition is written first.
+  while writer.pending.pop() is some(job) {
+    node = writer.write(job.expression, job.variables)
+    writer.nodes[job.node] = node
+  }
+
   sets = writer.sets.map(spans => writer.events_in(spans))
-  WrittenOut { nodes: writer.nodes, sets }
+  WrittenOut { nodes: writer.nodes, sets, processes: writer.processes }
 }
 
 // Adds a family's events, in the order of their values.
@@ -67,9 +82,14 @@ fn Writer.declare(edit self, family: Family, edit alphabet: Alphabet) {
     names = names.flat_map(name => range.numbers().map(number => event_name(name, [number])))
   }
 
-  if not family.ranges.is_empty() { @made += names.size }
+  if not family.ranges.is_empty() { @make(names.size, family.offset) }
   @families.push(Span { start: @events.size, count: names.size })
   for name in names { @events.push(alphabet.add(name)) }
+}
+
+fn Writer.make(edit self, count: Int, offset: Size) {
+  @check_room(count, offset)
+  @made += count
 }
 
 fn Writer.check_room(self, count: Int, offset: Size) {
@@ -78,52 +98,84 @@ fn Writer.check_room(self, count: Int, offset: Size) {
   }
 }
 
-fn Writer.write(edit self, id: NodeId) -> Node {
-  match @syntax.nodes[id] {
+fn Writer.write(edit self, expression: NodeId, variables: [Number]) -> Node {
+  match @syntax.nodes[expression] {
     :stop => :stop
-    :named(body) => :named(@operand(body))
-    :prefix(event, next) => :prefix(@events[@span(event).start], @operand(next))
-    :external(options) => :external(options.map(option => @operand(option)))
-    :internal(options) => :internal(options.map(option => @operand(option)))
-    :parallel(left, together, right) => :parallel(@operand(left), @set(together), @operand(right))
-    :hide(inner, hidden, offset) => :hide(@operand(inner), @set(hidden), offset)
-    :guarded(_, _) => panic("`operand` looks through these")
+    :named(body) => :named(@operand(body, variables))
+    :prefix(event, next) =>
+      :prefix(@events[@span(event, variables).start], @operand(next, variables))
+    :external(options) => :external(options.map(option => @operand(option, variables)))
+    :internal(options) => :internal(options.map(option => @operand(option, variables)))
+    :parallel(left, together, right) =>
+      :parallel(@operand(left, variables), @set(together, variables), @operand(right, variables))
+    :hide(inner, hidden, offset) =>
+      :hide(@operand(inner, variables), @set(hidden, variables), offset)
+    :call(_) | :guarded(_, _) => panic("`operand` looks through these")
   }
 }
 
-// Returns the node that an operand stands for, which may not have been written yet.
-fn Writer.operand(edit self, written: NodeId) -> NodeId {
-  var id = written
-  loop {
-    match @syntax.nodes[id] {
-      :named(_) => return id
-      :guarded(condition, inner) => if condition.holds() { id = inner } else { return id }
-      else => break
-    }
+// Returns the node that an operand stands for, which may not have been written yet. Guards and
+// calls get no nodes of their own, since those would keep apart states that are the same.
+fn Writer.operand(edit self, expression: NodeId, variables: [Number]) -> NodeId {
+  var id = expression
+  while @syntax.nodes[id] is :guarded(condition, inner) {
+    if not condition.holds(variables) { return id }  // A guard's id is left over, so this is STOP.
+    id = inner
   }
 
-  @pending.push(id)
-  id
+  match @syntax.nodes[id] {
+    :named(_) => id
+    :call(mention) => @call(mention, variables)
+    else => @schedule(id, variables)
+  }
 }
 
-fn Writer.set(edit self, set: EventSet) -> Size {
+fn Writer.call(edit self, mention: Mention, variables: [Number]) -> NodeId {
+  position = @callable.get(mention.target) else panic("the parser has checked the count of values")
+  definition = @syntax.definitions[position]
+  key = (mention.target, @numbers(mention, variables, definition.name, definition.ranges))
+  if @called.get(key) is some(known) { return known }
+  @make(1, mention.offset)
+  node = @add_process(position, key.1)
+  @called[key] = node
+  node
+}
+
+fn Writer.add_process(edit self, definition: Size, numbers: [Number]) -> NodeId {
+  node = @schedule(@syntax.definitions[definition].node, numbers)
+  @processes.push(Instance { definition, node })
+  node
+}
+
+fn Writer.schedule(edit self, expression: NodeId, variables: [Number]) -> NodeId {
+  node = if variables.is_empty() { expression } else { @add(:stop) }
+  @pending.push(Job { node, expression, variables })
+  node
+}
+
+fn Writer.add(edit self, take node: Node) -> NodeId {
+  @nodes.push(node)
+  @nodes.size - 1
+}
+
+fn Writer.set(edit self, set: EventSet, variables: [Number]) -> Size {
   match set {
     :named(position) => @named_sets[position]
-    :listed(members) => @listed_set(members)
+    :listed(members) => @listed_set(members, variables)
   }
 }
 
-fn Writer.listed_set(edit self, members: [Mention]) -> Size {
-  spans = members.map(member => @span(member))
+fn Writer.listed_set(edit self, members: [Mention], variables: [Number]) -> Size {
+  spans = members.map(member => @span(member, variables))
   @sets.add(spans)
   @sets.position(spans) else panic("the set was just added")
 }
 
 // Returns the family's events that begin with the mention's values.
-fn Writer.span(self, mention: Mention) -> Span {
+fn Writer.span(self, mention: Mention, variables: [Number]) -> Span {
   family = @syntax.families[mention.target]
   var span = @families[mention.target]
-  for at, number in @numbers(mention, family.name, family.ranges) {
+  for at, number in @numbers(mention, variables, family.name, family.ranges) {
     range = family.ranges[at]
     span.count /= range.count()
     span.start += (number - range.low) * span.count
@@ -139,8 +191,14 @@ fn Writer.events_in(self, spans: [Span]) -> List<Event> {
 }
 
 // Works out a mention's values, which have to be in the ranges of what it names.
-fn Writer.numbers(self, mention: Mention, name: Str, ranges: [Range]) -> List<Number> {
-  numbers = mention.values.map(value => value.work_out())
+fn Writer.numbers(
+  self,
+  mention: Mention,
+  variables: [Number],
+  name: Str,
+  ranges: [Range],
+) -> List<Number> {
+  numbers = mention.values.map(value => value.work_out(variables))
   if not are_within(numbers, ranges) {
     fail @error(mention.offset, "{name}({numbers.map(it => "{it}").join(", ")}) is out of range")
   }

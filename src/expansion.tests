@@ -102,3 +102,46 @@ test "a family that's too large isn't made, and is only refused once the file ha
     == "2:22: over a million events, processes and copies are made from values"
   expect mistake(family + "P = f.7.8.9 -> Q") == "3:16: no process is named Q"
 }
+
+test "a process with values is a process of its own for each list of them" {
+  expect are_alike(
+    "event f(0..2) P = Q(0, 2) Q(m: 0..2, n: 0..2) = f(m) -> Q(n, m)",
+    "event f.0, f.2 P = f.0 -> f.2 -> P",
+  )
+}
+
+test "a process's value out of range is a mistake, even where no run gets" {
+  count = "Q(n: 1..3) = a -> Q(n + 1)"
+  expect mistake("P = STOP [| \{a} |] Q(1)\n{count}") == "3:19: Q(4) is out of range"
+  expect mistake("P = Q(0)\n{count}") == "2:5: Q(0) is out of range"
+  expect mistake("P = [0 > 1] Q(0)\n{count}") is none
+}
+
+test "a process without parameters is written out even if it's only named behind a false guard" {
+  expect mistake("P = [0 > 1] R\nR = Q(2) Q(n: 0..1) = STOP") == "3:5: Q(2) is out of range"
+  expect mistake("P = [0 > 1] R\nR = R")
+    == "3:1: R leads back to itself with no event or |~| on the way"
+}
+
+test "a process with parameters is used if it's named, and only written out with the values given" {
+  expect mistake("P = Q(0) Q(n: 0..1000000000) = [n > 0] (Q(n) [] R(n)) R(n: 0..0) = R(n)") is none
+  expect mistake("P = STOP\nQ(n: 0..1) = Q(n)")
+    == "3:1: Q is never used by P, the file's first process"
+}
+
+test "a process may nest itself with a count that runs out, and not otherwise" {
+  (body, problem) = each(
+    ("a -> STOP [] Q(#)", "leads back to itself"),
+    ("a -> (STOP ||| Q(#))", "restarts itself inside a parallel part"),
+    (`a -> STOP [] (b -> Q(#) \ {b})`, "restarts itself inside an option"),
+  )
+  text = "P = Q(3)\nQ(n: 0..3) = [n > 0] ({body})"
+  expect mistake(text.replace("#", "n - 1")) is none
+  expect mistake(text.replace("#", "4 - n")) is some(found)
+    and found.starts_with("3:1: Q {problem}")
+}
+
+test "a recursion is blamed on its first definition, whichever was written out first" {
+  expect mistake("P = R\nQ(n: 0..1) = R\nR = Q(1)")
+    == "3:1: Q leads back to itself with no event or |~| on the way"
+}

@@ -57,3 +57,8 @@ test "loops through hiding and through choices come back to the same state" {
 test "repeated moves don't multiply" {
   expect drawn("P = Q{` [| {a} |] Q`.repeat(60)} Q = R ||| R R = a -> R") == "0 a 0"
 }
+
+test "guards and calls add no states to those of the written-out form" {
+  expect drawn("P = Q(1) Q(n: 0..1) = a -> c -> Q(n) [] b -> c -> [n > 0] Q(2 - 1)")
+    == drawn("P = Q Q = a -> c -> Q [] b -> c -> Q")
+}

@@ -43,7 +43,7 @@ pub fn Model.read(text: Str, edit alphabet: Alphabet) -> Model {
   starts = Graph.of(form.nodes, (edges, node) => edges.add_all(started_with(node)))
   order = starts.reverse_toposort() catch cycle {
     on_cycle = Set.of(cycle.nodes)
-    fail recursion_error(text, syntax, :immediate, node => on_cycle.has(u32(node)))
+    fail recursion_error(text, syntax, form, :immediate, node => on_cycle.has(u32(node)))
   }
 
   reject_growth(text, syntax, form)
@@ -95,7 +95,13 @@ fn reject_growth(text: Str, syntax: Syntax, form: WrittenOut) {
       else => continue
     }
 
-    fail recursion_error(text, syntax, problem, other => loops.labels[other] == loops.labels[id])
+    fail recursion_error(
+      text,
+      syntax,
+      form,
+      problem,
+      other => loops.labels[other] == loops.labels[id],
+    )
   }
 }
 
@@ -103,11 +109,12 @@ fn reject_growth(text: Str, syntax: Syntax, form: WrittenOut) {
 fn recursion_error(
   text: Str,
   syntax: Syntax,
+  form: WrittenOut,
   problem: Recursion,
   is_in_loop: fn(NodeId) -> Bool,
 ) -> scan.ParseError {
-  definition = syntax.definitions.first_where(it => is_in_loop(it.node))
-    else panic("every loop goes through a name")
+  positions = form.processes.filter(it => is_in_loop(it.node)).map(it => it.definition)
+  definition = syntax.definitions[positions.min() else panic("every loop goes through a name")]
   scan.new(text).error_at(definition.offset, "{definition.name} {problem.message}")
 }
 

@@ -23,8 +23,11 @@ type Meaning =
   | family(Size)
   | member(Size, List<Number>)  // an event such as amps.1.6, and the numbers that end its name
   | set(Size)
-  | process(NodeId)
-  | awaited(NodeId, Size)  // a process that isn't defined yet, and the offset of its first use
+  | process(NodeId, Size)  // its name's node, and how many parameters it has
+  | awaited(NodeId)        // a process that isn't defined yet
+
+// A process that's named above its definition.
+data EarlyUse { name: Name, value_count: Size }
 
 // What comes before a process in a sequence.
 type Lead = event(Mention) | guard(Box<Condition>)
@@ -33,6 +36,8 @@ type Parser {
   input: scan.Scanner,
   meanings: Map<Text, Meaning> = Map(),
   numbered: NumberedNames = NumberedNames(),
+  variables: List<Text> = [],  // those in scope, from the outermost
+  early_uses: List<EarlyUse> = [],
   families: List<Family> = [],
   named_sets: List<List<Mention>> = [],
   nodes: List<Expression> = [],
@@ -49,10 +54,10 @@ pub fn parse(text: Str) -> Syntax {
     }
   }
 
-  for name, meaning in parser.meanings {
-    if meaning is :awaited(_, offset) {
-      fail parser.input.error_at(offset, "no process is named {name}")
-    }
+  for EarlyUse { name, value_count } in parser.early_uses {
+    some(:process(_, wanted)) = parser.meaning(name)
+      else fail parser.input.error_at(name.offset, "no process is named {name.text}")
+    parser.check_count(name, value_count, wanted)
   }
 
   if parser.definitions.is_empty() { fail parser.input.error("the file defines no process") }
@@ -95,16 +100,17 @@ fn Parser.declaration(edit self) {
   }
 
   name = @name("an operator, a definition or an event declaration")
+  ranges = @parameters(name)
   if not @input.eat_token("=") { fail @input.error("expected = after {name.text}") }
-  if @input.eat_token("\{") {
+  if ranges.is_empty() and @input.eat_token("\{") {
     members = @members()
     @declare(name, :set(@named_sets.size))
     @named_sets.push(members)
-  } else if @is_at(digits) {
+  } else if ranges.is_empty() and @is_at(digits) {
     number = @number()
     @declare(name, :value(:number(number)))
   } else {
-    @define_process(name)
+    @define_process(name, ranges)
   }
 }
 
@@ -129,8 +135,8 @@ fn Parser.declare(edit self, name: Name, take meaning: Meaning) {
 
   match @meaning(name) {
     none => {}
-    some(:awaited(_, _)) if meaning is :process(_) => {}
-    some(:awaited(_, _)) => fail @error(name, "was already used as a process")
+    some(:awaited(_)) if meaning is :process(_, _) => {}
+    some(:awaited(_)) => fail @error(name, "was already used as a process")
     some(_) => fail @error(name, "is declared twice")
   }
 
@@ -148,12 +154,17 @@ fn Parser.meaning(self, name: Name) -> Meaning? {
   :member(family, numbers)
 }
 
-fn Parser.define_process(edit self, name: Name) {
-  node = if @meaning(name) is some(:awaited(known, _)) { known } else { @add(:stop) }
-  @declare(name, :process(node))
+fn Parser.define_process(edit self, name: Name, take ranges: List<Range>) {
+  if @definitions.is_empty() and not ranges.is_empty() {
+    fail @error(name, "is the file's first process, so it can't have parameters")
+  }
+
+  node = if @meaning(name) is some(:awaited(known)) { known } else { @add(:stop) }
+  @declare(name, :process(node, ranges.size))
   body = @process()
+  @unbind(ranges.size)
   @nodes[node] = :named(body)
-  @definitions.push(Definition { name: name.text, node, offset: name.offset })
+  @definitions.push(Definition { name: name.text, ranges, node, offset: name.offset })
 }
 
 // This and the next five methods each read one operator, from the loosest to the tightest.
@@ -215,7 +226,7 @@ fn Parser.sequence(edit self) -> NodeId {
 
     name = @name("an event or a process")
     given = @values()
-    if not @input.eat_token("->") { return @add_leads(leads, @process_named(name, given)) }
+    if not @input.eat_token("->") { return @add_leads(leads, @call(name, given)) }
     event = @events_named(name, given)
     @check_count(name, event.values.size, @families[event.target].ranges.size)
     leads.push(:event(event))
@@ -280,24 +291,40 @@ fn Parser.events_named(self, name: Name, take given: List<Value>) -> Mention {
   }
 }
 
-fn Parser.process_named(edit self, name: Name, given: [Value]) -> NodeId {
-  @check_count(name, given.size, 0)
-  if name.text == "STOP" { return @add(:stop) }
+fn Parser.call(edit self, name: Name, take given: List<Value>) -> NodeId {
+  target = @process_named(name, given.size)
+  if given.is_empty() { return target }
+  @add(:call(Mention { target, values: given, offset: name.offset }))
+}
+
+fn Parser.process_named(edit self, name: Name, value_count: Size) -> NodeId {
+  if name.text == "STOP" {
+    @check_count(name, value_count, 0)
+    return @add(:stop)
+  }
+
   if name.text == "event" {
     fail @input.error_at(name.offset, "expected an event or a process")
   }
 
-  match @meaning(name) {
-    some(:process(node)) | some(:awaited(node, _)) => node
+  awaited = match @meaning(name) {
+    some(:process(node, wanted)) => {
+      @check_count(name, value_count, wanted)
+      return node
+    }
+    some(:awaited(node)) => node
     some(:family(_) | :member(_, _)) => fail @error(name, "is an event, so -> has to follow it")
     some(:value(_)) => fail @error(name, "is a number, but a process is needed here")
     some(:set(_)) => fail @error(name, "is a set, but a process is needed here")
     none => {
       node = @add(:stop)  // The definition will replace this.
-      @set_meaning(name, :awaited(node, name.offset))
+      @set_meaning(name, :awaited(node))
       node
     }
   }
+
+  @early_uses.push(EarlyUse { name, value_count })
+  awaited
 }
 
 fn Parser.name(edit self, wanted: Str, parts: AsciiSet = name_part) -> Name {

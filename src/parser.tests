@@ -3,6 +3,7 @@ fn shown(syntax: Syntax, node: NodeId) -> Text {
   match syntax.nodes[node] {
     :stop => "STOP"
     :named(_) => syntax.definitions.first_where(it => it.node == node)?.name else "?"
+    :call(mention) => "{shown(syntax, mention.target)}/{mention.values.size}"
     :prefix(event, next) => "({syntax.families[event.target].name} -> {shown(syntax, next)})"
     :guarded(condition, inner) => "([{condition.comparison.symbol}] {shown(syntax, inner)})"
     :external(options) => "({options.map(it => shown(syntax, it)).join(" [] ")})"
@@ -116,6 +117,34 @@ test "a family's events can't share a name with anything, above or below" {
   expect parsed("event f(1..2, 6..7), f.2(7..9)")
     == "2:22 f.2 has the event f.2.7, but that name is already in use"
   expect parsed("event f(1..2, 6..7), f.2(8..9), f.3(6..7) P = STOP") == "STOP"
+}
+
+test "a mistake in a process's values is reported where it is, even behind a false guard" {
+  expect parsed("P = Q(1, 2) Q(m: 0..1, n: 1..2) = P") == "Q/2"
+  expect parsed("P(n: 0..1) = STOP")
+    == "2:1 P is the file's first process, so it can't have parameters"
+  expect parsed("P = [0 > 1] Q Q(n: 0..1) = STOP") == "2:13 Q takes 1 value, not 0"
+  expect parsed("P = Q(0) [] Q(0, 0) Q(n: 0..1) = STOP") == "2:13 Q takes 1 value, not 2"
+  expect parsed("P = Q(0) Q(n: 0..1) = a -> Q") == "2:28 Q takes 1 value, not 0"
+  expect parsed("P = a -> P(1)") == "2:10 P takes 0 values, not 1"
+  expect parsed("P = STOP(1)") == "2:5 STOP takes 0 values, not 1"
+  expect parsed("P = Q(1)") == "2:5 no process is named Q"
+  expect parsed("P = P Q(m: 0..1, n: 0..1 + 0 * m) = P")
+    == "2:24 a declared range can't use a variable"
+  expect parsed("P = P Q(n: 1..0) = P") == "2:12 the range 1..0 is empty"
+  expect parsed("P = P Q(n: 0..1) = {each("2", `{a}`)}") == "2:20 expected an event or a process"
+}
+
+test "a variable can't take a name that's in force, and its own is free after its scope" {
+  name = each("a", "N", "S", "P", "Q", "m")
+  expect parsed("N = 1 S = \{} P = P\nQ(m: 0..1, {name}: 0..1) = P")
+    == "3:12 {name} is declared twice"
+  expect parsed("P = R Q(R: 0..1) = P") == "2:9 R was already used as a process"
+  expect parsed("P = P Q(STOP: 0..1) = P") == "2:9 STOP is a reserved word"
+  expect parsed("P = P Q(n.1: 0..1) = P") == "2:9 n.1 stands for a number, so it can't have a dot"
+  expect parsed("P = P Q(n: 0..1) = P R = [n > 0] P")
+    == "2:27 n isn't a variable or a number that's named above"
+  expect parsed("P = P Q(n: 0..1) = P R(n: 0..1) = P event n") == "P"
 }
 
 test "parentheses can be nested 500 deep" {

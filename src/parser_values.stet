@@ -28,6 +28,30 @@ fn Parser.check_count(self, name: Name, given: Size, wanted: Size) {
   }
 }
 
+// Reads a process's parameters, if it has any, and brings them into scope.
+fn Parser.parameters(edit self, process: Name) -> List<Range> {
+  var ranges = List<Range>()
+  while @has_item(is_first: ranges.is_empty()) {
+    name = @name("a parameter's name")
+    if name.text == process.text { fail @error(name, "is declared twice") }
+    @input.expect_token(":")
+    ranges.push(@declared_range())
+    @bind(name)
+  }
+
+  ranges
+}
+
+fn Parser.bind(edit self, name: Name) {
+  @declare(name, :value(:variable(@variables.size)))
+  @variables.push(name.text)
+}
+
+// Takes the innermost variables out of scope, which frees their names.
+fn Parser.unbind(edit self, count: Size) {
+  for name in @variables.split_off(@variables.size - count) { @meanings.swap_remove(name) }
+}
+
 fn Parser.declared_range(edit self) -> Range {
   offset = @next_offset()
   low = @constant()
@@ -45,8 +69,13 @@ fn Parser.declared_range(edit self) -> Range {
 }
 
 fn Parser.constant(edit self) -> Number {
+  offset = @next_offset()
   value = @value()
-  value.work_out() catch overflow { fail overflow.mistake(@input.text) }
+  if value.has_variable() {
+    fail @input.error_at(offset, "a declared range can't use a variable")
+  }
+
+  value.work_out([]) catch overflow { fail overflow.mistake(@input.text) }
 }
 
 // Reads the rest of a guard, after its opening bracket.

@@ -7,6 +7,7 @@ pub type NodeId = Size
 pub type Expression =
   | stop
   | named(NodeId)                       // a process's name, and its definition
+  | call(Mention)                       // P(1, n)
   | prefix(Mention, NodeId)             // event -> P
   | guarded(Box<Condition>, NodeId)     // [n < 2] P
   | external(List<NodeId>)              // P [] Q
@@ -14,7 +15,8 @@ pub type Expression =
   | parallel(NodeId, EventSet, NodeId)  // P [| shared |] Q, or P ||| Q
   | hide(NodeId, EventSet, Size)        // P \ hidden, and where the set begins in the file
 
-// A name, with the values that are written after it. `target` is a position in `families`.
+// A name, with the values that are written after it. `target` is an event's position in
+// `families`, or the node of a process's name.
 pub data Mention { target: Size, values: List<Value>, offset: Size }
 
 // A named set is given by its position. A member with too few values is all that begin with them.
@@ -24,7 +26,7 @@ pub type EventSet = named(Size) | listed(List<Mention>)
 pub data Family { name: Text, ranges: List<Range>, offset: Size }
 
 // `node` is the name's own node, and `offset` is where the definition begins in the file.
-pub data Definition { name: Text, node: NodeId, offset: Size }
+pub data Definition { name: Text, ranges: List<Range>, node: NodeId, offset: Size }
 
 // The first definition is the process that the file describes. The definitions are in the file's
 // order.
@@ -55,6 +57,7 @@ pub spec fn Syntax.is_fenced_in(self, inside: Set<Int>) -> Bool {
 pub spec fn Expression.has_operand(self, other: Int) -> Bool {
   match self {
     :stop => false
+    :call(mention) => other == mention.target
     :named(inner) | :prefix(_, inner) | :guarded(_, inner) | :hide(inner, _, _) => other == inner
     :external(options) | :internal(options) => any option in options { other == option }
     :parallel(left, _, right) => other == left or other == right
@@ -66,6 +69,7 @@ pub fn Expression.operands(self) -> List<Int> {
 
   match self {
     :stop => []
+    :call(mention) => [mention.target]
     :named(inner) | :prefix(_, inner) | :guarded(_, inner) | :hide(inner, _, _) => [inner]
     :external(options) | :internal(options) => options.map(option => Int(option))
     :parallel(left, _, right) => [left, right]

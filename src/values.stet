@@ -6,7 +6,10 @@ const billion = 1_000_000_000
 pub type Number = Int where -billion <= it <= billion
 
 // A chain is worked out from left to right. It's flat, so that only parentheses make a value deep.
-pub type Value = number(Number) | chain(Value, List<Operation>)
+pub type Value =
+  | number(Number)
+  | variable(Size)  // its position among those in scope, from the outermost
+  | chain(Value, List<Operation>)
 
 // `offset` is where the operator is in the file.
 pub data Operation { operator: Operator, operand: Value, offset: Size }
@@ -54,14 +57,27 @@ pub fn Overflow.mistake(self, text: Str) -> scan.ParseError {
 }
 
 // Fails with an Overflow.
-pub fn Value.work_out(self) -> Number {
+pub fn Value.work_out(self, variables: [Number]) -> Number {
   match self {
     :number(number) => number
+    :variable(position) => variables[position]
     :chain(first, operations) => {
-      var total = first.work_out()
-      for operation in operations { total = operation.apply(total, operation.operand.work_out()) }
+      var total = first.work_out(variables)
+      for operation in operations {
+        total = operation.apply(total, operation.operand.work_out(variables))
+      }
+
       total
     }
+  }
+}
+
+pub fn Value.has_variable(self) -> Bool {
+  match self {
+    :number(_) => false
+    :variable(_) => true
+    :chain(first, operations) =>
+      first.has_variable() or operations.any(it => it.operand.has_variable())
   }
 }
 
@@ -76,9 +92,9 @@ fn Operation.apply(self, left: Number, right: Number) -> Number {
 }
 
 // Fails with an Overflow.
-pub fn Condition.holds(self) -> Bool {
-  left = @left.work_out()
-  right = @right.work_out()
+pub fn Condition.holds(self, variables: [Number]) -> Bool {
+  left = @left.work_out(variables)
+  right = @right.work_out(variables)
   match @comparison {
     :equal => left == right
     :unequal => left != right
