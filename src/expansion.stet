@@ -2,7 +2,7 @@
 import scan
 import ./events { Alphabet, Event }
 import ./numbered { event_name }
-import ./syntax { EventSet, Family, Mention, NodeId, Syntax }
+import ./syntax { Copies, EventSet, Family, Mention, NodeId, Syntax }
 import ./values { Number, Range, are_within }
 
 // The most events, processes and copies that one file may make from values, in all.
@@ -110,7 +110,7 @@ fn Writer.write(edit self, expression: NodeId, variables: [Number]) -> Node {
       :parallel(@operand(left, variables), @set(together, variables), @operand(right, variables))
     :hide(inner, hidden, offset) =>
       :hide(@operand(inner, variables), @set(hidden, variables), offset)
-    :call(_) | :guarded(_, _) => panic("`operand` looks through these")
+    :call(_) | :guarded(_, _) | :copies(_, _) => panic("`operand` looks through these")
   }
 }
 
@@ -126,6 +126,7 @@ fn Writer.operand(edit self, expression: NodeId, variables: [Number]) -> NodeId 
   match @syntax.nodes[id] {
     :named(_) => id
     :call(mention) => @call(mention, variables)
+    :copies(copies, body) => @join_copies(copies, body, variables)
     else => @schedule(id, variables)
   }
 }
@@ -139,6 +140,32 @@ fn Writer.call(edit self, mention: Mention, variables: [Number]) -> NodeId {
   node = @add_process(position, key.1)
   @called[key] = node
   node
+}
+
+fn Writer.join_copies(edit self, copies: Copies, body: NodeId, variables: [Number]) -> NodeId {
+  range = Range { low: copies.low.work_out(variables), high: copies.high.work_out(variables) }
+  if range.count() == 0 {
+    if copies.joiner is :external { return @add(:stop) }
+    fail @error(copies.offset, "the range {range.low}..{range.high} is empty, which only [] allows")
+  }
+
+  @make(range.count(), copies.offset)
+  parts = range.numbers().map(number => @operand(body, variables + [number]))
+  match copies.joiner {
+    :parallel(together) => @in_parallel(parts, @set(together, variables))
+    :external | :internal if parts.size == 1 => parts[0]
+    :external => @add(:external(parts))
+    :internal => @add(:internal(parts))
+  }
+}
+
+// [| set |] is associative, so the parts can be in a balanced tree, which costs far less than a
+// row.
+fn Writer.in_parallel(edit self, parts: [NodeId], together: Size) -> NodeId {
+  if parts is [only] { return only }
+  left = @in_parallel(parts[..parts.size / 2], together)
+  right = @in_parallel(parts[parts.size / 2..], together)
+  @add(:parallel(left, together, right))
 }
 
 fn Writer.add_process(edit self, definition: Size, numbers: [Number]) -> NodeId {

@@ -145,3 +145,49 @@ test "a recursion is blamed on its first definition, whichever was written out f
   expect mistake("P = R\nQ(n: 0..1) = R\nR = Q(1)")
     == "3:1: Q leads back to itself with no event or |~| on the way"
 }
+
+test "copies are joined by their operator" {
+  operator = each("[]", "|~|", "|||", `[| {a} |]`)
+  high = each(1..=5)
+  parts = List.filled_by(high, at => "f.{at + 1} -> a -> STOP")
+  expect are_alike(
+    "event f(1..5) P = ({operator} n: 1..{high} @ f(n) -> a -> STOP)",
+    "event f(1..5) P = {parts.join(operator)}",
+  )
+}
+
+test "the range of copies may use outer variables, and go below zero" {
+  expect are_alike(
+    "event f(0..2) P = ([] m: 0..1 @ f(m) -> (|~| n: 0 - m..0 @ f(n + 2) -> P))",
+    "event f(0..2) P = f.0 -> f.2 -> P [] f.1 -> (f.1 -> P |~| f.2 -> P)",
+  )
+}
+
+test "no copies are STOP for [], and otherwise a mistake" {
+  expect are_alike("P = ([] n: 2..1 @ Q(7)) Q(n: 0..0) = a -> P", "P = STOP")
+  copies = "({each("|~|", "|||", `[| {a} |]`)} n: 2..1 @ STOP)"
+  expect mistake("P = {copies}") == "2:6: the range 2..1 is empty, which only [] allows"
+  expect mistake("P = [0 > 1] {copies}") is none
+}
+
+test "a single copy has no operator" {
+  expect are_alike("P = (||| n: 1..1 @ a -> P)", "P = a -> P")
+  expect mistake("P = (|~| n: 1..1 @ P)") == mistake("P = P")
+  expect mistake(`event f(0..1) P = ([| {f(2)} |] n: 1..1 @ STOP)`) == "2:24: f(2) is out of range"
+}
+
+test "copies can be nested 500 deep" {
+  openings = List.filled_by(500, at => "(||| n{at}: 1..1 @ ").join("")
+  deep_value = "{"(1 * ".repeat(500)}n0{")".repeat(500)}"
+  expect are_alike("P = {openings}[{deep_value} == n499] a -> P{")".repeat(500)}", "P = a -> P")
+}
+
+test "a million events, processes and copies can be made from values, and no more" {
+  // There are 6 events, 2 processes and 2 outer copies, and the rest are inner copies.
+  text = "event f(1..2, 1..3) P = Q(0) [] Q(1) [] Q(0)\n"
+    + "Q(n: 0..9) = ([] m: 1..1 @ ([] k: 1..499995 @ R)) R = STOP\n"
+  expect mistake(text) is none
+  one_more = each("event g(0..0)", "[] S(0) S(n: 0..0) = STOP", "[] ([] n: 0..0 @ STOP)")
+  expect mistake(text + one_more) is some(found)
+    and found.ends_with(": over a million events, processes and copies are made from values")
+}

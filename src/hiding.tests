@@ -102,3 +102,18 @@ test "a capital comes before a small letter, as it does in a report's lists" {
   expect design_mistake(protocol, `event arc, Zap D = STOP \ {arc, Zap}`)
     == "1:27: Zap is public in the reference, so a design can't hide it"
 }
+
+test "the earliest hidden set is blamed, with the first public event in any of its copies" {
+  protocol = Protocol.read("event arc, f(8..11) R = STOP")
+  design = `event arc, f(8..11) D = (||| n: 8..11 @ STOP \ {f(n)}) \ {arc}`
+  expect design_mistake(protocol, design)
+    == "1:48: f.10 is public in the reference, so a design can't hide it"
+}
+
+test "only the sets that are written out count as hidden, in a reference or a design" {
+  protocol = Protocol.read(`event f(0..2) R = (||| n: 0..2 @ [n == 1] (STOP \ {f(n)}))`)
+  design = `event f(0..2) D = Q(1) [] Q(#) Q(n: 0..2) = [n > 0] (STOP \ {f(n)})`
+  expect design_mistake(protocol, design.replace("#", "0")) is none
+  expect design_mistake(protocol, design.replace("#", "2"))
+    == "1:61: f.2 is public in the reference, so a design can't hide it"
+}

@@ -4,7 +4,9 @@ part parser_values
 import scan
 import unicode
 import ./numbered { NumberedNames }
-import ./syntax { Definition, EventSet, Expression, Family, Mention, NodeId, Syntax }
+import ./syntax {
+  Copies, Definition, EventSet, Expression, Family, Joiner, Mention, NodeId, Syntax,
+}
 import ./values { Comparison, Condition, Number, Operation, Operator, Range, Value }
 
 const comment_start = "--"
@@ -232,9 +234,34 @@ fn Parser.sequence(edit self) -> NodeId {
     leads.push(:event(event))
   }
 
-  inner = @process()
+  offset = @next_offset()
+  inner = if @joiner() is some(joiner) { @copies(joiner, offset) } else { @process() }
   @input.expect_token(")")
   @add_leads(leads, inner)
+}
+
+fn Parser.joiner(edit self) -> Joiner? {
+  if @input.eat_token("[]") { return :external }
+  if @input.eat_token("|~|") { return :internal }
+  if @input.eat_token("|||") { return :parallel(:listed([])) }
+  if not @input.eat_token("[|") { return none }
+  together = @event_set()
+  @input.expect_token("|]")
+  :parallel(together)
+}
+
+// Reads `b: low..high @ P`.
+fn Parser.copies(edit self, take joiner: Joiner, offset: Size) -> NodeId {
+  name = @name("a variable's name")
+  @input.expect_token(":")
+  low = @value()
+  @input.expect_token("..")
+  high = @value()
+  @bind(name)
+  @input.expect_token("@")
+  body = @process()
+  @unbind(1)
+  @add(:copies(Box.of(Copies { joiner, low, high, offset }), body))
 }
 
 fn Parser.eat_guard_start(edit self) -> Bool {

@@ -11,6 +11,7 @@ fn shown(syntax: Syntax, node: NodeId) -> Text {
     :parallel(left, together, right) => {
       "({shown(syntax, left)} [{shown_set(syntax, together)}] {shown(syntax, right)})"
     }
+    :copies(_, body) => "(@ {shown(syntax, body)})"
     :hide(inner, hidden, _) => "({shown(syntax, inner)} hide {shown_set(syntax, hidden)})"
   }
 }
@@ -145,6 +146,17 @@ test "a variable can't take a name that's in force, and its own is free after it
   expect parsed("P = P Q(n: 0..1) = P R = [n > 0] P")
     == "2:27 n isn't a variable or a number that's named above"
   expect parsed("P = P Q(n: 0..1) = P R(n: 0..1) = P event n") == "P"
+}
+
+test "copies reach to their closing parenthesis, and their variable no further" {
+  expect parsed(`P = (||| n: 0..1 @ [n > 0] P [] P \ {a}) [] ([]n:0..1@P)`)
+    == "((@ ((([>] P) [] P) hide a)) [] (@ P))"
+  unknown = "n isn't a variable or a number that's named above"
+  expect parsed("P = (|~| n: 0..1 @ P) [] [n > 0] P") == "2:27 {unknown}"
+  expect parsed("P = (|~| n: 0..n @ P)") == "2:16 {unknown}"
+  expect parsed(`event f(0..1) P = ([| {f(n)} |] n: 0..1 @ P)`) == "2:26 {unknown}"
+  expect parsed("P = ([] n: 0..1 @ ([] n: 0..1 @ P))") == "2:23 n is declared twice"
+  expect parsed("P = ||| n: 0..1 @ P") == "2:5 expected an event or a process"
 }
 
 test "parentheses can be nested 500 deep" {

@@ -14,6 +14,12 @@ pub type Expression =
   | internal(List<NodeId>)              // P |~| Q
   | parallel(NodeId, EventSet, NodeId)  // P [| shared |] Q, or P ||| Q
   | hide(NodeId, EventSet, Size)        // P \ hidden, and where the set begins in the file
+  | copies(Box<Copies>, NodeId)         // (||| b: low..high @ P)
+
+// `offset` is where the operator is in the file.
+pub data Copies { joiner: Joiner, low: Value, high: Value, offset: Size }
+
+pub type Joiner = external | internal | parallel(EventSet)
 
 // A name, with the values that are written after it. `target` is an event's position in
 // `families`, or the node of a process's name.
@@ -58,7 +64,11 @@ pub spec fn Expression.has_operand(self, other: Int) -> Bool {
   match self {
     :stop => false
     :call(mention) => other == mention.target
-    :named(inner) | :prefix(_, inner) | :guarded(_, inner) | :hide(inner, _, _) => other == inner
+    :named(inner)
+      | :prefix(_, inner)
+      | :guarded(_, inner)
+      | :copies(_, inner)
+      | :hide(inner, _, _) => other == inner
     :external(options) | :internal(options) => any option in options { other == option }
     :parallel(left, _, right) => other == left or other == right
   }
@@ -70,7 +80,11 @@ pub fn Expression.operands(self) -> List<Int> {
   match self {
     :stop => []
     :call(mention) => [mention.target]
-    :named(inner) | :prefix(_, inner) | :guarded(_, inner) | :hide(inner, _, _) => [inner]
+    :named(inner)
+      | :prefix(_, inner)
+      | :guarded(_, inner)
+      | :copies(_, inner)
+      | :hide(inner, _, _) => [inner]
     :external(options) | :internal(options) => options.map(option => Int(option))
     :parallel(left, _, right) => [left, right]
   }
