@@ -217,3 +217,240 @@ test "an unused process is reported before an earlier hidden public event" with 
     }
   })
 }
+
+fn write_lines(file: Str, lines: [Str]) { write_file(file, "{lines.join("\n")}\n") }
+
+test "a count of tries matches one that's written by hand" with scenarios {
+  with_tool(() => {
+    write_lines("ref.csp", [
+      "Tries = 3",
+      "event card(1..Tries), approve, decline, lock",
+      "Idle = Try(1)",
+      "Try(n: 1..Tries) = card(n) -> (approve -> Idle |~| decline -> ([n < Tries] Try(n + 1) [] [n == Tries] lock -> STOP))",
+    ])
+    write_lines("byhand.csp", [
+      "event card.1, card.2, card.3, decline, lock",
+      "Panel = card.1 -> decline -> card.2 -> decline -> card.3 -> decline -> lock -> STOP",
+    ])
+    write_lines("lenient.csp", [
+      "event card(1..4), decline, lock",
+      "Panel = card.1 -> decline -> Left(3)",
+      "Left(k: 0..3) = [k != 0] card(5 - k) -> decline -> Left(k - 1) [] [k <= 0] lock -> STOP",
+    ])
+    stdout = """
+      ref.csp: conforms
+      byhand.csp: conforms
+      lenient.csp: can do something forbidden
+        after: card.1 -> decline -> card.2 -> decline -> card.3 -> decline
+        it can do: card.4
+        the reference allows only: lock
+
+      """
+    expect run_command("ref.csp ref.csp byhand.csp lenient.csp")
+      == CommandResult { exit_code: 1, stdout }
+  })
+}
+
+test "copies offer a choice of currents" with scenarios {
+  with_tool(() => {
+    write_lines("ref.csp", [
+      "Low = 8",
+      "High = 12",
+      "event limit(Low..High), draw(Low..High)",
+      "Idle = ([] n: Low..High @ limit(n) -> (|~| a: Low..n @ draw(a) -> Idle))",
+    ])
+    write_lines("full.csp", [
+      "Low = 8",
+      "High = 12",
+      "event limit(Low..High), draw(Low..High)",
+      "Panel = ([] n: Low..High @ limit(n) -> draw(20 - 30 - n + 2 * (n + 5)) -> Panel)",
+    ])
+    write_lines("greedy.csp", [
+      "Low = 8",
+      "High = 12",
+      "event limit(Low..High), draw(Low..High)",
+      "Panel = ([] n: Low..High @ limit(n) -> ([n != 11] draw(n) -> Panel [] [n > 10] [n < 12] draw(n + 1) -> Panel))",
+    ])
+    write_lines("deaf.csp", [
+      "Low = 8",
+      "High = 12",
+      "event limit(Low..High), draw(Low..High)",
+      "Panel = ([] n: Low + 1..High @ limit(n) -> draw(Low) -> Panel) [] ([] n: High..Low @ limit(n) -> Panel)",
+    ])
+    stdout = """
+      full.csp: conforms
+      greedy.csp: can do something forbidden
+        after: limit.11
+        it can do: draw.12
+        the reference allows only: draw.10, draw.11, draw.8, draw.9
+      deaf.csp: can refuse something required
+        after: (no events)
+        it can offer only: limit.10, limit.11, limit.12, limit.9
+        it must also accept: limit.8
+
+      """
+    expect run_command("ref.csp full.csp greedy.csp deaf.csp")
+      == CommandResult { exit_code: 1, stdout }
+  })
+}
+
+test "a ramp that leaves its range gets no verdict" with scenarios {
+  with_tool(() => {
+    write_lines("ref.csp", [
+      "event amps(1..2, 6..32)",
+      "Station = (||| b: 1..2 @ Ramp(b, 6))",
+      "Ramp(b: 1..2, n: 6..32) = amps(b, n) -> [n < 32] Ramp(b, n + 1)",
+    ])
+    write_lines("over.csp", [
+      "event amps(1..2, 6..32)",
+      `Station = Ramp(1, 6) [| {amps} |] STOP`,
+      "Ramp(b: 1..2, n: 6..32) = amps(b, n) -> Ramp(b, n + 1)",
+    ])
+    expect run_command("ref.csp over.csp ref.csp") == CommandResult {
+      exit_code: 2,
+      stdout: "ref.csp: conforms\n",
+      stderr: "over.csp:3:41: Ramp(1, 33) is out of range\n",
+    }
+  })
+}
+
+test "a design may hide only the part of a family that the reference hides" with scenarios {
+  with_tool(() => {
+    write_lines("ref.csp", [
+      "event plug, log(1..2, 0..1)",
+      `Network = Idle \ {log(1)}`,
+      "Idle = plug -> log(1, 0) -> log(1, 1) -> log(2, 1) -> Idle",
+    ])
+    write_lines("fine.csp", [
+      "event plug, log(1..2, 0..1)",
+      "Charger = Quiet(1)",
+      `Quiet(b: 1..2) = Idle \ {log(b)}`,
+      "Idle = plug -> log(1, 0) -> log(1, 1) -> log(2, 1) -> Idle",
+    ])
+    write_lines("masked.csp", [
+      "event plug, log(1..2, 0..1)",
+      `Charger = Idle \ {log}`,
+      "Idle = plug -> log(1, 0) -> log(1, 1) -> log(2, 1) -> Idle",
+    ])
+    expect run_command("ref.csp fine.csp masked.csp") == CommandResult {
+      exit_code: 2,
+      stdout: "fine.csp: conforms\n",
+      stderr: "masked.csp:2:18: log.2.0 is public in the reference, so a design can't hide it\n",
+    }
+  })
+}
+
+test "a row of bays may nest itself until its count runs out" with scenarios {
+  with_tool(() => {
+    write_lines("ref.csp", [
+      "event plug(1..3), unplug(1..3)",
+      "Station = (||| b: 1..3 @ Bay(b))",
+      "Bay(b: 1..3) = plug(b) -> unplug(b) -> Bay(b)",
+    ])
+    write_lines("row.csp", [
+      "event plug(1..3), unplug(1..3)",
+      "Station = Row(3)",
+      "Row(n: 0..3) = [n >= 1] (Bay(n) ||| Row(n - 1))",
+      "Bay(b: 1..3) = plug(b) -> unplug(b) -> Bay(b)",
+    ])
+    write_lines("endless.csp", [
+      "event plug(1..3), unplug(1..3)",
+      "Station = Row(3)",
+      "Row(n: 0..3) = [n >= 1] (Bay(n) ||| plug(n) -> Row(n))",
+      "Bay(b: 1..3) = plug(b) -> unplug(b) -> Bay(b)",
+    ])
+    expect run_command("ref.csp row.csp endless.csp") == CommandResult {
+      exit_code: 2,
+      stdout: "row.csp: conforms\n",
+      stderr: "endless.csp:3:1: Row restarts itself inside a parallel part, so it could grow without end\n",
+    }
+  })
+}
+
+test "retries that run out conform, and those that start again spin" with scenarios {
+  with_tool(() => {
+    write_lines("ref.csp", [
+      "event card, approve, decline",
+      "Idle = card -> (approve -> Idle |~| decline -> Idle)",
+    ])
+    write_lines("patient.csp", [
+      "event card, approve, decline, send(0..2)",
+      `Charger = Idle \ {send}`,
+      "Idle = card -> Ask(0)",
+      "Ask(n: 0..2) = send(n) -> (approve -> Idle |~| [n < 2] Ask(n + 1) [] [n == 2] decline -> Idle)",
+    ])
+    write_lines("restless.csp", [
+      "event card, approve, decline, send(0..2)",
+      `Charger = Idle \ {send}`,
+      "Idle = card -> Ask(0)",
+      "Ask(n: 0..2) = send(n) -> (approve -> Idle |~| [n < 2] Ask(n + 1) [] [n == 2] Ask(1))",
+    ])
+    write_lines("stuck.csp", [
+      "event card, approve",
+      "Idle = card -> (|~| n: 0..1 @ [n > 0] approve -> Idle)",
+    ])
+    stdout = """
+      patient.csp: conforms
+      restless.csp: can spin internally
+        after: card
+        it can repeat forever, unseen: send.1, send.2
+      stuck.csp: can refuse something required
+        after: card
+        it can offer only: (nothing)
+        it must also accept at least one of: approve, decline
+
+      """
+    expect run_command("ref.csp patient.csp restless.csp stuck.csp")
+      == CommandResult { exit_code: 1, stdout }
+  })
+}
+
+test "bays halt together, and a process behind a false guard is used" with scenarios {
+  with_tool(() => {
+    write_lines("ref.csp", [
+      "event on.1, on.2, halt",
+      "Idle = on.1 -> on.2 -> halt -> Idle [] on.2 -> on.1 -> halt -> Idle",
+    ])
+    write_lines("joint.csp", [
+      "Bays = 2",
+      "event on(1..Bays), halt",
+      `Station = ([| {halt} |] b: 1..Bays @ Bay(b)) ||| [Bays > 4] Fan`,
+      "Bay(b: 0..1000000000) = on(b) -> halt -> Bay(b)",
+      "Fan = halt -> Fan",
+    ])
+    write_lines("spare.csp", [
+      "Bays = 2",
+      "event on(1..Bays), halt",
+      `Station = ([| {halt} |] b: 1..Bays @ Bay(b))`,
+      "Bay(b: 1..Bays) = on(b) -> halt -> Bay(b)",
+      "Fan(b: 1..Bays) = halt -> Fan(b)",
+    ])
+    expect run_command("ref.csp joint.csp spare.csp") == CommandResult {
+      exit_code: 2,
+      stdout: "joint.csp: conforms\n",
+      stderr: "spare.csp:5:1: Fan is never used by Station, the file's first process\n",
+    }
+  })
+}
+
+test "a long count is checked, and one of over a million is refused" with scenarios {
+  set_time_limit(120s)
+  with_tool(() => {
+    write_lines("ref.csp", ["event tick", "Idle = tick -> Idle"])
+    write_lines("huge.csp", [
+      "event tick",
+      "Meter = Count(0)",
+      "Count(n: 0..1000000000) = tick -> [n < 1000000000] Count(n + 1)",
+    ])
+    write_lines("long.csp", [
+      "event tick",
+      "Meter = Count(0)",
+      "Count(n: 0..20000) = tick -> ([n < 20000] Count(n + 1) [] [n == 20000] Meter)",
+    ])
+    expect run_command("ref.csp huge.csp long.csp") == CommandResult {
+      exit_code: 2,
+      stdout: "long.csp: conforms\n",
+      stderr: "huge.csp:3:52: over a million events, processes and copies are made from values\n",
+    }
+  })
+}
