@@ -95,6 +95,9 @@ fn Terms.height(self, state: State) -> Int { @heights.get(state) else 0 }
 // (P \ A) \ B hides both sets at once.
 pub fn Terms.hide(edit self, inner: State, hidden: SetId) -> State {
   :hide(core, also_hidden) = @term(inner) else return @state(:hide(inner, hidden))
+
+  // A family can make a set too large to merge each step.
+  if hidden == also_hidden { return inner }
   both = @event_set(@event_sets.key_at(Int(hidden)) + @event_sets.key_at(Int(also_hidden)))
   @state(:hide(core, both))
 }

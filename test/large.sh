@@ -54,3 +54,25 @@ expect_report simple deep_shared 0 conforms
 # Parts that double at each level, so that even a balanced tree is deep.
 { echo 'Top = P0 ||| STOP'; sed 's/STOP ||| \(.*\)/\1 ||| \1/' deep; } > doubled
 expect_report simple doubled 0 conforms
+
+# Takes a model that can always do the event a, and no other in the open.
+expect_simple() {
+  printf 'event a %s\n' "$1" > numbered
+  expect_report simple numbered 0 conforms
+}
+
+# A million events, processes or copies, which is all that a file may make from values.
+expect_simple 'event f(1..1000, 1..1000) P = a -> f(1000, 1000) -> P \ {f}'
+expect_simple 'N = 1000000 P = C(1) C(n: 1..N) = a -> ([n < N] C(n + 1) [] [n == N] P)'
+expect_simple 'P = Row(999999) Row(n: 0..999999) = [n > 0] (Q ||| Row(n - 1)) Q = a -> Q'
+for operator in '[]' '|~|' '|||' '[| {a} |]'; do
+  expect_simple "P = ($operator n: 1..1000000 @ Q) Q = a -> Q"
+done
+
+# Half a million processes, each of which hides half a million events.
+expect_simple 'N = 500000 event h(1..N) P = C(1)
+  C(n: 1..N) = a -> ([n < N] h(n) -> C(n + 1) [] [n == N] h(n) -> P) \ {h}'
+
+# A long sum, and a long run of guards.
+expect_simple "P = [$(yes '1 +' | head -n 200000) 0 == 200000] a -> P"
+expect_simple "P = $(yes '[1 > 0]' | head -n 200000) a -> P"
