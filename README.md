@@ -75,6 +75,52 @@ no further once a spin is found. Three shapes cost far more than their size sugg
 parts in one row of `[| set |]`, which parentheses can split up; a choice among tens of thousands of
 options; and a `[]` with more than a dozen options that each begin with a hidden step.
 
+## Numbers
+
+    Bays = 2
+    event plug(1..Bays), amps(1..Bays, 6..32)
+    Station = (||| b: 1..Bays @ plug(b) -> Ramp(b, 6))
+    Ramp(b: 1..Bays, n: 6..32) = amps(b, n) -> [n < 32] Ramp(b, n + 1)
+
+`Bays = 2` names a whole number, in digits, before it's used. A value is made of numbers, their
+names, variables, parentheses, and `+`, `-` and `*` between two values. The names of numbers and
+variables have no dot, and a variable can't take a name that's already in force.
+
+A range includes both ends. An event's or a parameter's range can't be empty, go below zero or use a
+variable, and a file's first process has no parameters.
+
+`event amps(1..2, 6..32)` declares a family of ordinary events, from `amps.1.6` to `amps.2.32`.
+Reports print those names, and the other file may declare them by hand.
+
+    amps(1, 6)               is the event amps.1.6
+    {amps}                   has the whole family
+    {amps(b)}                has those of its events that begin with b
+    [n < 32] P               is P if that holds, and otherwise STOP, and binds like a -> P
+    (||| b: 1..Bays @ P)     joins a copy of P for each b, as [], |~| and [| set |] can too
+
+The comparisons are `==`, `!=`, `<`, `<=`, `>` and `>=`. Copies are always in parentheses, and their
+range may use outer variables. If it's empty, `[]` gives STOP and the others are mistakes.
+
+What's checked is the file's written-out form. That has its events and sets, every process without
+parameters, and each process with values that those name, directly or through others, whether or not
+a run gets there. Nothing behind a false guard is worked out, though a process that's named there is
+still used. Recursion and hiding are judged on that form, so a process may nest itself with a count
+that runs out, as in `Row(n: 0..3) = [n > 0] (Bay(n) ||| Row(n - 1))`.
+
+In that form, a value outside an event's or a parameter's range is a mistake. So is a number or a
+result beyond a billion either way, or making over a million events, processes and copies from
+values, in all. A million take a few seconds, unless they have one of the costly shapes above. Copies
+of `[| set |]` are split up for you, but a choice among 20,000 events took up to 11 seconds.
+
+The examples have a station whose bays share a supply:
+
+    $ ../tmp/conform station.csp metered.csp greedy.csp
+    metered.csp: conforms
+    greedy.csp: can do something forbidden
+      after: plug.1 -> plug.2 -> draw.1.7
+      it can do: draw.2.10
+      the reference allows only: draw.2.6, draw.2.7, draw.2.8, draw.2.9, release.1.7, unplug.2
+
 ## What's proved, and what's tested
 
 The first two proofs begin at the parsed files. The others begin at the states and steps that are

@@ -36,6 +36,21 @@ test "each design gets a verdict, and any fault exits with 1" with scenarios {
   })
 }
 
+test "a station's bays have to share their supply" with scenarios {
+  stdout = """
+    metered.csp: conforms
+    greedy.csp: can do something forbidden
+      after: plug.1 -> plug.2 -> draw.1.7
+      it can do: draw.2.10
+      the reference allows only: draw.2.6, draw.2.7, draw.2.8, draw.2.9, release.1.7, unplug.2
+
+    """
+  with_tool(() => {
+    expect run_command("station.csp metered.csp greedy.csp")
+      == CommandResult { exit_code: 1, stdout }
+  })
+}
+
 test "a design that can't be used exits with 2, and the others are still checked" with scenarios {
   with_tool(() => {
     write_file("typo", "event plug\nP = plgu -> P")
