@@ -60,12 +60,25 @@ pub fn Model.hidden_events(self) -> Set<Event> {
   claim every event: Event { result.has(event) == @hides(event) }
 
   var hidden_sets = Set<Size>()
-  for node in @nodes {
+  for at, node in @nodes {
+    invariant every set: Size {
+      hidden_sets.has(set) == any seen in @nodes[..at] { seen is :hide(_, its, _) and its == set }
+    }
+
     if node is :hide(_, hidden, _) { hidden_sets.add(hidden) }
   }
 
   var events = Set<Event>()
-  for hidden in hidden_sets { events.extend(@sets[hidden]) }
+  for hidden in hidden_sets {
+    invariant every event: Event {
+      events.has(event) == any set in hidden_sets {
+        not _rest.has(set) and @sets.get(set) is some(members) and members.has(event)
+      }
+    }
+
+    events.extend(@sets[hidden])
+  }
+
   events
 }
 
