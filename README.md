@@ -123,15 +123,19 @@ The examples have a station whose bays share a supply:
 
 ## What's proved, and what's tested
 
-The first two proofs begin at the parsed files. The others begin at the states and steps that are
-worked out for the two models, and end at the verdict, before it's put into words. They hold for
-models of any size, whenever the check ends with a verdict. src/syntax.stet, src/behavior.stet and
-src/verdict.stet define their terms.
+The first three proofs begin at the parsed files or their written-out forms. The others begin at the
+states and steps that are worked out for the two models, and end at the verdict, before it's put into
+words. They hold for models of any size, whenever the check ends with a verdict. src/syntax.stet,
+src/values.stet, src/behavior.stet and src/verdict.stet define their terms.
 
 Proved:
 
 - There's no verdict while a process in either file is unused.
-- A design with no other mistake is refused if, and only if, it hides a set with a public event.
+- A design with no other mistake is refused if, and only if, its written-out form hides a set with a
+  public event.
+- No process is written out with a value outside its parameter's range, and an event's values are
+  only accepted if they're in range, and never pick an event outside its family. Each single `+`, `-`
+  or `*` is exact, and is refused just if its result is beyond a billion.
 - A design is only approved if there's no history after which it can do something forbidden, refuse
   something required or spin. So it never passes if it can refuse an event that the reference
   guarantees.
@@ -149,8 +153,10 @@ Proved:
 
 Only tested:
 
-- Reading a model, refusing its recursion, and working out its steps from the operators. A slip
-  there could still give a wrong verdict.
+- Reading a model, writing it out, refusing its recursion, and working out its steps from the
+  operators. A slip there could still give a wrong verdict. So it's only tested that a file behaves
+  as its written-out form does, that no part of that form is missed, and that the million is counted
+  rightly.
 - Which mistake is reported first, and its place and words.
 - That every check ends, that a reference which can spin is refused, and which hidden events a
   spin's report names.
@@ -165,6 +171,11 @@ compared with one that merges nothing, up to the reported length, or up to four 
 that conforms. Another 3,000 random models test that just the three kinds of recursion are refused,
 and that the rest have an end of states. Others test the messages for unused processes and hidden
 public events.
+
+6,000 random models that use numbers, each with three values of a constant, are written out by
+separate code as files that use none. Each has to have that file's mistakes and verdicts, with
+histories of the same length. The reports on 3,000 random pairs without numbers are pinned, word for
+word, to what they were before there were numbers.
 
 Checked at run time, where a failure stops the command with no verdict for that design or any later
 one: that the reference can always settle, that a state's steps are worked out before they're read,

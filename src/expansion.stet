@@ -3,7 +3,7 @@ import scan
 import ./events { Alphabet, Event }
 import ./numbered { event_name }
 import ./syntax { Copies, EventSet, Family, Mention, NodeId, Syntax }
-import ./values { Number, Range, are_within }
+import ./values { Number, Range, are_within, fit }
 
 // The most events, processes and copies that one file may make from values, in all.
 const max_made = 1_000_000
@@ -29,7 +29,7 @@ pub data WrittenOut { nodes: List<Node>, sets: List<List<Event>>, processes: Lis
 data Job { node: NodeId, expression: NodeId, variables: List<Number> }
 
 // A run of the file's events, by position. Those that begin with the same values are together.
-data Span { start: Int, count: Int }
+data Span { start: Size, count: Size }
 
 type Writer {
   text: Str,
@@ -169,6 +169,9 @@ fn Writer.in_parallel(edit self, parts: [NodeId], together: Size) -> NodeId {
 }
 
 fn Writer.add_process(edit self, definition: Size, numbers: [Number]) -> NodeId {
+  // No process is ever written out with a value that's outside its parameter's range.
+  proved require @syntax.definitions.get(definition) is some(its) and fit(numbers, its.ranges)
+
   node = @schedule(@syntax.definitions[definition].node, numbers)
   @processes.push(Instance { definition, node })
   node
@@ -200,6 +203,11 @@ fn Writer.listed_set(edit self, members: [Mention], variables: [Number]) -> Size
 
 // Returns the family's events that begin with the mention's values.
 fn Writer.span(self, mention: Mention, variables: [Number]) -> Span {
+  // No value can reach past its family, and so stand for some other event.
+  claim if succeeds and @families.get(mention.target) is some(whole) {
+    whole.start <= result.start and result.start + result.count <= whole.start + whole.count
+  }
+
   family = @syntax.families[mention.target]
   var span = @families[mention.target]
   for at, number in @numbers(mention, variables, family.name, family.ranges) {
@@ -225,6 +233,8 @@ fn Writer.numbers(
   name: Str,
   ranges: [Range],
 ) -> List<Number> {
+  claim if succeeds { result.size == mention.values.size and fit(result, ranges) }
+
   numbers = mention.values.map(value => value.work_out(variables))
   if not are_within(numbers, ranges) {
     fail @error(mention.offset, "{name}({numbers.map(it => "{it}").join(", ")}) is out of range")

@@ -35,6 +35,17 @@ test "a damaged design gets a verdict or a message" (position: u16, new_byte: u8
   })
 }
 
+const metered: [u8] = embed "../examples/metered.csp"
+
+test "so does one that uses numbers" (position: u16) {
+  protocol = Protocol.read(metered.utf8_lossy())
+  var damaged = copy metered
+  for byte in "09bn.,*-( ".bytes {
+    damaged[Int(position) % damaged.size] = byte
+    _ = protocol.check(damaged.utf8_lossy()) catch _ {}
+  }
+}
+
 // Ways for a part to stay busy with hidden steps. # stands for the part's number.
 const busy_parts: List<Text> = [
   "send# -> wait# -> Part#",

@@ -39,15 +39,28 @@ pub fn Range.count(self) -> Int {
   if @low > @high { 0 } else { @high - @low + 1 }
 }
 
-pub fn Range.numbers(self) -> List<Number> { List.filled_by(@count(), at => Number(@low + at)) }
+pub fn Range.numbers(self) -> List<Number> {
+  claim result.size == max(@high - @low + 1, 0)
+    and every at, number in result { number == @low + at }
+
+  List.filled_by(@count(), at => Number(@low + at))
+}
 
 // Whether each number is in the range at its position. There may be more ranges than numbers.
 pub fn are_within(numbers: [Number], ranges: [Range]) -> Bool {
+  claim result == fit(numbers, ranges)
+
   for at, number in numbers {
     if number < ranges[at].low or number > ranges[at].high { return false }
   }
 
   true
+}
+
+pub spec fn fit(numbers: [Number], ranges: [Range]) -> Bool {
+  every at, number in numbers {
+    ranges.get(at) is some(range) and range.low <= number <= range.high
+  }
 }
 
 pub type Overflow { exact: Int, offset: Size }
@@ -82,6 +95,19 @@ pub fn Value.has_variable(self) -> Bool {
 }
 
 fn Operation.apply(self, left: Number, right: Number) -> Number {
+  // A result is exact, and is refused just if it's beyond a billion either way.
+  spec wanted = match @operator {
+    :plus => left + right
+    :minus => left - right
+    :times => left * right
+  }
+
+  claim if -1_000_000_000 <= wanted <= 1_000_000_000 {
+    succeeds and result == wanted
+  } else {
+    fails
+  }
+
   exact: Int = match @operator {
     :plus => left + right
     :minus => left - right
