@@ -227,7 +227,12 @@ fn Parser.sequence(edit self) -> NodeId {
     }
 
     name = @name("an event or a process")
-    given = @values()
+    given = @values() catch scan.ParseError(mistake) {
+      // In `a (b -> P)`, the parentheses weren't meant to hold values.
+      is_plain_event = @meaning(name) is some(:family(at)) and @families[at].ranges.is_empty()
+      fail if is_plain_event { @missing_arrow(name) } else { mistake }
+    }
+
     if not @input.eat_token("->") { return @add_leads(leads, @call(name, given)) }
     event = @events_named(name, given)
     @check_count(name, event.values.size, @families[event.target].ranges.size)
@@ -340,7 +345,7 @@ fn Parser.process_named(edit self, name: Name, value_count: Size) -> NodeId {
       return node
     }
     some(:awaited(node)) => node
-    some(:family(_) | :member(_, _)) => fail @error(name, "is an event, so -> has to follow it")
+    some(:family(_) | :member(_, _)) => fail @missing_arrow(name)
     some(:value(_)) => fail @error(name, "is a number, but a process is needed here")
     some(:set(_)) => fail @error(name, "is a set, but a process is needed here")
     none => {
@@ -373,6 +378,10 @@ fn Parser.next_offset(edit self) -> Size {
 fn Parser.add(edit self, take node: Expression) -> NodeId {
   @nodes.push(node)
   @nodes.size - 1
+}
+
+fn Parser.missing_arrow(self, event: Name) -> scan.ParseError {
+  @error(event, "is an event, so -> has to follow it")
 }
 
 fn Parser.error(self, name: Name, problem: Str) -> scan.ParseError {

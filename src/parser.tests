@@ -56,6 +56,7 @@ test "a mistake in a name is reported where it is" {
   expect parsed(`P = STOP \ a`) == "2:12 a isn't a set that's defined above"
   expect parsed("P = a -> Q [] Q") == "2:10 no process is named Q"
   expect parsed("P = a -> b") == "2:10 b is an event, so -> has to follow it"
+  expect parsed("P = a (b -> P)") == "2:5 a is an event, so -> has to follow it"
   expect parsed(`S = {} P = S`) == "2:12 S is a set, but a process is needed here"
   expect parsed("P = STOP P = STOP") == "2:10 P is declared twice"
   expect parsed("event b") == "2:7 b is declared twice"
