@@ -4,8 +4,9 @@
 
 - Is a process's name "already in force" above the first place that names it? For now it isn't, so
   a variable may take a name that's first used for anything further down, outside its scope.
-- A declared range has to be worked out in reading, to see whether it's empty. Should a result beyond
-  a billion there still wait for the other mistakes in reading? For now it's reported at once.
+- A declared range has to be worked out in reading, to see whether it's empty. Should a result
+  beyond a billion there still wait for the other mistakes in reading? For now it's reported at
+  once.
 
 ## Rules that must always hold
 
@@ -35,7 +36,8 @@
   on the command line with no verdict.
 - Of the faults with a shortest history, a spin is reported first, then a forbidden event, and then
   a refusal. Other ties are broken arbitrarily, but the same files always give the same report.
-- A loop of hidden steps is a spin even if it has a way out, since nothing makes the charger take it.
+- A loop of hidden steps is a spin even if it has a way out, since nothing makes the charger take
+  it.
 - A design only refuses an event in a state that has no hidden step left to take.
 - An event that the reference hides, or doesn't have, is forbidden unless the design hides it too.
 - A spin's report names the hidden events in one loop, on a line apart from the history.
@@ -51,10 +53,11 @@
 - Of a hidden set's public events, in all of its copies, the alphabetically first is named. As in a
   report's lists, that's ASCII order, so capitals come before small letters.
 - A family's events share the file's one namespace, so after `event a(1..2)` it may write `a.1`, and
-  it can't declare that name as anything, above or below. `a.01` is another name, but `a(01)` is `a.1`.
+  it can't declare that name as anything, above or below. `a.01` is another name, but `a(01)` is
+  `a.1`.
 - Each `+`, `-` and `*` has a result that's held to a billion, even if the whole value is smaller.
-- The million counts each event of a family, each process with values once, and each copy. Events and
-  processes without values don't count.
+- The million counts each event of a family, each process with values once, and each copy. Events
+  and processes without values don't count.
 - The range of copies isn't a declared one, so it may go below zero, and an empty one is only a
   mistake in the written-out form. A process that's named in no copy at all is still used.
 - A single copy stands by itself, with no operator, so it adds no hidden step and no parallel part.

@@ -109,8 +109,8 @@ that runs out, as in `Row(n: 0..3) = [n > 0] (Bay(n) ||| Row(n - 1))`.
 
 In that form, a value outside an event's or a parameter's range is a mistake. So is a number or a
 result beyond a billion either way, or making over a million events, processes and copies from
-values, in all. A million take a few seconds, unless they have one of the costly shapes above. Copies
-of `[| set |]` are split up for you, but a choice among 20,000 events took up to 11 seconds.
+values, in all. A million take a few seconds, unless they have one of the costly shapes above.
+Copies of `[| set |]` are split up for you, but a choice among 20,000 events took up to 11 seconds.
 
 The examples have a station whose bays share a supply:
 
@@ -124,9 +124,9 @@ The examples have a station whose bays share a supply:
 ## What's proved, and what's tested
 
 The first three proofs begin at the parsed files or their written-out forms. The others begin at the
-states and steps that are worked out for the two models, and end at the verdict, before it's put into
-words. They hold for models of any size, whenever the check ends with a verdict. src/syntax.stet,
-src/values.stet, src/behavior.stet and src/verdict.stet define their terms.
+states and steps that are worked out for the two models, and end at the verdict, before it's put
+into words. They hold for models of any size, whenever the check ends with a verdict.
+src/syntax.stet, src/values.stet, src/behavior.stet and src/verdict.stet define their terms.
 
 Proved:
 
@@ -134,8 +134,8 @@ Proved:
 - A design with no other mistake is refused if, and only if, its written-out form hides a set with a
   public event.
 - No process is written out with a value outside its parameter's range, and an event's values are
-  only accepted if they're in range, and never pick an event outside its family. Each single `+`, `-`
-  or `*` is exact, and is refused just if its result is beyond a billion.
+  only accepted if they're in range, and never pick an event outside its family. Each single `+`,
+  `-` or `*` is exact, and is refused just if its result is beyond a billion.
 - A design is only approved if there's no history after which it can do something forbidden, refuse
   something required or spin. So it never passes if it can refuse an event that the reference
   guarantees.
