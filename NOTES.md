@@ -2,11 +2,9 @@
 
 ## Open questions about the spec
 
-- Is a process's name "already in force" above the first place that names it? For now it isn't, so
-  a variable may take a name that's first used for anything further down, outside its scope.
-- A declared range has to be worked out in reading, to see whether it's empty. Should a result
-  beyond a billion there still wait for the other mistakes in reading? For now it's reported at
-  once.
+- Should `--ignore` be able to cover a public event, as `--ignore power_on` would? The ticket makes
+  no exception, but that could get a faulty charger approved, and rule 8 forbids it. For now a
+  design that declares such an event gets a message and no verdict, and the run exits with 2.
 
 ## Rules that must always hold
 
@@ -25,6 +23,8 @@
 11. No file gets a verdict while its written-out form has a value out of range.
 12. A file that was usable before there were numbers gets the same answers, even where faults tie.
     `STOP` and `event` are the only reserved words.
+13. An ignored event never appears in a design's history, and never counts toward its length.
+14. Without `--ignore`, every verdict and report is what it was before there was that option.
 
 ## Other rules
 
@@ -49,7 +49,8 @@
   process that's never defined, or is given the wrong count of values above its definition, is only
   noticed once the whole file has been read. Then come the written-out form's mistakes, and then its
   recursion, even in a process without parameters that's never used. The earliest unused process is
-  next, and then a design's earliest hidden set that has a public event, or a reference's spin.
+  next, and then a design's earliest hidden set that has a public event, or a reference's spin. An
+  ignored public event is last.
 - Of a hidden set's public events, in all of its copies, the alphabetically first is named. As in a
   report's lists, that's ASCII order, so capitals come before small letters.
 - A family's events share the file's one namespace, so after `event a(1..2)` it may write `a.1`, and
@@ -62,3 +63,10 @@
   mistake in the written-out form. A process that's named in no copy at all is still used.
 - A single copy stands by itself, with no operator, so it adds no hidden step and no parallel part.
 - In `([| set |] b: 1..n @ P)`, the set can't use b, and is worked out even for a single copy.
+- A variable may take a name that's first used further down, outside its scope.
+- A result beyond a billion in a declared range is reported at once, in reading.
+- `--ignore` makes one hidden set, of the covered events that the design declares, whether or not it
+  does them. What's judged is the design with that set hidden, even if its file is the reference's.
+  A public event in the set is reported where the design declares it.
+- A NAME is only checked for its spelling, so `event`, `STOP` and `log.` are allowed. `event` covers
+  `event.sent`, but `log.` doesn't cover `log.1`.
