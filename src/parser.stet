@@ -71,6 +71,10 @@ pub fn parse(text: Str) -> Syntax {
   }
 }
 
+pub fn is_name(text: Str) -> Bool {
+  text.get(0) is some(first) and name_start.has(first) and text.bytes.all(it => name_part.has(it))
+}
+
 // The scanner only ends a comment at LF. Editors disagree about the other line breaks, so what
 // follows one may have been meant as part of the model, and either guess could give a wrong
 // verdict.
