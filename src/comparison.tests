@@ -7,6 +7,7 @@ import sha256
 import tasks
 import ./events { Alphabet, Event }
 import ./exhaustive { Chart, shortest_fault }
+import ./ignored { Ignored }
 import ./large_models { random_large_pair }
 import ./machine { Machine }
 import ./model { Model }
@@ -352,8 +353,8 @@ test "a model whose recursion is allowed is refused just for its earliest unused
   expect counts.size == 4 and counts.all((_, count) => count >= 50)
 }
 
-pub fn design_mistake(protocol: Protocol, text: Str) -> Text? {
-  _ = protocol.check(text) catch mistake { return located(mistake) }
+pub fn design_mistake(protocol: Protocol, text: Str, ignored: Ignored = Ignored([])) -> Text? {
+  _ = protocol.check(text, ignored) catch mistake { return located(mistake) }
   none
 }
 

@@ -21,9 +21,17 @@ pub type Node =
 // A process with its values, if it takes any. `definition` is a position in the file's definitions.
 pub data Instance { definition: Size, node: NodeId }
 
+// `offset` is where the event, or its family, is declared in the file.
+pub data Declaration { event: Event, offset: Size }
+
 // Where no variable is in scope, an expression's node has the same id as the expression, which
 // keeps the order that ties between faults are broken in. An id that's left over has a :stop.
-pub data WrittenOut { nodes: List<Node>, sets: List<List<Event>>, processes: List<Instance> }
+pub data WrittenOut {
+  declarations: List<Declaration>,
+  nodes: List<Node>,
+  sets: List<List<Event>>,
+  processes: List<Instance>,
+}
 
 // A node that has yet to be written, from an expression and the values of the variables in scope.
 data Job { node: NodeId, expression: NodeId, variables: List<Number> }
@@ -71,7 +79,12 @@ pub fn write_out(text: Str, syntax: Syntax, edit alphabet: Alphabet) -> WrittenO
   }
 
   sets = writer.sets.map(spans => writer.events_in(spans))
-  WrittenOut { nodes: writer.nodes, sets, processes: writer.processes }
+  WrittenOut {
+    declarations: writer.declarations(),
+    nodes: writer.nodes,
+    sets,
+    processes: writer.processes,
+  }
 }
 
 // Adds a family's events, in the order of their values.
@@ -85,6 +98,18 @@ fn Writer.declare(edit self, family: Family, edit alphabet: Alphabet) {
   if not family.ranges.is_empty() { @make(names.size, family.offset) }
   @families.push(Span { start: @events.size, count: names.size })
   for name in names { @events.push(alphabet.add(name)) }
+}
+
+fn Writer.declarations(self) -> List<Declaration> {
+  var declarations = List<Declaration>()
+  for at, family in @syntax.families {
+    span = @families[at]
+    for event in @events[span.start..span.start + span.count] {
+      declarations.push(Declaration { event, offset: family.offset })
+    }
+  }
+
+  declarations
 }
 
 fn Writer.make(edit self, count: Int, offset: Size) {

@@ -1,6 +1,7 @@
 // Draws files that declare and hide some events, and knows where each hidden set was written.
 import random { Rng }
 import ./comparison { design_mistake }
+import ./ignored { Ignored }
 import ./protocol { Protocol }
 
 const alphabetical: List<Text> = ["arc", "card", "hum", "plug", "wire"]
@@ -116,4 +117,12 @@ test "only the sets that are written out count as hidden, in a reference or a de
   expect design_mistake(protocol, design.replace("#", "0")) is none
   expect design_mistake(protocol, design.replace("#", "2"))
     == "1:61: f.2 is public in the reference, so a design can't hide it"
+}
+
+test "an ignored family is blamed where it's declared, with its first public event" {
+  protocol = Protocol.read(`event f(7..11) R = STOP \ {f(7)}`)
+  design = "event own\nevent arc, f(7..12) D = STOP"
+  expect design_mistake(protocol, design, Ignored(["f.7", "f.12", "f.1", "arc"])) is none
+  expect design_mistake(protocol, design, Ignored(["arc", "f"]))
+    == "2:12: f.10 is public in the reference, so --ignore can't hide it"
 }

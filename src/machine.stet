@@ -1,6 +1,7 @@
 // Runs a model by the operational semantics of CSP. A state's moves are only worked out when
 // they're first needed, so an early fault is found even in a design that's too large to explore.
 import ./behavior { Behavior }
+import ./events { Event }
 import ./expansion { Node }
 import ./model { Model }
 import ./moves { Label, Move, State, is_tidy, performing, tidy }
@@ -18,7 +19,8 @@ pub type Machine {
     if entry is some(moves) { is_tidy(moves) }
   }
 
-pub fn Machine.new(model: Model) -> Machine {
+// The `ignored` events are hidden around the whole model, so its parts still do them together.
+pub fn Machine.new(model: Model, ignored: [Event] = []) -> Machine {
   var terms = Terms()
   sets = model.sets.map(members => terms.event_set(members))
   var entries = List.filled(model.nodes.size, terms.external([]))
@@ -39,7 +41,9 @@ pub fn Machine.new(model: Model) -> Machine {
     }
   }
 
-  Machine { start: entries[model.start], nodes: model.nodes, entries, terms }
+  var start = entries[model.start]
+  if not ignored.is_empty() { start = terms.hide(start, terms.event_set(ignored)) }
+  Machine { start, nodes: model.nodes, entries, terms }
 }
 
 // Returns the moves of a state that has been expanded, as a tidy list.

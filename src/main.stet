@@ -1,10 +1,11 @@
-// conform REFERENCE DESIGN...
+// conform [--ignore NAME]... REFERENCE DESIGN...
 //
 // Reads the files and prints a verdict on each design. It's the only module that uses ports.
 import cli
 import io
 import printf
 import scan
+import ./ignored { Ignored, Name }
 import ./protocol { Protocol, SpinningReference }
 import ./report
 
@@ -14,11 +15,14 @@ import ./report
 data Options {
   reference: cli.File,  // the model of what the network expects
   designs: Designs,     // the vendors' models
+  ignore: List<Name>,   // in each design, hide the events NAME and NAME.*, which can't be public
 }
 
 type Designs = List<cli.File> where it.size > 0, "name at least one design"
 
-Options is cli.Cli { reference as "REFERENCE", designs as "DESIGN" }
+Options is cli.Cli {
+  reference as "REFERENCE", designs as "DESIGN", ignore as "--ignore NAME"
+}
 
 // A run exits with the highest code of any of its designs.
 table Outcome | exit_code: u8 {
@@ -31,9 +35,10 @@ table Outcome | exit_code: u8 {
 fn main() -> u8 {
   options = cli.read<Options>("conform") catch e { return cli.report(e) }
   protocol = read_protocol(options.reference) else return Outcome.bad_input.exit_code
+  ignored = Ignored(options.ignore)
   var exit_code = Outcome.conforms.exit_code
   for design in options.designs {
-    outcome = check_design(protocol, design)
+    outcome = check_design(protocol, design, ignored)
     exit_code = max(exit_code, outcome.exit_code)
     if outcome is :lost_output { break }
   }
@@ -55,9 +60,9 @@ fn read_protocol(file: cli.File) -> Protocol? {
   }
 }
 
-fn check_design(protocol: Protocol, file: cli.File) -> Outcome {
+fn check_design(protocol: Protocol, file: cli.File, ignored: Ignored) -> Outcome {
   text = read_model(file) else return :bad_input
-  finding = protocol.check(text) catch mistake {
+  finding = protocol.check(text, ignored) catch mistake {
     print_mistake(file, mistake)
     return :bad_input
   }

@@ -82,7 +82,9 @@ test "a reference that can't be used gives no verdicts" with scenarios {
 test "the command line needs a reference and a design" with scenarios {
   with_tool(() => {
     expect run_command("").exit_code == 2 and run_command("reference.csp").exit_code == 2
-    expect run_command("--help").stdout.contains("usage: conform REFERENCE [DESIGN...]")
+    help = run_command("--help").stdout
+    expect help.contains("usage: conform [options] REFERENCE [DESIGN...]")
+    expect help.contains("--ignore NAME")
   })
 }
 
@@ -466,6 +468,179 @@ test "a long count is checked, and one of over a million is refused" with scenar
       exit_code: 2,
       stdout: "long.csp: conforms\n",
       stderr: "huge.csp:3:52: over a million events, processes and copies are made from values\n",
+    }
+  })
+}
+
+const session = "Idle = plug -> (unplug -> Idle [] card -> power_on -> unplug -> Idle)"
+
+// Writes a model that declares a session's events, and then its own.
+fn write_session(file: Str, own_events: [Str], lines: [Str]) {
+  more = own_events.map(event => ", {event}").join("")
+  write_file(file, "event plug, card, power_on, unplug{more}\n{lines.join("\n")}\n")
+}
+
+fn with_sessions(scene: fn()) {
+  with_tool(() => {
+    write_session("ref.csp", [], [session])
+    write_session("quiet.csp", [], [session])
+    write_session(
+      "chatty.csp",
+      ["log(1..2)", "log.done"],
+      [
+        "Idle = plug -> log(1) -> (unplug -> Idle [] card -> log(2) -> power_on -> unplug -> log.done -> Idle)",
+      ],
+    )
+    scene()
+  })
+}
+
+test "a design's logging can be ignored, and another needn't have any" with scenarios {
+  with_sessions(() => {
+    expect run_command("--ignore log ref.csp chatty.csp quiet.csp")
+      == CommandResult { stdout: "chatty.csp: conforms\nquiet.csp: conforms\n" }
+  })
+}
+
+test "logging that isn't ignored is forbidden" with scenarios {
+  with_sessions(() => {
+    stdout = """
+      chatty.csp: can do something forbidden
+        after: plug
+        it can do: log.1
+        the reference allows only: card, unplug
+
+      """
+    expect run_command("ref.csp chatty.csp") == CommandResult { exit_code: 1, stdout }
+  })
+}
+
+test "log.1 covers log.1.5, but not log.10.5" with scenarios {
+  with_sessions(() => {
+    write_session(
+      "bays.csp",
+      ["log(1..10, 5..6)"],
+      ["Idle = log(1, 5) -> plug -> log(1, 6) -> log(10, 5) -> STOP"],
+    )
+    stdout = """
+      bays.csp: can do something forbidden
+        after: plug
+        it can do: log.10.5
+        the reference allows only: card, unplug
+
+      """
+    expect run_command("--ignore log.1 ref.csp bays.csp") == CommandResult { exit_code: 1, stdout }
+  })
+}
+
+test "log doesn't cover logout, and repeats and overlaps are harmless" with scenarios {
+  with_sessions(() => {
+    write_session(
+      "session.csp",
+      ["log", "logout"],
+      ["Idle = plug -> log -> (unplug -> logout -> Idle [] card -> power_on -> unplug -> Idle)"],
+    )
+    stdout = """
+      session.csp: can do something forbidden
+        after: plug -> unplug
+        it can do: logout
+        the reference allows only: plug
+      chatty.csp: conforms
+
+      """
+    expect run_command("--ignore log --ignore log.1 --ignore log ref.csp session.csp chatty.csp")
+      == CommandResult { exit_code: 1, stdout }
+  })
+}
+
+test "ignored events aren't in a history, and don't count toward its length" with scenarios {
+  with_sessions(() => {
+    write_session(
+      "eager.csp",
+      ["log", "ping"],
+      [
+        "Idle = plug -> (Menu [] log -> ping -> log -> (Menu [] power_on -> STOP))",
+        "Menu = unplug -> Idle [] card -> unplug -> Idle",
+      ],
+    )
+    stdout = """
+      eager.csp: can do something forbidden
+        after: plug
+        it can do: power_on
+        the reference allows only: card, unplug
+
+      """
+    expect run_command("--ignore log --ignore ping ref.csp eager.csp")
+      == CommandResult { exit_code: 1, stdout }
+  })
+}
+
+test "parts still do an ignored event together" with scenarios {
+  with_sessions(() => {
+    write_session(
+      "parts.csp",
+      ["ping.go", "ping.done"],
+      [
+        `Charger = Panel [| {ping.go, ping.done} |] Relay`,
+        "Panel = plug -> (unplug -> Panel [] card -> ping.go -> ping.done -> unplug -> Panel)",
+        "Relay = ping.go -> power_on -> ping.done -> Relay",
+      ],
+    )
+    expect run_command("--ignore ping ref.csp parts.csp")
+      == CommandResult { stdout: "parts.csp: conforms\n" }
+  })
+}
+
+test "an ignored event can lead to a spin or a refusal" with scenarios {
+  with_sessions(() => {
+    write_session(
+      "retry.csp",
+      ["ping", "log.lost"],
+      [
+        "Idle = plug -> (unplug -> Idle [] card -> Call)",
+        "Call = ping -> (power_on -> unplug -> Idle [] log.lost -> Call)",
+      ],
+    )
+    write_session(
+      "sleepy.csp",
+      ["log.idle"],
+      [
+        "Idle = plug -> (unplug -> Idle [] card -> power_on -> unplug -> Idle [] log.idle -> unplug -> Idle)",
+      ],
+    )
+    stdout = """
+      retry.csp: can spin internally
+        after: plug -> card
+        it can repeat forever, unseen: log.lost, ping
+      sleepy.csp: can refuse something required
+        after: plug
+        it can offer only: unplug
+        it must also accept: card
+
+      """
+    expect run_command("--ignore ping --ignore log ref.csp retry.csp sleepy.csp")
+      == CommandResult { exit_code: 1, stdout }
+  })
+}
+
+test "a name that's misspelled gives no verdicts" with scenarios {
+  with_sessions(() => {
+    for option in ["--ignore log,ping", "--ignore=", "--ignore log --ignore log(1)"] {
+      run = run_command("{option} ref.csp quiet.csp")
+      expect run.exit_code == 2 and run.stdout == "" and run.stderr.contains("needs a name")
+    }
+  })
+}
+
+test "a charger isn't approved by ignoring the event that's at fault" with scenarios {
+  with_tool(() => {
+    write_charger("ref.csp", ["Idle = plug -> unplug -> Idle"])
+    write_charger("live.csp", ["Panel = power_on -> plug -> unplug -> Panel"])
+    write_lines("good.csp", ["event plug, unplug", "Panel = plug -> unplug -> Panel"])
+    expect run_command("--ignore power_on ref.csp live.csp good.csp") == CommandResult {
+      exit_code: 2,
+      stdout: "good.csp: conforms\n",
+      stderr: "live.csp:1:13: power_on is public in the reference, so --ignore can't hide it\n",
     }
   })
 }

@@ -3,12 +3,13 @@
 import graph { Graph }
 import scan
 import ./events { Alphabet, Event }
-import ./expansion { Node, WrittenOut, write_out }
+import ./expansion { Declaration, Node, WrittenOut, write_out }
 import ./parser
 import ./syntax { NodeId, Syntax }
 import ./values { Overflow }
 
 pub type Model {
+  pub readonly declarations: List<Declaration>,
   pub readonly nodes: List<Node>,
   pub readonly sets: List<List<Event>>,
   pub readonly start: NodeId,
@@ -49,6 +50,7 @@ pub fn Model.read(text: Str, edit alphabet: Alphabet) -> Model {
   reject_growth(text, syntax, form)
   reject_unused(text, syntax)
   Model {
+    declarations: form.declarations,
     nodes: form.nodes,
     sets: form.sets,
     start: syntax.definitions[0].node,
@@ -87,6 +89,10 @@ pub spec fn Model.hides(self, event: Event) -> Bool {
   any node in @nodes {
     node is :hide(_, hidden, _) and @sets.get(hidden) is some(members) and members.has(event)
   }
+}
+
+pub spec fn Model.declares(self, event: Event) -> Bool {
+  any declaration in @declarations { declaration.event == event }
 }
 
 // A parallel operator stays in the state for good, so a loop through one adds a part each time.

@@ -1,6 +1,8 @@
 // A reference that has been read and found fit to judge designs by.
 import scan
 import ./events { Alphabet, Event }
+import ./expansion { Declaration }
+import ./ignored { Ignored }
 import ./machine { Machine }
 import ./model { Model }
 import ./reference { Reference }
@@ -39,17 +41,22 @@ pub fn Protocol.read(text: Str) -> Protocol {
 }
 
 // Returns none if the design conforms. Fails with a scan.ParseError.
-pub fn Protocol.check(self, design_text: Str) -> Finding? {
-  // A design gets a verdict just if it can be read and hides no public event.
+pub fn Protocol.check(self, design_text: Str, ignored: Ignored = Ignored([])) -> Finding? {
+  // A design gets a verdict just if it can be read, hides no public event and has none ignored.
   claim succeeds
-    == any Model.read(source, _) returned written {
-      source == design_text and every event in @public { not written.hides(event) }
+    == any Model.read(source, names) returned written {
+      source == design_text and every event in @public {
+        not written.hides(event)
+          and not (written.declares(event) and ignored.covers(names.name(event)))
+      }
     }
 
   var alphabet = copy @alphabet
   model = Model.read(design_text, edit alphabet)
   @reject_public_hiding(design_text, model)
-  var design = Machine(model)
+  covered = model.declarations.filter(it => ignored.covers(alphabet.name(it.event)))
+  @reject_public_ignoring(design_text, covered)
+  var design = Machine(model, covered.map(it => it.event))
   counterexample = try find_counterexample(@reference, edit design)
   Finding { alphabet, counterexample }
 }
@@ -68,6 +75,14 @@ fn Protocol.reject_public_hiding(self, text: Str, design: Model) {
   (offset, event) = offenses.min_by(it => (it.0, @alphabet.name(it.1))) else return
   message = "{@alphabet.name(event)} is public in the reference, so a design can't hide it"
   fail scan.new(text).error_at(offset, message)
+}
+
+// Hiding one from the command line could mask a fault just as well.
+fn Protocol.reject_public_ignoring(self, text: Str, covered: [Declaration]) {
+  offenses = covered.filter(it => @public.has(it.event))
+  first = offenses.min_by(it => @alphabet.name(it.event)) else return
+  message = "{@alphabet.name(first.event)} is public in the reference, so --ignore can't hide it"
+  fail scan.new(text).error_at(first.offset, message)
 }
 
 // Returns the alphabetically first of the events that are public.
