@@ -7,7 +7,7 @@ import sha256
 import tasks
 import ./events { Alphabet, Event }
 import ./exhaustive { Chart, shortest_fault }
-import ./ignored { Ignored }
+import ./ignored { Ignored, Name }
 import ./large_models { random_large_pair }
 import ./machine { Machine }
 import ./model { Model }
@@ -158,7 +158,7 @@ fn admissible(pair: (Program, Program)) -> (Program, Program) {
 type Verdict = unusable_recursion | spinning_reference(Int) | conforms | faulty(Int, Kind)
 
 // Compares one pair through every history.
-fn compare(reference: Program, design: Program) -> Verdict {
+fn compare(reference: Program, design: Program, ignored: [Action] = []) -> Verdict {
   protocol = Protocol.read(reference.source()) catch e {
     match e {
       scan.ParseError(mistake) => return refused_recursion(reference, mistake)
@@ -176,12 +176,17 @@ fn compare(reference: Program, design: Program) -> Verdict {
   expect shortest_fault(reference_chart, reference_chart) is none
   expect protocol.check(reference.source()) is none
 
-  finding = protocol.check(design.source()) catch mistake {
+  names = ignored.map(action => Name(action.name))
+  finding = protocol.check(design.source(), Ignored(names)) catch mistake {
     return refused_recursion(design, mistake)
   }
 
   expect true_complaints(design).is_empty()
-  design_chart = Chart.of(design)
+  if finding is some(found) {
+    expect actions(found, found.counterexample.history).all(it => not ignored.has(it))
+  }
+
+  design_chart = Chart.of(design, ignored)
   fault = finding.map(found => confirmed(reference_chart, design_chart, found))
   expect fault == shortest_fault(reference_chart, design_chart)
   if fault is some((length, kind)) { :faulty(length, kind) } else { :conforms }
@@ -247,6 +252,30 @@ test "so do those of larger models, with parallel parts anywhere and faults far 
   counts.swap_remove("unusable recursion")  // These models seldom have any.
   expect counts.size == 8 and counts.all((_, count) => count >= 10)
   expect coverage == Coverage { verdicts: 5189, hiding_references: 902, hiding_designs: 2312 }
+}
+
+test "so do those of designs that have some events ignored" {
+  set_time_limit(120s)
+  var counts = Map<Text, Int>(), verdicts = 0, changed = 0
+  for seed in 0..1500 {
+    var rng = random.new(-seed)
+    for (whole, drawn) in [random_pair(seed), random_large_pair(seed)] {
+      ignored = List.filled_by(1 + rng.below(2), _ => Action.all[rng.below(Action.all.size)])
+
+      // The reference hides those events, so that they aren't public.
+      var quiet = copy whole
+      quiet.definitions[0] = :hide(quiet.definitions[0], ignored)
+      (reference, design) = admissible((quiet, drawn))
+      verdict = compare(reference, design, ignored)
+      counts.increment(case_of(verdict, late: 2))
+      if verdict is not :conforms | :faulty(_, _) { continue }
+      verdicts += 1
+      if verdict != compare(reference, design) { changed += 1 }
+    }
+  }
+
+  expect counts.size == 9 and counts.all((_, count) => count >= 10)
+  expect verdicts == 1452 and changed >= 500
 }
 
 // Which of two equally short faults is reported depends on how nodes and events are numbered.

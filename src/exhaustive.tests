@@ -31,8 +31,9 @@ data Edge { action: Action?, unseen: Action?, target: Int }
 // Every state of a program, by number. The first is the start.
 pub type Chart { edges: List<List<Edge>> }
 
-pub fn Chart.of(program: Program) -> Chart {
-  var states = Set.of([Process.call(0)]), edges = List<List<Edge>>()
+pub fn Chart.of(program: Program, ignored: [Action] = []) -> Chart {
+  start: Process = if ignored.is_empty() { :call(0) } else { :hide(:call(0), ignored) }
+  var states = Set.of([start]), edges = List<List<Edge>>()
   while edges.size < states.size {
     edges.push(program.steps(states.key_at(edges.size)).map(step => {
       next = simplified(step.next)

@@ -1,7 +1,7 @@
 // Draws files that declare and hide some events, and knows where each hidden set was written.
 import random { Rng }
 import ./comparison { design_mistake }
-import ./ignored { Ignored }
+import ./ignored { Ignored, Name }
 import ./protocol { Protocol }
 
 const alphabetical: List<Text> = ["arc", "card", "hum", "plug", "wire"]
@@ -64,12 +64,14 @@ fn random_draft(edit rng: Rng) -> Draft {
   draft
 }
 
+fn Draft.is_public(self, event: Str) -> Bool {
+  @declared.has(event) and @hidden.all(it => not it.events.has(event))
+}
+
 fn expected_mistake(reference: Draft, design: Draft) -> Text? {
   for set in design.hidden {
     for event in alphabetical {
-      is_public =
-        reference.declared.has(event) and reference.hidden.all(it => not it.events.has(event))
-      if is_public and set.events.has(event) {
+      if reference.is_public(event) and set.events.has(event) {
         return "{set.place}: {event} is public in the reference, so a design can't hide it"
       }
     }
@@ -117,6 +119,30 @@ test "only the sets that are written out count as hidden, in a reference or a de
   expect design_mistake(protocol, design.replace("#", "0")) is none
   expect design_mistake(protocol, design.replace("#", "2"))
     == "1:61: f.2 is public in the reference, so a design can't hide it"
+}
+
+test "a design with no other mistake is refused just if it declares an ignored public event" {
+  var refused = 0, allowed = 0
+  for seed in 0..3000 {
+    var rng = random.new(seed)
+    reference = random_draft(edit rng)
+    design = random_draft(edit rng)
+    names = random_subset(edit rng, alphabetical, 40)
+    offense = alphabetical.first_where(
+      it => names.has(it) and design.declared.has(it) and reference.is_public(it)
+    )
+    own_mistake = expected_mistake(reference, design)
+    expected = own_mistake else offense.map(event => {
+      column = design.text.cut_text(event).0.size + 1
+      "1:{column}: {event} is public in the reference, so --ignore can't hide it"
+    })
+
+    ignored = Ignored(names.map(it => Name(it)))
+    expect design_mistake(Protocol.read(reference.text), design.text, ignored) == expected
+    if expected is none { allowed += 1 } else if own_mistake is none { refused += 1 }
+  }
+
+  expect refused >= 200 and allowed >= 200
 }
 
 test "an ignored family is blamed where it's declared, with its first public event" {
