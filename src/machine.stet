@@ -10,6 +10,7 @@ import ./terms { SetId, Terms }
 
 pub type Machine {
   pub readonly start: State,
+  pub readonly ignored: Set<Event>,
   nodes: List<Node>,
   entries: List<State>,  // the state in which each node starts
   terms: Terms,
@@ -42,8 +43,8 @@ pub fn Machine.new(model: Model, ignored: [Event] = []) -> Machine {
   }
 
   var start = entries[model.start]
-  if not ignored.is_empty() { start = terms.hide(start, terms.event_set(ignored)) }
-  Machine { start, nodes: model.nodes, entries, terms }
+  if not ignored.is_empty() { start = terms.ignore(start) }
+  Machine { start, ignored: Set.of(ignored), nodes: model.nodes, entries, terms }
 }
 
 // Returns the moves of a state that has been expanded, as a tidy list.
@@ -85,7 +86,7 @@ fn Machine.missing_operands(self, state: State) -> List<State> {
     :prefix(_, _) | :internal(_) => []
     :external(options) => @terms.options(options).filter(it => not @is_expanded(it))
     :parallel(left, _, right) => [left, right].filter(it => not @is_expanded(it))
-    :hide(inner, _) => [inner].filter(it => not @is_expanded(it))
+    :hide(inner, _) | :ignore(inner) => [inner].filter(it => not @is_expanded(it))
   }
 }
 
@@ -96,6 +97,7 @@ fn Machine.derive(edit self, state: State) -> List<Move> {
     :external(options) => @external_moves(copy @terms.options(options))
     :parallel(left, together, right) => @parallel_moves(left, together, right)
     :hide(inner, hidden) => @hiding_moves(inner, hidden)
+    :ignore(whole) => @ignoring_moves(whole)
   }
 }
 
@@ -152,6 +154,17 @@ fn Machine.hiding_moves(edit self, inner: State, hidden: SetId) -> List<Move> {
     }
 
     Move { label, target: @terms.hide(move.target, hidden) }
+  })
+}
+
+fn Machine.ignoring_moves(edit self, whole: State) -> List<Move> {
+  known_moves(@known, whole).map(move => {
+    label: Label = match move.label {
+      :visible(event) if @ignored.has(event) => :hidden(event)
+      else => move.label
+    }
+
+    Move { label, target: @terms.ignore(move.target) }
   })
 }
 

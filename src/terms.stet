@@ -14,6 +14,7 @@ pub type Term =
   | external(OptionsId)  // STOP is the choice with no options
   | parallel(State, SetId, State)
   | hide(State, SetId)
+  | ignore(State)  // a whole model, with its ignored events hidden
 
 pub type Terms {
   terms: Set<Term> = Set(),
@@ -101,6 +102,10 @@ pub fn Terms.hide(edit self, inner: State, hidden: SetId) -> State {
   both = @event_set(@event_sets.key_at(Int(hidden)) + @event_sets.key_at(Int(also_hidden)))
   @state(:hide(core, both))
 }
+
+// Unlike `hide`, this doesn't merge with a hiding inside it, since that would copy the ignored
+// events for each such set. It's outside of every loop, so it can't pile up.
+pub fn Terms.ignore(edit self, whole: State) -> State { @state(:ignore(whole)) }
 
 fn Terms.state(edit self, term: Term) -> State { State(number(edit @terms, term)) }
 

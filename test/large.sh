@@ -3,10 +3,11 @@
 set -e
 set -u
 
-# Takes a reference, a design, the exit code to expect and the first line of the report.
+# Takes a reference, a design, the exit code to expect and the first line of the report. An
+# option may follow.
 expect_report() {
   code=0
-  "$PROGRAM" "$1" "$2" > out || code=$?
+  "$PROGRAM" ${5:+"$5"} "$1" "$2" > out || code=$?
   if [ "$code" != "$3" ] || [ "$(head -n 1 out)" != "$2: $4" ]; then
     echo "$1 $2: got exit code $code and $(head -c 500 out)"
     exit 1
@@ -55,10 +56,10 @@ expect_report simple deep_shared 0 conforms
 { echo 'Top = P0 ||| STOP'; sed 's/STOP ||| \(.*\)/\1 ||| \1/' deep; } > doubled
 expect_report simple doubled 0 conforms
 
-# Takes a model that can always do the event a, and no other in the open.
+# Takes a model that can always do the event a, and no other in the open. An option may follow.
 expect_simple() {
   printf 'event a %s\n' "$1" > numbered
-  expect_report simple numbered 0 conforms
+  expect_report simple numbered 0 conforms "${2:-}"
 }
 
 # A million events, processes or copies, which is all that a file may make from values.
@@ -72,6 +73,13 @@ done
 # Half a million processes, each of which hides half a million events.
 expect_simple 'N = 500000 event h(1..N) P = C(1)
   C(n: 1..N) = a -> ([n < N] h(n) -> C(n + 1) [] [n == N] h(n) -> P) \ {h}'
+
+# A million ignored events, and then ignored events around one large hidden set, and around many.
+expect_simple 'event log(1..1000, 1..1000) P = a -> log(1000, 1000) -> P' --ignore=log
+expect_simple 'N = 500000 event log, h(1..N) P = C(1)
+  C(n: 1..N) = a -> log -> ([n < N] h(n) -> C(n + 1) [] [n == N] h(n) -> P) \ {h}' --ignore=log
+expect_simple 'N = 300000 event h(1..N), log(1..N)
+  P = (|~| n: 1..N @ h(n) -> log(n) -> Q \ {h(n)}) Q = a -> Q' --ignore=log
 
 # A long sum, and a long run of guards.
 expect_simple "P = [$(yes '1 +' | head -n 200000) 0 == 200000] a -> P"

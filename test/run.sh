@@ -30,5 +30,9 @@ expect_text out 'after: plug -> card -> approve -> power_on -> stop'
 expect_exit 2 "$PROGRAM" "$examples/reference.csp" missing
 expect_text err 'no such file or folder'
 
+expect_exit 2 "$PROGRAM" --ignore '' "$examples/reference.csp" "$examples/sound.csp"
+expect_text err 'needs a name'
+[ ! -s out ]
+
 expect_exit 0 "$PROGRAM" --help
 expect_text out usage
