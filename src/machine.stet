@@ -1,6 +1,6 @@
 // Runs a model by the operational semantics of CSP. A state's moves are only worked out when
 // they're first needed, so an early fault is found even in a design that's too large to explore.
-import ./behavior { Behavior }
+import ./behavior { Behavior, History, Run }
 import ./events { Event }
 import ./expansion { Node }
 import ./model { Model }
@@ -18,6 +18,10 @@ pub type Machine {
 }
   claim every entry in @known {
     if entry is some(moves) { is_tidy(moves) }
+  }
+  claim @known.size <= @terms.count() and (@ignored.is_empty() or @terms.is_ignoring(@start))
+  claim every state: State {
+    if @terms.is_ignoring(state) { @keeps_ignoring(@moves_from(state)) }
   }
 
 // The `ignored` events are hidden around the whole model, so its parts still do them together.
@@ -91,6 +95,9 @@ fn Machine.missing_operands(self, state: State) -> List<State> {
 }
 
 fn Machine.derive(edit self, state: State) -> List<Move> {
+  claim @terms.extends(old @terms)
+  claim if @terms.is_ignoring(state) { @keeps_ignoring(result) }
+
   match @terms.term(state) {
     :prefix(event, next) => [Move { label: :visible(event), target: @entries[next] }]
     :internal(node) => @internal_moves(node)
@@ -181,7 +188,7 @@ pub spec fn Machine.moves_from(self, state: State) -> [Move] {
 }
 
 pub spec fn Machine.extends(self, earlier: Machine) -> Bool {
-  @start == earlier.start and every state: State {
+  @start == earlier.start and @ignored == earlier.ignored and every state: State {
     if earlier.knows(state) {
       @knows(state) and @moves_from(state) == earlier.moves_from(state)
     }
@@ -202,4 +209,49 @@ pub proof fn is_part_of_something(machine: Machine) {
 
   moves = machine.known.map(entry => entry else [])
   prove machine.is_part_of(Behavior { start: machine.start, moves })
+}
+
+// Whether none of the moves shows an ignored event, or leads to a state that could.
+spec fn Machine.keeps_ignoring(self, moves: [Move]) -> Bool {
+  every move in moves {
+    @terms.is_ignoring(move.target) and not (move.label is :visible(event) and @ignored.has(event))
+  }
+}
+
+// A history that the machine has, however it would go on, has no ignored event.
+pub proof fn history_omits_ignored(machine: Machine, history: History) {
+  require every whole: Behavior {
+    if machine.is_part_of(whole) {
+      any state: State { whole.can_reach(history, state) }
+    }
+  }
+
+  claim every event in history.events { not machine.ignored.has(event) }
+
+  explored = Behavior { start: machine.start, moves: machine.known.map(entry => entry else []) }
+  prove machine.is_part_of(explored)
+  prove every run: Run {
+    if explored.has_run(run) {
+      every event in run.history().events { not machine.ignored.has(event) }
+    }
+  } by {
+    run_omits_ignored(machine, explored, run)
+  }
+
+  prove every state: State {
+    if explored.can_reach(history, state) {
+      any run: Run { explored.has_run(run) and run.history() == history }
+    }
+  } by {
+    unfold explored.can_reach(history, state)
+  }
+}
+
+proof fn run_omits_ignored(machine: Machine, explored: Behavior, run: Run) {
+  require explored.start == machine.start, explored.has_run(run)
+  require every state: State { explored.moves_from(state) == machine.moves_from(state) }
+  claim machine.ignored.is_empty() or machine.terms.is_ignoring(explored.end_of(run))
+  claim every event in run.history().events { not machine.ignored.has(event) }
+
+  if run is :then(earlier, _) { run_omits_ignored(machine, explored, earlier) }
 }

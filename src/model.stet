@@ -29,7 +29,10 @@ pub fn Model.read(text: Str, edit alphabet: Alphabet) -> Model {
     any parser.parse(source) returned parsed {
       source == text
         and (any write_out(_, given, _) returned written {
-          given == parsed and result.nodes == written.nodes and result.sets == written.sets
+          given == parsed
+            and result.declarations == written.declarations
+            and result.nodes == written.nodes
+            and result.sets == written.sets
         })
         and result.start == parsed.definitions[0].node
         and every definition in parsed.definitions { parsed.is_used(definition.node) }

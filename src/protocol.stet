@@ -1,9 +1,10 @@
 // A reference that has been read and found fit to judge designs by.
 import scan
+import ./behavior { History }
 import ./events { Alphabet, Event }
 import ./expansion { Declaration }
 import ./ignored { Ignored }
-import ./machine { Machine }
+import ./machine { Machine, history_omits_ignored }
 import ./model { Model }
 import ./reference { Reference }
 import ./search { find_counterexample }
@@ -51,6 +52,15 @@ pub fn Protocol.check(self, design_text: Str, ignored: Ignored = Ignored([])) ->
       }
     }
 
+  // No event of the design's that a name covers is in the history.
+  claim if succeeds and result is some(found) {
+    any Model.read(source, _) returned written {
+      source == design_text and every event in found.counterexample.history {
+        not (written.declares(event) and ignored.covers(found.alphabet.name(event)))
+      }
+    }
+  }
+
   var alphabet = copy @alphabet
   model = Model.read(design_text, edit alphabet)
   @reject_public_hiding(design_text, model)
@@ -58,6 +68,7 @@ pub fn Protocol.check(self, design_text: Str, ignored: Ignored = Ignored([])) ->
   @reject_public_ignoring(design_text, covered)
   var design = Machine(model, covered.map(it => it.event))
   counterexample = try find_counterexample(@reference, edit design)
+  proof history_omits_ignored(design, History { events: counterexample.history })
   Finding { alphabet, counterexample }
 }
 

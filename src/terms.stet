@@ -22,6 +22,7 @@ pub type Terms {
   event_sets: Set<List<Event>> = Set(),    // likewise
   heights: Map<State, Int> = Map(),        // of the trees that `interleave` has made
 }
+  claim every method { @extends(old self) }
 
 pub fn Terms.new() -> Terms { Terms {} }
 
@@ -114,4 +115,14 @@ fn number<T: Key + Copy + Owned>(edit known: Set<T>, item: T) -> u32 {
   if known.position(item) is some(position) { return u32(position) }
   known.add(item)
   u32(known.size - 1)
+}
+
+pub spec fn Terms.is_ignoring(self, state: State) -> Bool {
+  Int(state) < @count() and @term(state) is :ignore(_)
+}
+
+// Whether each of the earlier states still stands for the same term.
+pub spec fn Terms.extends(self, earlier: Terms) -> Bool {
+  earlier.count() <= @count()
+    and every at in 0..earlier.count() { @terms.key_at(at) == earlier.terms.key_at(at) }
 }
