@@ -229,21 +229,12 @@ pub proof fn history_omits_ignored(machine: Machine, history: History) {
   claim every event in history.events { not machine.ignored.has(event) }
 
   explored = Behavior { start: machine.start, moves: machine.known.map(entry => entry else []) }
-  prove machine.is_part_of(explored)
   prove every run: Run {
     if explored.has_run(run) {
       every event in run.history().events { not machine.ignored.has(event) }
     }
   } by {
     run_omits_ignored(machine, explored, run)
-  }
-
-  prove every state: State {
-    if explored.can_reach(history, state) {
-      any run: Run { explored.has_run(run) and run.history() == history }
-    }
-  } by {
-    unfold explored.can_reach(history, state)
   }
 }
 
