@@ -26,6 +26,29 @@ used, and 3 if output was lost. If memory runs out, it exits with 102 or the sys
 the remaining designs get no verdict. Put `--` before files that others have named, since one that's
 called `-h` would print the help and exit with 0.
 
+## Ignoring a vendor's telemetry
+
+If a design leaves its logging visible, the report stops at `it can do: log.1`. To look past that
+without editing the file, give `--ignore NAME` as often as you need:
+
+    conform --ignore log --ignore ping station.csp acme.csp volta.csp
+
+NAME covers the event of that name, and each whose name begins with NAME and a dot, whether it's in
+a family or declared by hand. So `log` covers `log.2.5` but not `logout`, and `log.1` doesn't cover
+`log.10`. A NAME needn't cover anything, but one that isn't spelled like a name, such as `log,ping`,
+is a mistake in the command line.
+
+In every design of the run, a covered event becomes a hidden step of the whole design, whose parts
+still do it together where they did before. Like any hidden step, it can lead to a refusal or a
+spin, and a spin's report names it. The reference is read as usual. A design with ignored events can
+take about twice the time and memory.
+
+A public event, as defined below, can't be ignored, since that could mask a fault. A design that
+declares one that's covered gets no verdict, even if it never does it, and the run exits with 2:
+
+    $ ../tmp/conform --ignore power_on reference.csp hasty.csp
+    hasty.csp:2:45: power_on is public in the reference, so --ignore can't hide it
+
 ## Writing a model
 
     -- A comment runs to the end of the line.
@@ -123,16 +146,19 @@ The examples have a station whose bays share a supply:
 
 ## What's proved, and what's tested
 
-The first three proofs begin at the parsed files or their written-out forms. The others begin at the
-states and steps that are worked out for the two models, and end at the verdict, before it's put
-into words. They hold for models of any size, whenever the check ends with a verdict.
-src/syntax.stet, src/values.stet, src/behavior.stet and src/verdict.stet define their terms.
+The first five proofs begin at the parsed files or their written-out forms, and the set of names to
+ignore. The others begin at the states and steps that are worked out for the two models. None covers
+how the verdict is put into words. They hold for models of any size, whenever the check ends with a
+verdict. src/syntax.stet, src/values.stet, src/behavior.stet and src/verdict.stet define their
+terms.
 
 Proved:
 
 - There's no verdict while a process in either file is unused.
 - A design with no other mistake is refused if, and only if, its written-out form hides a set with a
-  public event.
+  public event, or declares a public event that an ignored name covers.
+- An ignored name covers just the event of that name, and those that begin with it and a dot.
+- No covered event that the design declares is ever in its reported history.
 - No process is written out with a value outside its parameter's range, and an event's values are
   only accepted if they're in range, and never pick an event outside its family. Each single `+`,
   `-` or `*` is exact, and is refused just if its result is beyond a billion.
@@ -157,6 +183,8 @@ Only tested:
   operators. A slip there could still give a wrong verdict. So it's only tested that a file behaves
   as its written-out form does, that no part of that form is missed, and that the million is counted
   rightly.
+- That a design with ignored events behaves just as if they were hidden around the whole of it.
+  Checking a name's spelling, passing the names on and listing the events that a design declares.
 - Which mistake is reported first, and its place and words.
 - That every check ends, that a reference which can spin is refused, and which hidden events a
   spin's report names.
@@ -169,8 +197,9 @@ which follows every history. They have up to five events and four parallel parts
 nested hidings and repeated options, as the checker does, so 3,000 small pairs among them are also
 compared with one that merges nothing, up to the reported length, or up to four events for a design
 that conforms. Another 3,000 random models test that just the three kinds of recursion are refused,
-and that the rest have an end of states. Others test the messages for unused processes and hidden
-public events.
+and that the rest have an end of states. Others test the messages for unused processes, and for
+public events that are hidden or ignored. 3,000 pairs are also compared with the account while one
+or two of the design's events are ignored, and 1,452 of those reach a verdict.
 
 6,000 random models that use numbers, each with three values of a constant, are written out by
 separate code as files that use none. Each has to have that file's mistakes and verdicts, with
