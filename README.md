@@ -146,50 +146,53 @@ The examples have a station whose bays share a supply:
 
 ## What's proved, and what's tested
 
-The first five proofs begin at the parsed files or their written-out forms, and the set of names to
-ignore. The others begin at the states and steps that are worked out for the two models. None covers
-how the verdict is put into words. They hold for models of any size, whenever the check ends with a
-verdict. src/syntax.stet, src/values.stet, src/behavior.stet and src/verdict.stet define their
-terms.
+The proofs hold for models of any size. They don't cover reading a file, working out its steps or
+printing the verdict, so a slip there could still give a wrong answer. Their terms are defined in
+src/syntax.stet, src/values.stet, src/behavior.stet and src/verdict.stet.
 
-Proved:
+Proved about the verdict, given the steps that were worked out for the two models:
+
+- A design is only approved if there's no history after which it can do something forbidden, refuse
+  something required or spin. So it never passes if it can refuse an event that the reference
+  guarantees.
+- A reported fault is real: the design can have that history and then that fault. It's never blamed
+  for dropping what the reference leaves to its own choice.
+- No fault has a shorter history. Among the shortest, a spin is reported first and a refusal last.
+- The history has just the visible events of one of the design's runs. Hidden steps aren't in it,
+  and don't count toward its length.
+- The lists of what the design offers and what the reference allows are exact.
+- A reported refusal names each guaranteed event that the design doesn't offer there. It never asks
+  for an event that the reference forbids.
+
+An event that the design hides, or that you ignore, is never reported as forbidden. A public event
+can't be masked that way, but any other can, even one that the reference hides in just one place and
+does in the open elsewhere.
+
+Proved about the files and `--ignore`:
 
 - There's no verdict while a process in either file is unused.
 - A design with no other mistake is refused if, and only if, its written-out form hides a set with a
   public event, or declares a public event that an ignored name covers.
 - An ignored name covers just the event of that name, and those that begin with it and a dot.
-- No covered event that the design declares is ever in its reported history.
-- No process is written out with a value outside its parameter's range, and an event's values are
-  only accepted if they're in range, and never pick an event outside its family. Each single `+`,
-  `-` or `*` is exact, and is refused just if its result is beyond a billion.
-- A design is only approved if there's no history after which it can do something forbidden, refuse
-  something required or spin. So it never passes if it can refuse an event that the reference
-  guarantees.
-- A reported fault is real. The design can have that history, and can then spin, or can do or refuse
-  what the report names where the reference can't. So it's never blamed for dropping what the
-  reference leaves to its own choice. The lists of what the design offers and what the reference
-  allows are exact.
-- No fault has a shorter history. Among the shortest, a spin is reported first and a refusal last.
-- The history has just the visible events of one of the design's runs. Hidden steps aren't in it,
-  and don't count toward any history's length.
-- A reported refusal names each event that the reference guarantees and that isn't among those
-  offered. It never asks for an event that the reference forbids.
-- The graph that's made of the reference can do and refuse just what its steps say. The sets of
-  states that it could be in are exact, and remembering them never changes them.
+- None of a design's ignored events is ever in its reported history.
+- No process is written out with a value outside its parameter's range, and an event's values never
+  pick an event outside its family. That a value out of range is reported as a mistake, and that one
+  in range picks the right event or process, is only tested.
+- Each single `+`, `-` or `*` is exact, and is refused just if its result is beyond a billion.
 
 Only tested:
 
-- Reading a model, writing it out, refusing its recursion, and working out its steps from the
-  operators. A slip there could still give a wrong verdict. So it's only tested that a file behaves
-  as its written-out form does, that no part of that form is missed, and that the million is counted
-  rightly.
+- Reading a model, listing the events that it declares, and working out its steps from the
+  operators.
+- That a file behaves as its written-out form does, that no part of that form is missed, and that
+  the million is counted rightly.
 - That a design with ignored events behaves just as if they were hidden around the whole of it.
-  Checking a name's spelling, passing the names on and listing the events that a design declares.
+  Checking a name's spelling, and passing the names on from the command line.
 - Which mistake is reported first, and its place and words.
-- That every check ends, that a reference which can spin is refused, and which hidden events a
-  spin's report names.
-- Matching the two files' events by name, handing the models to the search, the report's words and
-  the exit codes.
+- That every check ends, that the three kinds of recursion and a reference which can spin are
+  refused, and which hidden events a spin's report names.
+- Matching the two files' events by name, handing the models to the proved search, and turning its
+  answer into the report and the exit code.
 
 Besides examples, 9,000 random pairs of models are compared with a separate, plain account of CSP,
 which follows every history. They have up to five events and four parallel parts. Of those pairs,
