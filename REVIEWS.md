@@ -96,3 +96,95 @@ I tried each of these. The first four are as README.md or NOTES.md describes, bu
       event b, c(0..1)
       Top = P(0) ||| P(0) ||| P(1)
       P(n: 0..1) = c(0) -> b -> c(1) -> P(1 - n) [] c(n) -> (b -> P(1) [] P(n))
+
+## 2027-01-08, of 52060d6
+
+A second review of the same code, which looked where the first didn't. I found no wrong verdict and
+no panic, but two more kinds of model are slow. I didn't run the three above again.
+
+What I tried, on the built command:
+
+- 100,000 copies of the examples with tokens changed, dropped or repeated, 200 to a run. Each got
+  just one verdict or one message, and each run's exit code fitted them. Each message's place was in
+  its file, and at the name that it blamed where I could match one. I didn't check the 10,830
+  verdicts against another checker.
+- Each example cut short at every byte, as a design, and the two references as references too. None
+  was approved that had lost more than its last line break, and no faulty design was approved.
+- A folder, `-`, an empty path, a file's name that isn't UTF-8, a pipe that waits 35 seconds, closed
+  outputs, and a reference that's replaced during the run.
+- 500 nested copies around 500 nested sums, 20,000 parameters, and 40,000 families.
+- Growing stations: bays that choose their current, take turns, share a supply or test themselves,
+  and references with hidden timers.
+
+### Bugs
+
+Each is slow, and then gives the right verdict. Neither has any hiding, a choice among more than 27
+options, or one of the costly shapes that README.md lists.
+
+**1. Four bays that each choose their own current take almost seven minutes.**
+
+    -- ref.csp
+    Bays = 4
+    event amps(1..Bays, 6..32)
+    Station = (||| b: 1..Bays @ Bay(b))
+    Bay(b: 1..Bays) = (|~| n: 6..32 @ amps(b, n) -> Bay(b))
+
+design.csp is the same, with `n: 10..32` in the last line.
+
+`conform ref.csp design.csp` should say `conforms` in seconds. The design only drops currents that
+the reference leaves to its own choice, and it has 331,776 states, where README.md gives 30 seconds
+for 4.8 million. It took 407 seconds, and the reference against itself took 396. Neither side is too
+large by itself. The reference takes 1 second with a design whose bays always choose 32. As a
+design, ref.csp takes 0.3 seconds under `Any = (|~| b: 1..4 @ (|~| n: 6..32 @ amps(b, n) -> Any))`.
+
+**2. A depot whose 400 bays take turns at one supply takes a minute and 10 GB.**
+
+    -- design.csp
+    Bays = 400
+    event draw(1..Bays, 6..32), release(1..Bays, 6..32)
+    Station = (||| b: 1..Bays @ Bay(b)) [| {draw, release} |] Supply
+    Bay(b: 1..Bays) = ([] n: 6..32 @ draw(b, n) -> release(b, n) -> Bay(b))
+    Supply = Turn(1)
+    Turn(b: 1..Bays) = ([] n: 6..32 @ draw(b, n) -> release(b, n) -> Next(b))
+    Next(b: 1..Bays) = [b < Bays] Turn(b + 1) [] [b == Bays] Supply
+
+ref.csp is the same, without the lines that define `Station` and `Bay`.
+
+`conform ref.csp design.csp` should say `conforms` in a few seconds. Just one bay is ever busy, so
+the design has 11,200 states. It took 62 seconds and 10.2 GB, while the reference, which behaves the
+same, takes 0.3 seconds and 14 MB against itself. 200 bays took 13 seconds and 2.5 GB. At that rate
+800 would need 40 GB, which I didn't run.
+
+### For the owner to decide
+
+- **A design can hide a current that's beyond the reference's range, and be approved.** The
+  reference is `event plug, unplug, amps(6..32)` and `Idle = plug -> amps(32) -> unplug -> Idle`. A
+  design that declares `amps(6..80)`, with
+  `Idle = plug -> amps(32) -> amps(80) -> unplug -> Idle \ {amps(80)}`, conforms with no warning.
+  That follows README.md, since the reference doesn't declare `amps.80`, but it masks just the kind
+  of fault that public events are meant to catch. Should a public family protect every event that
+  begins with its name and a dot?
+- **A `[]` of options that begin with hidden steps is costly well below README.md's dozen.** With 8
+  bays that each run 8 hidden self-tests, I stopped the design below at 97 seconds and 8 GB, with no
+  verdict. With 6 tests it took 15 seconds. The reference was
+  `Station = ([] b: 1..8 @ plug(b) -> STOP)`. The shape is known, so I don't count it as a bug.
+
+      event plug(1..8), test
+      Station = ([] b: 1..8 @ Test(b, 0) \ {test})
+      Test(b: 1..8, n: 0..8) = [n < 8] test -> Test(b, n + 1) [] [n == 8] plug(b) -> STOP
+
+- **Hiding a whole family together with one event of each bay takes gigabytes, with no loop.** This
+  design took 9 seconds and 8.3 GB, against 0.3 seconds and 98 MB with `\ {log, ack}`. The reference
+  was `Station = ([] b: 1..900 @ plug(b) -> unplug(b) -> STOP)`. It isn't minutes, but a smaller
+  machine would run out of memory, and README.md doesn't list the shape.
+
+      event plug(1..900), unplug(1..900), ack(1..900), log(1..900, 0..999)
+      Station = ([] b: 1..900 @ plug(b) -> Session(b))
+      Session(b: 1..900) = log(b, 0) -> ack(b) -> unplug(b) -> STOP \ {log, ack(b)}
+
+- **A mistyped arrow, `-->`, begins a comment, and can drop a fault without a word.** If
+  `Idle = plug --> power_on` is followed by a line `-> unplug -> Idle`, it conforms to
+  `Idle = plug -> unplug -> Idle`. Should `-->` be a mistake?
+- **"It must also accept at least one of" can name an event that wouldn't help.** Against
+  `P = a -> P |~| b -> P |~| (a -> P [] c -> P)`, `STOP` is told to accept one of `a, b, c`. A
+  design that then accepts `c` is told to accept one of `a, b`. Both reports are true.
