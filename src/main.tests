@@ -644,3 +644,63 @@ test "a charger isn't approved by ignoring the event that's at fault" with scena
     }
   })
 }
+
+const plain_charger = "event plug, unplug\nIdle = plug -> unplug -> Idle\n"
+const mistyped_arrow = "an arrow is ->, and a comment can't begin like a longer one\n"
+
+test "a mistyped arrow doesn't drop a forbidden event" with scenarios {
+  with_tool(() => {
+    write_file("ref.csp", plain_charger)
+    write_file("sound.csp", plain_charger)
+    write_charger("typo.csp", ["Idle = plug --> power_on", "  -> unplug -> Idle"])
+    expect run_command("ref.csp typo.csp sound.csp") == CommandResult {
+      exit_code: 2,
+      stdout: "sound.csp: conforms\n",
+      stderr: "typo.csp:2:13: {mistyped_arrow}",
+    }
+  })
+}
+
+test "a mistyped arrow in a reference gives no verdicts" with scenarios {
+  with_tool(() => {
+    write_lines("ref.csp", [
+      "event plug, card, unplug",
+      "Idle = plug",
+      "  ---> card",
+      "  -> unplug -> Idle",
+    ])
+    write_file("sound.csp", plain_charger)
+    expect run_command("ref.csp sound.csp")
+      == CommandResult { exit_code: 2, stderr: "ref.csp:3:3: {mistyped_arrow}" }
+  })
+}
+
+test "a mistyped arrow is reported before a mistake above it" with scenarios {
+  with_tool(() => {
+    write_file("ref.csp", plain_charger)
+    write_lines("both.csp", ["event plug, unplug", "Idle = swipe -> plug", "  -> unplug --> Idle"])
+    expect run_command("ref.csp both.csp")
+      == CommandResult { exit_code: 2, stderr: "both.csp:3:13: {mistyped_arrow}" }
+  })
+}
+
+test "an arrow further into a comment is no mistake" with scenarios {
+  with_tool(() => {
+    write_file("ref.csp", plain_charger)
+    write_lines("noted.csp", [
+      "-- plug --> unplug",
+      "------",
+      "event plug, unplug, power_on -- > 22 kW",
+      "Idle = plug -> power_on -- -> card",
+      "  -> unplug -> Idle --",
+    ])
+    stdout = """
+      noted.csp: can do something forbidden
+        after: plug
+        it can do: power_on
+        the reference allows only: unplug
+
+      """
+    expect run_command("ref.csp noted.csp") == CommandResult { exit_code: 1, stdout }
+  })
+}
