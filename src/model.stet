@@ -39,6 +39,9 @@ pub fn Model.read(text: Str, edit alphabet: Alphabet) -> Model {
     }
   }
 
+  // Nor does it leave out what follows a mistyped arrow.
+  claim if succeeds { not parser.has_mistyped_arrow(text.bytes) }
+
   syntax = parser.parse(text)
   form = write_out(text, syntax, edit alphabet) catch Overflow(overflow) {
     fail overflow.mistake(text)

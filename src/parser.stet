@@ -48,6 +48,8 @@ type Parser {
 
 // Fails with a scan.ParseError.
 pub fn parse(text: Str) -> Syntax {
+  claim if succeeds { not has_mistyped_arrow(text.bytes) }
+
   check_comments(text)
   var parser = Parser { input: scan.new(text, scan.Comments { line: comment_start }) }
   while parser.input.skip_to_token() is not none {
@@ -90,6 +92,30 @@ fn check_comments(text: Str) {
         "a comment has to end with LF or CR LF, not this kind of line break",
       )
     }
+  }
+}
+
+// Whether one of the comments begins with nothing but dashes and then >.
+pub spec fn has_mistyped_arrow(text: [u8]) -> Bool {
+  any start in 0..text.size { is_comment_at(text, start) and is_long_arrow_at(text, start) }
+}
+
+// A comment begins at the first two dashes in a row on its line.
+spec fn is_comment_at(text: [u8], start: Int) -> Bool {
+  has_dashes_at(text, start) and every earlier in 0..start {
+    if has_dashes_at(text, earlier) {
+      any at in earlier..start { text[at] == '\n' }
+    }
+  }
+}
+
+spec fn has_dashes_at(text: [u8], at: Int) -> Bool {
+  text.get(at) == '-' and text.get(at + 1) == '-'
+}
+
+spec fn is_long_arrow_at(text: [u8], start: Int) -> Bool {
+  any tip in start..text.size {
+    text[tip] == '>' and every at in start..tip { text.get(at) == '-' }
   }
 }
 
