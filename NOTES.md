@@ -21,10 +21,12 @@
 10. A usable file behaves just as its written-out form does, with the same verdict and as short a
     history.
 11. No file gets a verdict while its written-out form has a value out of range.
-12. A file that was usable before there were numbers gets the same answers, even where faults tie.
-    `STOP` and `event` are the only reserved words.
+12. A file that was usable before there were numbers gets the same answers, even where faults tie,
+    unless it has a mistyped arrow. `STOP` and `event` are the only reserved words.
 13. An ignored event never appears in a design's history, and never counts toward its length.
-14. Without `--ignore`, every verdict and report is what it was before there was that option.
+14. Without `--ignore`, every verdict and report is what it was before there was that option, with
+    the same exception.
+15. No file gets a verdict while one of its comments begins like a mistyped arrow.
 
 ## Other rules
 
@@ -45,12 +47,12 @@
   with 2 even if another design has a fault.
 - A comment ends with LF, CR LF or the end of the file. If more text follows another kind of line
   break in it, such as a lone CR, that's a mistake, since editors disagree on where the line ends.
-- Only a file's first mistake is reported. The ends of comments are checked before anything else. A
-  process that's never defined, or is given the wrong count of values above its definition, is only
-  noticed once the whole file has been read. Then come the written-out form's mistakes, and then its
-  recursion, even in a process without parameters that's never used. The earliest unused process is
-  next, and then a design's earliest hidden set that has a public event, or a reference's spin. An
-  ignored public event is last.
+- Only a file's first mistake is reported. The beginnings and ends of comments are checked before
+  anything else, in the file's order. A process that's never defined, or is given the wrong count of
+  values above its definition, is only noticed once the whole file has been read. Then come the
+  written-out form's mistakes, and then its recursion, even in a process without parameters that's
+  never used. The earliest unused process is next, and then a design's earliest hidden set that has
+  a public event, or a reference's spin. An ignored public event is last.
 - Of a hidden set's public events, in all of its copies, the alphabetically first is named. As in a
   report's lists, that's ASCII order, so capitals come before small letters.
 - A family's events share the file's one namespace, so after `event a(1..2)` it may write `a.1`, and

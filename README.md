@@ -63,6 +63,9 @@ used, and processes can be in any order. A name has ASCII letters, digits, `_` a
 with a letter or `_`. Each file stands alone, and events in two files are the same if their names
 are.
 
+A comment can't begin with two or more dashes and then directly `>`, since `plug --> power_on` would
+lose an event to a mistyped arrow. `-- > note`, and a `-->` further into a comment, are fine.
+
 A process that the first one never uses is a mistake, in a reference too, so put the whole charger
 before its parts. A process is used if the first one names it, directly or through others, whether
 or not a run gets there. That can't catch a wrong order where the processes all lead to each other:
@@ -148,7 +151,7 @@ The examples have a station whose bays share a supply:
 
 The proofs hold for models of any size. They don't cover reading a file, working out its steps or
 printing the verdict, so a slip there could still give a wrong answer. Their terms are defined in
-src/syntax.stet, src/values.stet, src/behavior.stet and src/verdict.stet.
+src/parser.stet, src/syntax.stet, src/values.stet, src/behavior.stet and src/verdict.stet.
 
 Proved about the verdict, given the steps that were worked out for the two models:
 
@@ -170,7 +173,8 @@ does in the open elsewhere.
 
 Proved about the files and `--ignore`:
 
-- There's no verdict while a process in either file is unused.
+- There's no verdict while a process in either file is unused, or while one of its comments begins
+  like a mistyped arrow. That other comments are accepted is only tested.
 - A design with no other mistake is refused if, and only if, its written-out form hides a set with a
   public event, or declares a public event that an ignored name covers.
 - An ignored name covers just the event of that name, and those that begin with it and a dot.

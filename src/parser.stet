@@ -77,21 +77,60 @@ pub fn is_name(text: Str) -> Bool {
   text.get(0) is some(first) and name_start.has(first) and text.bytes.all(it => name_part.has(it))
 }
 
-// The scanner only ends a comment at LF. Editors disagree about the other line breaks, so what
-// follows one may have been meant as part of the model, and either guess could give a wrong
+// Refuses a comment that may hold a part of the model, since dropping that could give a wrong
 // verdict.
 fn check_comments(text: Str) {
-  var input = scan.new(text)
-  while not input.is_at_end() {
-    _ = input.eat_until_text(comment_start)
-    _ = input.eat_chars_while(c => not is_line_break(c))
-    line_end = input.offset()
-    if not unicode.trim(input.eat_until('\n')).is_empty() {
-      fail input.error_at(
-        line_end,
-        "a comment has to end with LF or CR LF, not this kind of line break",
-      )
+  claim if succeeds { not has_mistyped_arrow(text.bytes) }
+
+  var done = 0
+  while next_comment(text.bytes, done) is some((start, end)) {
+    invariant 0 <= done <= text.size
+    invariant every at in 0..done {
+      not (is_comment_at(text.bytes, at) and is_long_arrow_at(text.bytes, at))
     }
+
+    check_comment_start(text, start)
+    check_comment_end(text, start)
+    done = end
+  }
+}
+
+// Returns where the first comment from `from` on begins, and where its line ends.
+fn next_comment(text: [u8], from: Size) -> (Size, Size)? {
+  claim if result is none {
+    every at in from..text.size { not has_dashes_at(text, at) }
+  }
+
+  claim if result is some((start, end)) {
+    from <= start <= end <= text.size
+      and every at in from..end { at == start or not is_comment_at(text, at) }
+  }
+
+  prove every at in from..text.size {
+    if has_dashes_at(text, at) { appears_at(text[from..], comment_start.bytes, at - from) }
+  }
+
+  start = from + try text[from..].find_bytes(comment_start)
+  (start, start + text[start..].find_or_end('\n'))
+}
+
+fn check_comment_start(text: Str, start: Size) {
+  claim fails == is_long_arrow_at(text.bytes, start)
+
+  if text.bytes[start..].first_where(it => it != '-') == '>' {
+    fail scan.new(text)
+      .error_at(start, "an arrow is ->, and a comment can't begin like a longer one")
+  }
+}
+
+// The scanner only ends a comment at LF. Editors disagree about the other line breaks, so what
+// follows one may have been meant as part of the model.
+fn check_comment_end(text: Str, start: Size) {
+  var input = scan.new(text[start..])
+  line_end = start + input.eat_chars_while(c => not is_line_break(c)).size
+  if not unicode.trim(input.eat_until('\n')).is_empty() {
+    message = "a comment has to end with LF or CR LF, not this kind of line break"
+    fail scan.new(text).error_at(line_end, message)
   }
 }
 
