@@ -2,9 +2,7 @@
 
 ## Open questions about the spec
 
-- Should `--ignore` be able to cover a public event, as `--ignore power_on` would? The ticket makes
-  no exception, but that could get a faulty charger approved, and rule 8 forbids it. For now a
-  design that declares such an event gets a message and no verdict, and the run exits with 2.
+None.
 
 ## Rules that must always hold
 
@@ -16,7 +14,7 @@
    that the reference guarantees to accept.
 6. Every check ends. A model with a mistake in it gets a message that says where, and no verdict.
 7. No file gets a verdict while one of its processes is unused.
-8. No design gets a verdict while it hides a public event.
+8. No design gets a verdict while it hides a public event, or declares one that `--ignore` covers.
 9. A usable reference conforms to itself.
 10. A usable file behaves just as its written-out form does, with the same verdict and as short a
     history.
