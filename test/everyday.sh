@@ -3,7 +3,7 @@
 set -e
 set -u
 
-# Takes a reference, a design and the lines of the report. The time limit allows for a slow machine.
+# Takes a reference, a design and the report's first lines. The time limit allows for a slow machine.
 expect_report() {
   printf '%s\n' "$1" > ref.csp
   printf '%s\n' "$2" > design.csp
@@ -14,19 +14,35 @@ expect_report() {
 
   code=0
   timeout 30 "$PROGRAM" ref.csp design.csp > out || code=$?
-  if [ "$code" != "$expected_code" ] || ! cmp -s out expected; then
+  if [ "$code" != "$expected_code" ] || ! head -n "$(wc -l < expected)" out | cmp -s - expected; then
     cat design.csp
     echo "got exit code $code, where 124 means too slow, and: $(head -c 500 out)"
     exit 1
   fi
 }
 
-# Takes how many bays there are, the currents that each chooses from, and what it does then.
-choosing_bays() {
-  echo "Bays = $1
-    event amps(1..Bays, 6..32)
+# Takes how many bays there are, their highest current, and what each does.
+station() {
+  echo "Bays = $1 Most = $2 event amps(1..Bays, 6..Most)
     Station = (||| b: 1..Bays @ Bay(b))
-    Bay(b: 1..Bays) = (|~| n: $2 @ ${3:-amps(b, n) -> Bay(b)})"
+    Bay(b: 1..Bays) = $3"
 }
 
-expect_report "$(choosing_bays 4 6..32)" "$(choosing_bays 4 10..32)" conforms
+# Takes the currents that a bay chooses from by itself, and perhaps a guard on its going on.
+choosing() { echo "(|~| n: $1 @ amps(b, n) -> ${2:-} Bay(b))"; }
+
+expect_report "$(station 4 32 "$(choosing 6..32)")" "$(station 4 32 "$(choosing 10..32)")" conforms
+
+# However a reference's choices are spread over its bays, a design is judged about as quickly as the
+# two are explored, whichever of them it keeps.
+for size in '3 65' '5 17' '7 11'; do
+  reference=$(station $size "$(choosing 6..Most)")
+  for bay in "$(choosing 6..Most)" "$(choosing 7..Most) [] amps(b, Most) -> Bay(b)"; do
+    expect_report "$reference" "$(station $size "$bay")" conforms
+  done
+done
+
+# So is one whose last bay stops for good after the highest current.
+expect_report "$(station 4 32 "$(choosing 6..32)")" \
+  "$(station 4 32 "$(choosing 10..32 '[b * n < 4 * 32]')")" \
+  'can refuse something required' 'after: amps.4.32'
