@@ -120,7 +120,7 @@ pub fn Reference.allowed(self, states: [State]) -> List<Event> {
 }
 
 // Returns the different sets of events that it could be left offering when its hidden steps are
-// over.
+// over, in order.
 pub fn Reference.menus(self, states: [State]) -> List<List<Event>> {
   claim @are_menus_of(result, states)
 
@@ -139,7 +139,9 @@ pub fn Reference.menus(self, states: [State]) -> List<List<Event>> {
     if @menu(state) is some(menu) { menus.add(menu) }
   }
 
-  menus.into_list()
+  var in_order = menus.into_list()
+  in_order.sort()
+  in_order
 }
 
 fn Reference.menu(self, state: State) -> List<Event>? {

@@ -40,6 +40,9 @@ pub fn find_refusal(offered: Set<Event>, menus: [List<Event>]) -> Refusal? {
     }
   }
 
+  if finds_menu(offered, menus) { return none }
+
+  // Only a fault gets this far, but trying each menu keeps the verdict from resting on their order.
   if menus.any(menu => menu.all(event => offered.has(event))) { return none }
 
   guaranteed = menus[0].filter(event => not offered.has(event) and menus.all(it => it.has(event)))
@@ -49,6 +52,31 @@ pub fn find_refusal(offered: Set<Event>, menus: [List<Event>]) -> Refusal? {
   missing.sort()
   missing.dedup()
   :every_option(missing)
+}
+
+// Looks for a menu that's all offered. A reference's parts multiply each other's menus, so where
+// one has a gap, it skips all that have a gap in the same place. It may miss a menu unless the
+// events and the menus are in order.
+fn finds_menu(offered: Set<Event>, menus: [List<Event>]) -> Bool {
+  claim if result {
+    any menu in menus {
+      every event in menu { offered.has(event) }
+    }
+  }
+
+  events = offered.keys()
+  var at = 0
+  while menus.get(at) is some(menu) {
+    gap = menu.find_where(event => not offered.has(event)) else return true
+    next = events.get(events.partition_point(event => event < menu[gap]))
+    at += 1 + menus[at + 1..].partition_point(other => {
+      other.starts_with(menu[..gap])
+        and other.get(gap) is some(its)
+        and (next is not some(event) or its < event)
+    })
+  }
+
+  false
 }
 
 spec fn is_guaranteed(menus: [List<Event>], event: Event) -> Bool {

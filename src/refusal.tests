@@ -16,3 +16,16 @@ test "it may not refuse an event that's on every menu, or a part of each menu" {
 }
 
 test "it may stop if the reference may" { expect find_refusal(Set(), [[a], []]) is none }
+
+// The set of events that has a bit for each, in order.
+fn events_of(bits: Int) -> List<Event> {
+  List.filled_by(6, at => Event(u32(at))).filter(event => (bits >> Int(event)) % 2 == 1)
+}
+
+test "skipping never misses a menu that's offered, if the menus are in order" (drawn: List<u8>) {
+  menus = Set.of(drawn.map(bits => events_of(bits))).keys().sorted()
+  for bits in 0..64 {
+    offered = Set.of(events_of(bits))
+    expect finds_menu(offered, menus) == menus.any(menu => menu.all(event => offered.has(event)))
+  }
+}
