@@ -83,22 +83,30 @@ pub fn Reference.initial(self) -> List<State> {
   @with_hidden_steps([State(0)])
 }
 
-// Returns the states that it could be in after `event`, in order. There are none if it forbids it.
-pub fn Reference.after(self, states: [State], event: Event) -> List<State> {
-  // It's the smallest set that has every target of the event and that no hidden step leaves.
-  claim @has_targets(result, states, event) and @is_closed(result)
+// Returns the states that `event` leads to, before any hidden step, in order. There are none if
+// it's forbidden.
+pub fn Reference.targets(self, states: [State], event: Event) -> List<State> {
+  // It's the smallest set that has every target of the event.
+  claim @has_targets(result, states, event)
   claim every other: List<State> {
-    if @has_targets(other, states, event) and @is_closed(other) { is_within(result, other) }
+    if @has_targets(other, states, event) { is_within(result, other) }
   }
 
-  claim @behavior().is_step(states, event, result) by { step_is_exact(self, states, event, result) }
+  // With its hidden steps, it's just the states that the reference could be in after the event.
+  claim every after: List<State> {
+    if @is_closure(result, after) { @behavior().is_step(states, event, after) }
+  } by {
+    step_is_exact(self, states, event, after)
+  }
 
   var targets = List<State>()
   for state in states {
     for move in performing(@moves[Int(state)], event) { targets.push(move.target) }
   }
 
-  @with_hidden_steps(targets)
+  targets.sort()
+  targets.dedup()
+  targets
 }
 
 // Returns the events that at least one of the states can do.
@@ -151,11 +159,10 @@ fn Reference.menu(self, state: State) -> List<Event>? {
   offered_events(@moves[Int(state)])?.keys()
 }
 
-fn Reference.with_hidden_steps(self, seeds: [State]) -> List<State> {
-  claim is_within(seeds, result) and @is_closed(result)
-  claim every other: List<State> {
-    if is_within(seeds, other) and @is_closed(other) { is_within(result, other) }
-  }
+// Returns the seeds and all the states that hidden steps lead to from them, in order.
+pub fn Reference.with_hidden_steps(self, seeds: [State]) -> List<State> {
+  claim @is_closure(seeds, result)
+  claim result.is_empty() == seeds.is_empty()
 
   var found = Set.of(seeds), done = 0
   while done < found.size {
@@ -212,6 +219,13 @@ spec fn Reference.moves_from(self, state: State) -> [Move] {
 spec fn Reference.is_closed(self, states: [State]) -> Bool {
   every state in states {
     every move in @moves_from(state) { move.label is :visible(_) or states.has(move.target) }
+  }
+}
+
+// Whether `states` is the smallest set that has the seeds and that no hidden step leaves.
+pub spec fn Reference.is_closure(self, seeds: [State], states: [State]) -> Bool {
+  is_within(seeds, states) and @is_closed(states) and every other: List<State> {
+    if is_within(seeds, other) and @is_closed(other) { is_within(states, other) }
   }
 }
 

@@ -12,20 +12,26 @@ pub type Tracker {
   pub readonly reference: read Reference,
   views: Map<List<State>, List<List<Event>>> = Map(),  // each view's states, and its menus
   steps: Map<(View, Event), View?> = Map(),
+  closures: Map<List<State>, View> = Map(),  // where hidden steps lead from an event's targets
 }
   // What's remembered is always what the reference would say.
   claim every states, menus in @views { menus == @reference.menus(states) }
   claim every key, next in @steps {
     Int(key.0) < @views.size and match next {
-      none => @reference.after(@views.key_at(Int(key.0)), key.1).is_empty()
+      none => @reference.targets(@views.key_at(Int(key.0)), key.1).is_empty()
       some(view) => Int(view) < @views.size
         and not @views.key_at(Int(view)).is_empty()
-        and @views.key_at(Int(view)) == @reference.after(@views.key_at(Int(key.0)), key.1)
+        and @views.key_at(Int(view))
+          == @reference.with_hidden_steps(@reference.targets(@views.key_at(Int(key.0)), key.1))
     }
+  }
+  claim every targets, view in @closures {
+    @has(view) and @states(view) == @reference.with_hidden_steps(targets)
   }
   // So it's true of the reference's behavior.
   claim every states, menus in @views { @reference.are_menus_of(menus, states) }
   claim every key, next in @steps { @is_step(key.0, key.1, next) }
+  claim every targets, view in @closures { @reference.is_closure(targets, @states(view)) }
   // A view keeps its meaning when later ones are added.
   claim every method { @extends(old self) }
 
@@ -44,8 +50,8 @@ pub fn Tracker.after(edit self, view: View, event: Event) -> View? {
   claim @is_step(view, event, result)
 
   if @steps.get((view, event)) is some(known) { return known }
-  states = @reference.after(@views.key_at(Int(view)), event)
-  next: View? = if states.is_empty() { none } else { @view(states) }
+  targets = @reference.targets(@views.key_at(Int(view)), event)
+  next: View? = if targets.is_empty() { none } else { @view_from(targets) }
   @steps[(view, event)] = next
   next
 }
@@ -63,6 +69,19 @@ pub fn Tracker.menus(self, view: View) -> [List<Event>] {
   claim @reference.are_menus_of(result, @states(view))
 
   @views.value_at(Int(view))
+}
+
+// Many events may lead to the same few states, and hidden steps from there to very many. Where they
+// add little, remembering the targets would take about as much memory as the view, and save little.
+fn Tracker.view_from(edit self, targets: List<State>) -> View {
+  claim @has(result) and @states(result) == @reference.with_hidden_steps(targets)
+  claim @reference.is_closure(targets, @states(result))
+
+  if @closures.get(targets) is some(known) { return known }
+  states = @reference.with_hidden_steps(targets)
+  view = @view(states)
+  if states.size >= 4 * targets.size { @closures[targets] = view }
+  view
 }
 
 fn Tracker.view(edit self, states: List<State>) -> View {
