@@ -46,3 +46,18 @@ done
 expect_report "$(station 4 32 "$(choosing 6..32)")" \
   "$(station 4 32 "$(choosing 10..32 '[b * n < 4 * 32]')")" \
   'can refuse something required' 'after: amps.4.32'
+
+# Takes how many bays there are, and what a session at one of them does.
+sessions() {
+  echo "Bays = $1 event plug(1..Bays), unplug(1..Bays), log(1..Bays)
+    Idle = ([] b: 1..Bays @ plug(b) -> Session(b))
+    Session(b: 1..Bays) = $2"
+}
+
+one_at_a_time='Bays = 22 event plug(1..Bays), unplug(1..Bays)
+  Idle = ([] b: 1..Bays @ plug(b) -> unplug(b) -> Idle)'
+expect_report "$one_at_a_time" "$(sessions 22 'log(b) -> unplug(b) -> Idle \ {log(b)}')" conforms
+expect_report "$one_at_a_time" \
+  "$(sessions 22 'log(b) -> [b < Bays] unplug(b) -> Idle \ {log(b)}')" \
+  'can refuse something required' 'after: plug.22' \
+  'it can offer only: (nothing)' 'it must also accept: unplug.22'
