@@ -1,3 +1,4 @@
+import random
 import ./events { Alphabet }
 
 // Lists every move that can be reached, as "state label target". States are numbered as they're
@@ -61,4 +62,48 @@ test "repeated moves don't multiply" {
 test "guards and calls add no states to those of the written-out form" {
   expect drawn("P = Q(1) Q(n: 0..1) = a -> c -> Q(n) [] b -> c -> [n > 0] Q(2 - 1)")
     == drawn("P = Q Q = a -> c -> Q [] b -> c -> Q")
+}
+
+// Counts a model's states, but stops once it has found more than `limit`.
+fn count_states(text: Str, limit: Int) -> Int {
+  var alphabet = Alphabet()
+  var machine = Machine(Model.read(text, edit alphabet))
+  var states = Set.of([machine.start]), at = 0
+  while at < states.size <= limit {
+    machine.expand(states.key_at(at))
+    states.extend(machine.moves(states.key_at(at)).map(move => move.target))
+    at += 1
+  }
+
+  states.size
+}
+
+// Ways for a session to hide its own events, and then hand on. # stands for the bay's number.
+const sessions: List<Text> = [
+  `log(#) -> unplug -> Next# \ {log(#)}`,
+  `unplug -> log(#) -> Next# \ {log(#)}`,
+  `unplug -> Next# \ {log(#)}`,
+  `log(#) -> wire -> Next# \ {log(#), wire}`,
+  `log(#) -> wire -> Next# \ {wire} \ {log(#)}`,
+  `log(#) -> log(# + 1) -> Next# \ {log(#), log(# + 1)}`,
+  `log(#) -> (data(#, 0) -> log(#) -> Next# \ {data(#)}) \ {log(#)}`,
+  `(|~| n: 0..2 @ data(#, n) -> top -> Next#) \ {data(#)}`,
+]
+
+test "a design's states don't multiply with the sets that it has hidden in the past" {
+  var rng = random.new(each(0..40))
+  bays = 20 + rng.below(20)
+  is_loop = rng.below(2) == 0
+  var text = "event plug, unplug, wire, top, log(0..{bays}), data(0..{bays}, 0..2)\n"
+  text.add("P = From0 \\ \{top}\nFrom{bays} = STOP\n")
+  for bay in 0..bays {
+    session = sessions[rng.below(sessions.size)]
+    next = if is_loop { "From0" } else { "From{bay + 1}" }
+    text.add("Session# = {session}\nNext# = {next}\n".replace("#", "{bay}"))
+    text.add("From{bay} = plug -> Session{bay} [] unplug -> From{bay + 1}\n")
+  }
+
+  // A state needs no more than a place in the file, and the latest session.
+  limit = bays * (bays + 10)
+  expect count_states(text, limit) <= limit
 }

@@ -61,3 +61,8 @@ expect_report "$one_at_a_time" \
   "$(sessions 22 'log(b) -> [b < Bays] unplug(b) -> Idle \ {log(b)}')" \
   'can refuse something required' 'after: plug.22' \
   'it can offer only: (nothing)' 'it must also accept: unplug.22'
+
+# Nor does a step cost more for the events that are hidden around it.
+expect_report 'event a P = a -> P |~| STOP' 'N = 250000 event a, wire, log(0..N)
+  Charger = Count(0) \ {log}
+  Count(n: 0..N) = a -> wire -> log(n) -> [n < N] Count(n + 1) \ {wire}' conforms
