@@ -3,6 +3,7 @@
 import ./behavior { Behavior, History, Run }
 import ./events { Event }
 import ./expansion { Node }
+import ./hidden_sets { HiddenId, HiddenSets }
 import ./model { Model }
 import ./moves { Label, Move, State, is_tidy, performing, tidy }
 import ./syntax { NodeId }
@@ -26,8 +27,7 @@ pub type Machine {
 
 // The `ignored` events are hidden around the whole model, so its parts still do them together.
 pub fn Machine.new(model: Model, ignored: [Event] = []) -> Machine {
-  var terms = Terms()
-  sets = model.sets.map(members => terms.event_set(members))
+  var terms = Terms(HiddenSets(model)), shared = Map<Size, SetId>()
   var entries = List.filled(model.nodes.size, terms.external([]))
   for id in model.order {
     entries[id] = match model.nodes[id] {
@@ -40,9 +40,10 @@ pub fn Machine.new(model: Model, ignored: [Event] = []) -> Machine {
         terms.interleave(entries[left], entries[right])
       }
       :parallel(left, together, right) => {
-        terms.parallel(entries[left], sets[together], entries[right])
+        set = shared.get_or_insert_by(together, () => terms.event_set(model.sets[together]))
+        terms.parallel(entries[left], set, entries[right])
       }
-      :hide(inner, hidden, _) => terms.hide(entries[inner], sets[hidden])
+      :hide(inner, hidden, _) => terms.hide(entries[inner], terms.hidden.written(hidden))
     }
   }
 
@@ -153,10 +154,10 @@ fn Machine.parallel_moves(edit self, left: State, together: SetId, right: State)
   moves
 }
 
-fn Machine.hiding_moves(edit self, inner: State, hidden: SetId) -> List<Move> {
+fn Machine.hiding_moves(edit self, inner: State, hidden: HiddenId) -> List<Move> {
   known_moves(@known, inner).map(move => {
     label: Label = match move.label {
-      :visible(event) if @terms.set_has(hidden, event) => :hidden(event)
+      :visible(event) if @terms.hidden.has(hidden, event) => :hidden(event)
       else => move.label
     }
 

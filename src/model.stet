@@ -67,15 +67,7 @@ pub fn Model.read(text: Str, edit alphabet: Alphabet) -> Model {
 pub fn Model.hidden_events(self) -> Set<Event> {
   claim every event: Event { result.has(event) == @hides(event) }
 
-  var hidden_sets = Set<Size>()
-  for at, node in @nodes {
-    invariant every set: Size {
-      hidden_sets.has(set) == any seen in @nodes[..at] { seen is :hide(_, its, _) and its == set }
-    }
-
-    if node is :hide(_, hidden, _) { hidden_sets.add(hidden) }
-  }
-
+  hidden_sets = @hidden_positions()
   var events = Set<Event>()
   for hidden in hidden_sets {
     invariant every event: Event {
@@ -88,6 +80,20 @@ pub fn Model.hidden_events(self) -> Set<Event> {
   }
 
   events
+}
+
+// Returns the positions of the sets that it hides.
+pub fn Model.hidden_positions(self) -> Set<Size> {
+  var positions = Set<Size>()
+  for at, node in @nodes {
+    invariant every set: Size {
+      positions.has(set) == any seen in @nodes[..at] { seen is :hide(_, its, _) and its == set }
+    }
+
+    if node is :hide(_, hidden, _) { positions.add(hidden) }
+  }
+
+  positions
 }
 
 // Whether the event is in a set that's hidden anywhere, even around a part that never does it.

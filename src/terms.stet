@@ -2,6 +2,7 @@
 // the parts that a step leaves alone are shared. Terms are simplified by laws of CSP as they're
 // made, which is what keeps a recursive model's states finite.
 import ./events { Event }
+import ./hidden_sets { HiddenId, HiddenSets }
 import ./moves { State }
 import ./syntax { NodeId }
 
@@ -13,10 +14,11 @@ pub type Term =
   | internal(NodeId)     // the node that lists the options
   | external(OptionsId)  // STOP is the choice with no options
   | parallel(State, SetId, State)
-  | hide(State, SetId)
+  | hide(State, HiddenId)
   | ignore(State)  // a whole model, with its ignored events hidden
 
 pub type Terms {
+  pub readonly hidden: HiddenSets,
   terms: Set<Term> = Set(),
   option_lists: Set<List<State>> = Set(),  // each is sorted, with no repeats
   event_sets: Set<List<Event>> = Set(),    // likewise
@@ -24,7 +26,7 @@ pub type Terms {
 }
   claim every method { @extends(old self) }
 
-pub fn Terms.new() -> Terms { Terms {} }
+pub fn Terms.new(take hidden: HiddenSets) -> Terms { Terms { hidden } }
 
 pub fn Terms.count(self) -> Size { @terms.size }
 
@@ -95,12 +97,10 @@ fn Terms.tallest_first(self, left: State, right: State) -> (State, State) {
 fn Terms.height(self, state: State) -> Int { @heights.get(state) else 0 }
 
 // (P \ A) \ B hides both sets at once.
-pub fn Terms.hide(edit self, inner: State, hidden: SetId) -> State {
+pub fn Terms.hide(edit self, inner: State, hidden: HiddenId) -> State {
   :hide(core, also_hidden) = @term(inner) else return @state(:hide(inner, hidden))
-
-  // A family can make a set too large to merge each step.
   if hidden == also_hidden { return inner }
-  both = @event_set(@event_sets.key_at(Int(hidden)) + @event_sets.key_at(Int(also_hidden)))
+  both = @hidden.merge(hidden, also_hidden)
   @state(:hide(core, both))
 }
 

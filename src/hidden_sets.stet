@@ -1,0 +1,76 @@
+// The sets that a model's states hide. Where one hiding is directly inside another, they merge into
+// a set that the file may not have.
+import ./events { Event }
+import ./model { Model }
+
+// Events that each of the model's hidden sets has all of, or none of. So a family costs no more to
+// merge than one event does.
+type Group = distinct u32
+
+pub type HiddenId = distinct u32
+
+pub type HiddenSets {
+  groups: List<Group>,               // of each event, up to the last that's hidden
+  sets: Set<List<Group>> = Set(),    // each is sorted, with no repeats
+  ids: Map<Size, HiddenId> = Map(),  // of the model's own sets, by position
+}
+
+pub fn HiddenSets.new(model: Model) -> HiddenSets {
+  positions = model.hidden_positions()
+  var hidden = HiddenSets { groups: groups_of_events(model, positions) }
+  for position in positions {
+    id = hidden.id(model.sets[position].map(event => hidden.groups[Int(event)]))
+    hidden.ids[position] = id
+  }
+
+  hidden
+}
+
+// Returns the set that's at this position in the model's sets.
+pub fn HiddenSets.written(self, position: Size) -> HiddenId {
+  @ids.get(position) else panic("only a set that a node hides is asked for")
+}
+
+pub fn HiddenSets.has(self, set: HiddenId, event: Event) -> Bool {
+  @groups.get(Int(event)) is some(group) and @has_group(set, group)
+}
+
+pub fn HiddenSets.merge(edit self, outer: HiddenId, inner: HiddenId) -> HiddenId {
+  @id(@members(outer) + @members(inner))
+}
+
+fn HiddenSets.members(self, set: HiddenId) -> [Group] { @sets.key_at(Int(set)) }
+
+fn HiddenSets.has_group(self, set: HiddenId, group: Group) -> Bool {
+  members = @members(set)
+  members.get(members.partition_point(member => member < group)) == group
+}
+
+fn HiddenSets.id(edit self, take members: List<Group>) -> HiddenId {
+  members.sort()
+  members.dedup()
+  @sets.add(members)
+  HiddenId(u32(@sets.position(members) else panic("the set was just added")))
+}
+
+// The events begin in one group, and each set moves its part of a group to a new one.
+fn groups_of_events(model: Model, positions: Set<Size>) -> List<Group> {
+  var groups = List<Group>()
+  var moved_to: List<Group> = [Group(0)]  // the group that was last split from each, or else itself
+  for position in positions {
+    first_new = moved_to.size
+    for event in model.sets[position] {
+      groups.grow_to(Int(event) + 1, Group(0))
+      old_group = Int(groups[Int(event)])
+      if Int(moved_to[old_group]) < first_new {
+        new_group = Group(u32(moved_to.size))
+        moved_to[old_group] = new_group
+        moved_to.push(new_group)
+      }
+
+      groups[Int(event)] = moved_to[old_group]
+    }
+  }
+
+  groups
+}
