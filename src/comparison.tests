@@ -1,6 +1,7 @@
 // Compares the checker with the plain accounts in plain.tests, exhaustive.tests and
 // recursion.tests, on random pairs of models.
 import codec
+import graph
 import random { Rng }
 import scan
 import sha256
@@ -9,13 +10,14 @@ import ./events { Alphabet, Event }
 import ./exhaustive { Chart, shortest_fault }
 import ./ignored { Ignored, Name }
 import ./large_models { random_large_pair }
-import ./machine { Machine }
+import ./machine { Machine, Small }
 import ./model { Model }
 import ./plain { Action, Kind, Process, Program, action_sets, first_fault }
 import ./protocol { Finding, Protocol, SpinningReference }
 import ./recursion { true_complaints, unused_definitions }
 import ./reference { Reference }
 import ./report
+import ./search { find_counterexample }
 
 // Without laws, the plain account tries every history up to this length, or up to a reported one.
 const horizon = 4
@@ -362,6 +364,66 @@ test "just the three kinds of recursion are refused, and any other model has an 
   }
 
   expect counts.size == 4 and counts.all((_, count) => count >= 100)
+}
+
+// Checks that a model spins as early, or else behaves just the same, when it takes the shortcuts
+// that are meant for large ones. Returns whether they changed how its states are numbered.
+fn compare_shortcuts(program: Program, small: Small) -> Bool {
+  var alphabet = Alphabet()
+  model = Model.read(program.source(), edit alphabet) catch _ { return false }
+  var usual = Machine(model), quick = Machine(model, small: small)
+  permissive = Reference.permissive(alphabet.events())
+  spin = find_counterexample(permissive, edit usual)
+  quick_spin = find_counterexample(permissive, edit quick)
+  expect quick_spin?.history.size == spin?.history.size
+  if quick_spin is some(counterexample) {
+    chart = Chart.of(program)
+    expect confirmed(chart, chart, Finding { alphabet, counterexample }).1 is :spin
+    return false
+  }
+
+  expect find_counterexample(Reference.of(edit usual), edit quick) is none
+  expect find_counterexample(Reference.of(edit quick), edit usual) is none
+  targets_in(edit usual) != targets_in(edit quick)
+}
+
+// Lists where the machine's moves lead, in the order that they're met.
+fn targets_in(edit machine: Machine) -> List<Int> {
+  states = graph.reachable([machine.start], state => {
+    machine.expand(state)
+    machine.moves(state).map(move => move.target)
+  })
+
+  states.map(state => Int(state))
+}
+
+// Returns a body in which hidings often meet, and may or may not let each other's events out.
+fn random_hidings(edit rng: Rng, depth: Int) -> Process {
+  action = Action.all[rng.below(Action.all.size)]
+  if depth == 0 { return :prefix(action, :call(rng.below(loop_count))) }
+  first = random_hidings(edit rng, depth - 1)
+  match rng.below(8) {
+    0..=1 => :prefix(action, first)
+    2 => :external(:prefix(action, first), :prefix(:a, random_hidings(edit rng, depth - 1)))
+    3 => :internal(first, random_hidings(edit rng, depth - 1))
+    4 => :hide(first, [action, :e])
+    else => :hide(first, [action])
+  }
+}
+
+test "trimming the hidden sets changes nothing that a model does" {
+  set_time_limit(120s)
+  var changed = 0
+  for seed in 0..1500 {
+    var rng = random.new(seed)
+    hidings = Program { definitions: List.filled_by(loop_count, _ => random_hidings(edit rng, 2)) }
+    tangle = Program { definitions: List.filled_by(loop_count, _ => random_tangle(edit rng, 3)) }
+    for program in [hidings, tangle, random_pair(seed).1, random_large_pair(seed).1] {
+      if compare_shortcuts(trimmed(program), Small { groups: 0 }) { changed += 1 }
+    }
+  }
+
+  expect changed >= 500
 }
 
 test "a model whose recursion is allowed is refused just for its earliest unused process" {

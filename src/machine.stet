@@ -9,6 +9,13 @@ import ./moves { Label, Move, State, is_tidy, performing, tidy }
 import ./syntax { NodeId }
 import ./terms { SetId, Terms }
 
+// How large a model can be before it takes a shortcut. A shortcut changes how states are numbered,
+// and so which of two equally short faults is reported. Small models don't need one, and keep their
+// reports.
+pub data Small {
+  groups: Int = 5,  // of hidden events, which can merge into no more than 31 sets
+}
+
 pub type Machine {
   pub readonly start: State,
   pub readonly ignored: Set<Event>,
@@ -26,8 +33,8 @@ pub type Machine {
   }
 
 // The `ignored` events are hidden around the whole model, so its parts still do them together.
-pub fn Machine.new(model: Model, ignored: [Event] = []) -> Machine {
-  var terms = Terms(HiddenSets(model)), shared = Map<Size, SetId>()
+pub fn Machine.new(model: Model, ignored: [Event] = [], small: Small = Small {}) -> Machine {
+  var terms = Terms(HiddenSets(model, small.groups)), shared = Map<Size, SetId>()
   var entries = List.filled(model.nodes.size, terms.external([]))
   for id in model.order {
     entries[id] = match model.nodes[id] {
@@ -45,6 +52,8 @@ pub fn Machine.new(model: Model, ignored: [Event] = []) -> Machine {
       }
       :hide(inner, hidden, _) => terms.hide(entries[inner], terms.hidden.written(hidden))
     }
+
+    terms.note_start(id, entries[id])
   }
 
   var start = entries[model.start]

@@ -103,7 +103,7 @@ test "a design's states don't multiply with the sets that it has hidden in the p
     text.add("From{bay} = plug -> Session{bay} [] unplug -> From{bay + 1}\n")
   }
 
-  // A state needs no more than a place in the file, and the latest session.
-  limit = bays * (bays + 10)
+  // No session has ten steps, and nothing of one is needed once it's over.
+  limit = 10 * bays
   expect count_states(text, limit) <= limit
 }

@@ -111,7 +111,7 @@ pub spec fn Model.declares(self, event: Event) -> Bool {
 // A loop through hiding is harmless, since one hiding directly inside another merges with it. But
 // they can't merge if there's an undecided choice between them.
 fn reject_growth(text: Str, syntax: Syntax, form: WrittenOut) {
-  links = Graph.of(form.nodes, (edges, node) => edges.add_all(operands(node)))
+  links = links_of(form.nodes)
   loops = links.strongly_connected_components()
   choices = List.filled_by(form.nodes.size, id => id).filter(id => form.nodes[id] is :external(_))
   is_in_open_choice = links.reached_along(choices, (from, to) => {
@@ -176,6 +176,11 @@ fn used_nodes(syntax: Syntax) -> Set<Int> {
   }
 
   used
+}
+
+// Returns the graph that leads from each node to its operands.
+pub fn links_of(nodes: [Node]) -> Graph {
+  Graph.of(nodes, (edges, node) => edges.add_all(operands(node)))
 }
 
 fn operands(node: Node) -> List<Int> {

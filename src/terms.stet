@@ -96,8 +96,12 @@ fn Terms.tallest_first(self, left: State, right: State) -> (State, State) {
 
 fn Terms.height(self, state: State) -> Int { @heights.get(state) else 0 }
 
-// (P \ A) \ B hides both sets at once.
-pub fn Terms.hide(edit self, inner: State, hidden: HiddenId) -> State {
+// What's known of a node lets `hide` simplify the state that it starts in.
+pub fn Terms.note_start(edit self, node: NodeId, state: State) { @hidden.note_start(node, state) }
+
+// Hiding an event that P never lets out changes nothing, and (P \ A) \ B hides both sets at once.
+pub fn Terms.hide(edit self, inner: State, set: HiddenId) -> State {
+  hidden = @hidden.trimmed(set, inner) else return inner
   :hide(core, also_hidden) = @term(inner) else return @state(:hide(inner, hidden))
   if hidden == also_hidden { return inner }
   both = @hidden.merge(hidden, also_hidden)
