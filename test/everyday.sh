@@ -66,3 +66,22 @@ expect_report "$one_at_a_time" \
 expect_report 'event a P = a -> P |~| STOP' 'N = 250000 event a, wire, log(0..N)
   Charger = Count(0) \ {log}
   Count(n: 0..N) = a -> wire -> log(n) -> [n < N] Count(n + 1) \ {wire}' conforms
+
+# Takes how many bays take turns at a supply, and any processes that come before it.
+depot() {
+  echo "Bays = $1 event draw(1..Bays, 6..32), release(1..Bays, 6..32)
+    $2
+    Supply = Turn(1)
+    Turn(b: 1..Bays) = ([] n: 6..32 @ draw(b, n) -> release(b, n) -> Next(b))
+    Next(b: 1..Bays) = [b < Bays] Turn(b + 1) [] [b == Bays] Supply"
+}
+
+# Takes a guard on a bay's releasing its current.
+bays() {
+  echo "Station = (||| b: 1..Bays @ Bay(b)) [| {draw, release} |] Supply
+    Bay(b: 1..Bays) = ([] n: 6..32 @ draw(b, n) -> $1 release(b, n) -> Bay(b))"
+}
+
+expect_report "$(depot 400 '')" "$(depot 400 "$(bays '')")" conforms
+expect_report "$(depot 400 '')" "$(depot 400 "$(bays '[b * n < 400 * 32]')")" \
+  'can refuse something required'
