@@ -121,3 +121,43 @@ test "where the processes all lead to each other, the first is the start" {
   expect protocol.check("event a, b A = a -> B B = b -> A") is none
   expect protocol.check("event a, b B = b -> A A = a -> B") is not none
 }
+
+// Ways to build a depot's bays, each of which offers all of its currents while it waits.
+const depot_bays: List<Text> = [
+  `Bays = (||| b: 1..N @ Bay(b))`,
+  `Bays = ([| {halt} |] b: 1..N @ Bay(b))`,
+  `Bays = Row(N) Row(b: 0..N) = [b > 0] (Bay(b) ||| Row(b - 1))`,
+  `Bays = (||| b: 0..1 @ (||| c: 1..Half @ Bay(b * Half + c)) \ {log})`,
+]
+
+const depot_bay_steps: List<Text> = [
+  `Bay(b: 1..N) = ([] n: 6..32 @ draw(b, n) -> release(b, n) -> Bay(b))`,
+  `Bay(b: 1..N) = ([] n: 6..32 @ draw(b, n) -> log(b) -> release(b, n) -> Bay(b)) \ {log(b)}`,
+]
+
+const releases = "Releases = ([] b: 1..N @ ([] n: 6..32 @ release(b, n) -> Releases))"
+const draws = "Draws = ([] b: 1..N @ ([] n: 6..32 @ draw(b, n) -> Draws))"
+
+// Ways to make them take turns, perhaps with a further part that allows everything.
+const depots: List<Text> = [
+  `Depot = Bays [| {draw, release} |] Supply`,
+  `Depot = Supply [| {draw, release} |] Bays`,
+  `Depot = (Bays [| {release} |] Releases) [| {draw, release} |] Supply ` + releases,
+  `Depot = (Draws [| {draw} |] Bays) [| {draw, release} |] Supply ` + draws,
+  `Depot = Bays [| {draw, release} |] (Draws [| {draw} |] Supply) ` + draws,
+]
+
+test "moves that the supply blocks take no memory, however a depot is put together" {
+  set_time_limit(120s)
+  events = "N = 100 Half = 50 event draw(1..N, 6..32), release(1..N, 6..32)"
+  supply = """
+    Supply = Turn(1)
+    Turn(b: 1..N) = ([] n: 6..32 @ draw(b, n) -> release(b, n) -> Next(b))
+    Next(b: 1..N) = [b < N] Turn(b + 1) [] [b == N] Supply
+    """
+  protocol = Protocol.read("{events}\n{supply}")
+  parts = [each(depots), each(depot_bays), each(depot_bay_steps), supply]
+  expect tasks.isolated(limits: tasks.Limits { memory: 1 << 26 }, () => {
+    protocol.check("{events}, halt, log(1..N)\n{parts.join("\n")}") is none
+  })
+}
