@@ -12,6 +12,7 @@ import ./ignored { Ignored, Name }
 import ./large_models { random_large_pair }
 import ./machine { Machine, Small }
 import ./model { Model }
+import ./moves { State }
 import ./plain { Action, Kind, Process, Program, action_sets, first_fault }
 import ./protocol { Finding, Protocol, SpinningReference }
 import ./recursion { true_complaints, unused_definitions }
@@ -366,12 +367,12 @@ test "just the three kinds of recursion are refused, and any other model has an 
   expect counts.size == 4 and counts.all((_, count) => count >= 100)
 }
 
-// Checks that a model spins as early, or else behaves just the same, when it takes the shortcuts
-// that are meant for large ones. Returns whether they changed how its states are numbered.
-fn compare_shortcuts(program: Program, small: Small) -> Bool {
+// Checks that a model spins as early, or else behaves just the same, when its hidden sets are
+// trimmed. Returns whether that changed how its states are numbered.
+fn compare_trimmed(program: Program) -> Bool {
   var alphabet = Alphabet()
   model = Model.read(program.source(), edit alphabet) catch _ { return false }
-  var usual = Machine(model), quick = Machine(model, small: small)
+  var usual = Machine(model), quick = Machine(model, small: Small { groups: 0 })
   permissive = Reference.permissive(alphabet.events())
   spin = find_counterexample(permissive, edit usual)
   quick_spin = find_counterexample(permissive, edit quick)
@@ -384,17 +385,15 @@ fn compare_shortcuts(program: Program, small: Small) -> Bool {
 
   expect find_counterexample(Reference.of(edit usual), edit quick) is none
   expect find_counterexample(Reference.of(edit quick), edit usual) is none
-  targets_in(edit usual) != targets_in(edit quick)
+  states_of(edit usual).keys() != states_of(edit quick).keys()
 }
 
-// Lists where the machine's moves lead, in the order that they're met.
-fn targets_in(edit machine: Machine) -> List<Int> {
-  states = graph.reachable([machine.start], state => {
+// Returns the states that the machine can reach, in the order that they're met.
+fn states_of(edit machine: Machine) -> Set<State> {
+  graph.reachable([machine.start], state => {
     machine.expand(state)
     machine.moves(state).map(move => move.target)
   })
-
-  states.map(state => Int(state))
 }
 
 // Returns a body in which hidings often meet, and may or may not let each other's events out.
@@ -419,11 +418,73 @@ test "trimming the hidden sets changes nothing that a model does" {
     hidings = Program { definitions: List.filled_by(loop_count, _ => random_hidings(edit rng, 2)) }
     tangle = Program { definitions: List.filled_by(loop_count, _ => random_tangle(edit rng, 3)) }
     for program in [hidings, tangle, random_pair(seed).1, random_large_pair(seed).1] {
-      if compare_shortcuts(trimmed(program), Small { groups: 0 }) { changed += 1 }
+      if compare_trimmed(trimmed(program)) { changed += 1 }
     }
   }
 
   expect changed >= 500
+}
+
+// Joins parts that each offer a few events, and that often block or hide some of each other's.
+fn random_network(edit rng: Rng, count: Int) -> Process {
+  if count == 1 { return random_call(edit rng) }
+  split = 1 + rng.below(count - 1)
+  together: List<Action> = if rng.below(4) == 0 { [] } else { random_set(edit rng) }
+  left = random_network(edit rng, split)
+  both: Process = :parallel(left, together, random_network(edit rng, count - split))
+  if rng.below(4) == 0 { :hide(both, [random_action(edit rng)]) } else { both }
+}
+
+// Whether the two can match each other's moves forever, hidden ones included. It splits their
+// states into classes by where their moves lead, until no class splits.
+fn match_move_for_move(edit first: Machine, edit second: Machine) -> Bool {
+  var edges = List<List<(Text, Int)>>()
+  add_edges(edit edges, edit first)
+  second_start = edges.size
+  add_edges(edit edges, edit second)
+  var classes = List.filled(edges.size, 0)
+  loop {
+    var kinds = Set<List<(Text, Int)>>()
+    finer = edges.map(moves => {
+      kind = Set.of(moves.map(((label, target)) => (label, classes[target]))).keys().sorted()
+      kinds.add(kind)
+      kinds.position(kind) else panic("it was just added")
+    })
+
+    if finer == classes { return classes[0] == classes[second_start] }
+    classes = finer
+  }
+}
+
+fn add_edges(edit edges: List<List<(Text, Int)>>, edit machine: Machine) {
+  start = edges.size
+  states = states_of(edit machine)
+  for state in states {
+    edges.push(machine.moves(state).map(move => {
+      ("{move.label}", start + (states.position(move.target) else panic("it can be reached")))
+    }))
+  }
+}
+
+test "asking a part for just some of its moves neither loses a move nor adds one" {
+  set_time_limit(120s)
+  var changed = 0
+  for seed in 0..1000 {
+    var rng = random.new(seed)
+    var network = Program { definitions: [random_network(edit rng, 2 + rng.below(4))] }
+    for _ in 0..loop_count { network.definitions.push(random_loop(edit rng, 1)) }
+    usual = Small { groups: rng.below(2) * 5 }
+    small = Small { ..usual, moves: rng.below(3), moves_per_event: rng.below(2) }
+    for program in [network, random_large_pair(seed).1] {
+      var alphabet = Alphabet()
+      model = Model.read(trimmed(program).source(), edit alphabet) catch _ { continue }
+      var whole = Machine(model, small: usual), filtered = Machine(model, small: small)
+      expect match_move_for_move(edit whole, edit filtered)
+      if states_of(edit whole).keys() != states_of(edit filtered).keys() { changed += 1 }
+    }
+  }
+
+  expect changed >= 1000
 }
 
 test "a model whose recursion is allowed is refused just for its earliest unused process" {

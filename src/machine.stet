@@ -1,5 +1,7 @@
 // Runs a model by the operational semantics of CSP. A state's moves are only worked out when
 // they're first needed, so an early fault is found even in a design that's too large to explore.
+part machine_filters
+
 import ./behavior { Behavior, History, Run }
 import ./events { Event }
 import ./expansion { Node }
@@ -7,13 +9,15 @@ import ./hidden_sets { HiddenId, HiddenSets }
 import ./model { Model }
 import ./moves { Label, Move, State, is_tidy, performing, tidy }
 import ./syntax { NodeId }
-import ./terms { SetId, Terms }
+import ./terms { Filter, SetId, Terms }
 
 // How large a model can be before it takes a shortcut. A shortcut changes how states are numbered,
 // and so which of two equally short faults is reported. Small models don't need one, and keep their
 // reports.
 pub data Small {
-  groups: Int = 5,  // of hidden events, which can merge into no more than 31 sets
+  groups: Int = 5,           // of hidden events, which can merge into no more than 31 sets
+  moves: Int = 64,           // that one side of a parallel operator may have
+  moves_per_event: Int = 8,  // that cost about as much as asking for one event's
 }
 
 pub type Machine {
@@ -22,7 +26,9 @@ pub type Machine {
   nodes: List<Node>,
   entries: List<State>,  // the state in which each node starts
   terms: Terms,
-  known: List<List<Move>?> = [],  // the moves of each state that has been expanded
+  small: Small,
+  asked: Map<State, Int> = Map(),  // how many events each has been asked about, one at a time
+  known: List<List<Move>?> = [],   // the moves of each state that has been expanded
 }
   claim every entry in @known {
     if entry is some(moves) { is_tidy(moves) }
@@ -41,7 +47,7 @@ pub fn Machine.new(model: Model, ignored: [Event] = [], small: Small = Small {})
       :stop => terms.external([])
       :named(body) => entries[body]
       :prefix(event, next) => terms.prefix(event, next)
-      :internal(_) => terms.internal(id)
+      :internal(options) => terms.internal(id, options.size)
       :external(options) => terms.external(options.map(option => entries[option]))
       :parallel(left, together, right) if model.sets[together].is_empty() => {
         terms.interleave(entries[left], entries[right])
@@ -58,7 +64,7 @@ pub fn Machine.new(model: Model, ignored: [Event] = [], small: Small = Small {})
 
   var start = entries[model.start]
   if not ignored.is_empty() { start = terms.ignore(start) }
-  Machine { start, ignored: Set.of(ignored), nodes: model.nodes, entries, terms }
+  Machine { start, ignored: Set.of(ignored), nodes: model.nodes, entries, terms, small }
 }
 
 // Returns the moves of a state that has been expanded, as a tidy list.
@@ -95,13 +101,20 @@ pub fn Machine.expand(edit self, state: State) {
 
 fn Machine.is_expanded(self, state: State) -> Bool { @known.get(Int(state)) is some(some(_)) }
 
-fn Machine.missing_operands(self, state: State) -> List<State> {
-  match @terms.term(state) {
-    :prefix(_, _) | :internal(_) => []
-    :external(options) => @terms.options(options).filter(it => not @is_expanded(it))
-    :parallel(left, _, right) => [left, right].filter(it => not @is_expanded(it))
-    :hide(inner, _) | :ignore(inner) => [inner].filter(it => not @is_expanded(it))
+fn Machine.missing_operands(edit self, state: State) -> List<State> {
+  var operands: List<State> = match @terms.term(state) {
+    :prefix(_, _) | :internal(_, _) => []
+    :external(options) => @terms.options(options)
+    :parallel(left, together, right) if @may_block(left, together, right) => {
+      @sides(left, together, right, :all).both()
+    }
+    :parallel(left, _, right) => [left, right]
+    :hide(inner, _) | :ignore(inner) => [inner]
+    :filtered(whole, filter) => @filtered_operands(whole, filter)
   }
+
+  operands.retain(it => not @is_expanded(it))
+  operands
 }
 
 fn Machine.derive(edit self, state: State) -> List<Move> {
@@ -110,11 +123,18 @@ fn Machine.derive(edit self, state: State) -> List<Move> {
 
   match @terms.term(state) {
     :prefix(event, next) => [Move { label: :visible(event), target: @entries[next] }]
-    :internal(node) => @internal_moves(node)
+    :internal(node, _) => @internal_moves(node)
     :external(options) => @external_moves(copy @terms.options(options))
-    :parallel(left, together, right) => @parallel_moves(left, together, right)
+    :parallel(left, together, right) if @may_block(left, together, right) => {
+      @moves_of_sides(left, together, right, :all)
+    }
+    :parallel(left, together, right) => {
+      left_moves = known_moves(@known, left)
+      parallel_moves(edit @terms, left, left_moves, together, right, known_moves(@known, right))
+    }
     :hide(inner, hidden) => @hiding_moves(inner, hidden)
     :ignore(whole) => @ignoring_moves(whole)
+    :filtered(whole, filter) => @filtered_moves(whole, filter)
   }
 }
 
@@ -142,22 +162,28 @@ fn Machine.external_moves(edit self, options: [State]) -> List<Move> {
 }
 
 // An event in `together` needs both sides at once. Either side takes any other step by itself.
-fn Machine.parallel_moves(edit self, left: State, together: SetId, right: State) -> List<Move> {
-  right_moves = known_moves(@known, right)
+fn parallel_moves(
+  edit terms: Terms,
+  left: State,
+  left_moves: [Move],
+  together: SetId,
+  right: State,
+  right_moves: [Move],
+) -> List<Move> {
   var moves = List<Move>()
-  for Move { label, target } in known_moves(@known, left) {
-    if label is :visible(event) and @terms.set_has(together, event) {
+  for Move { label, target } in left_moves {
+    if label is :visible(event) and terms.set_has(together, event) {
       for partner in performing(right_moves, event) {
-        moves.push(Move { label, target: @terms.parallel(target, together, partner.target) })
+        moves.push(Move { label, target: terms.parallel(target, together, partner.target) })
       }
     } else {
-      moves.push(Move { label, target: @terms.parallel(target, together, right) })
+      moves.push(Move { label, target: terms.parallel(target, together, right) })
     }
   }
 
   for Move { label, target } in right_moves {
-    if label is :visible(event) and @terms.set_has(together, event) { continue }
-    moves.push(Move { label, target: @terms.parallel(left, together, target) })
+    if label is :visible(event) and terms.set_has(together, event) { continue }
+    moves.push(Move { label, target: terms.parallel(left, together, target) })
   }
 
   moves

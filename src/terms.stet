@@ -3,7 +3,7 @@
 // made, which is what keeps a recursive model's states finite.
 import ./events { Event }
 import ./hidden_sets { HiddenId, HiddenSets }
-import ./moves { State }
+import ./moves { Label, State }
 import ./syntax { NodeId }
 
 pub type OptionsId = distinct u32
@@ -11,11 +11,19 @@ pub type SetId = distinct u32
 
 pub type Term =
   | prefix(Event, NodeId)
-  | internal(NodeId)     // the node that lists the options
-  | external(OptionsId)  // STOP is the choice with no options
+  | internal(NodeId, u32)  // the node that lists the options, and how many there are
+  | external(OptionsId)    // STOP is the choice with no options
   | parallel(State, SetId, State)
   | hide(State, HiddenId)
-  | ignore(State)  // a whole model, with its ignored events hidden
+  | ignore(State)            // a whole model, with its ignored events hidden
+  | filtered(State, Filter)  // just some of a state's moves, so no move leads here
+
+pub type Filter = all | only(Event) | except(SetId)  // :except lets hidden steps through
+
+// How many parts run side by side in a state, and the moves that they have in all.
+pub data Extent { parts: u32, moves: u32 }
+
+pub Extent is Ordered
 
 pub type Terms {
   pub readonly hidden: HiddenSets,
@@ -23,6 +31,9 @@ pub type Terms {
   option_lists: Set<List<State>> = Set(),  // each is sorted, with no repeats
   event_sets: Set<List<Event>> = Set(),    // likewise
   heights: Map<State, Int> = Map(),        // of the trees that `interleave` has made
+  extents: List<Extent> = [],              // of each term
+  unions: Map<(SetId, SetId), SetId> = Map(),
+  unhidden: Map<(SetId, HiddenId), SetId> = Map(),  // what's left of a set after a hiding
 }
   claim every method { @extends(old self) }
 
@@ -34,8 +45,12 @@ pub fn Terms.term(self, state: State) -> Term { @terms.key_at(Int(state)) }
 
 pub fn Terms.options(self, id: OptionsId) -> [State] { @option_lists.key_at(Int(id)) }
 
+pub fn Terms.extent(self, state: State) -> Extent { @extents[Int(state)] }
+
+pub fn Terms.members(self, set: SetId) -> [Event] { @event_sets.key_at(Int(set)) }
+
 pub fn Terms.set_has(self, set: SetId, event: Event) -> Bool {
-  members = @event_sets.key_at(Int(set))
+  members = @members(set)
   members.get(members.partition_point(member => member < event)) == event
 }
 
@@ -45,9 +60,39 @@ pub fn Terms.event_set(edit self, take members: List<Event>) -> SetId {
   SetId(number(edit @event_sets, members))
 }
 
+pub fn Terms.union(edit self, first: SetId, second: SetId) -> SetId {
+  if @unions.get((first, second)) is some(known) { return known }
+  both = @event_set(@members(first) + @members(second))
+  @unions[(first, second)] = both
+  both
+}
+
+pub fn Terms.admits(self, filter: Filter, label: Label) -> Bool {
+  match filter {
+    :all => true
+    :only(event) => label == :visible(event)
+    :except(set) => not (label is :visible(event) and @set_has(set, event))
+  }
+}
+
+pub fn Terms.filtered(edit self, whole: State, filter: Filter) -> State {
+  if filter is :all { whole } else { @state(:filtered(whole, filter)) }
+}
+
+// Filters what's inside a hiding. An event that becomes a hidden step there gets past :except.
+pub fn Terms.filtered_inside(edit self, inner: State, hidden: HiddenId, filter: Filter) -> State {
+  :except(set) = filter else return @filtered(inner, filter)
+  if @unhidden.get((set, hidden)) is some(known) { return @filtered(inner, :except(known)) }
+  rest = @event_set(@members(set).filter(event => not @hidden.has(hidden, event)))
+  @unhidden[(set, hidden)] = rest
+  @filtered(inner, :except(rest))
+}
+
 pub fn Terms.prefix(edit self, event: Event, next: NodeId) -> State { @state(:prefix(event, next)) }
 
-pub fn Terms.internal(edit self, node: NodeId) -> State { @state(:internal(node)) }
+pub fn Terms.internal(edit self, node: NodeId, count: Size) -> State {
+  @state(:internal(node, u32(count)))
+}
 
 // [] is associative and commutative, and P [] P is P, so a choice is just a set of options.
 pub fn Terms.external(edit self, options: [State]) -> State {
@@ -112,7 +157,29 @@ pub fn Terms.hide(edit self, inner: State, set: HiddenId) -> State {
 // events for each such set. It's outside of every loop, so it can't pile up.
 pub fn Terms.ignore(edit self, whole: State) -> State { @state(:ignore(whole)) }
 
-fn Terms.state(edit self, term: Term) -> State { State(number(edit @terms, term)) }
+fn Terms.state(edit self, term: Term) -> State {
+  position = number(edit @terms, term)
+  if position == @extents.size { @extents.push(@measure(term)) }
+  State(position)
+}
+
+// Parts can double at each level, so the sums stop at a size that's large enough for any purpose.
+fn Terms.measure(self, term: Term) -> Extent {
+  match term {
+    :prefix(_, _) => Extent { parts: 1, moves: 1 }
+    :internal(_, count) => Extent { parts: 1, moves: count }
+    :external(options) => {
+      var moves = u32(0)
+      for option in @options(options) { moves = moves.saturating_add(@extent(option).moves) }
+      Extent { parts: 1, moves }
+    }
+    :parallel(left, _, right) => Extent {
+      parts: @extent(left).parts.saturating_add(@extent(right).parts),
+      moves: @extent(left).moves.saturating_add(@extent(right).moves),
+    }
+    :hide(inner, _) | :ignore(inner) | :filtered(inner, _) => @extent(inner)
+  }
+}
 
 // Returns the item's position, after adding it if it's new.
 fn number<T: Key + Copy + Owned>(edit known: Set<T>, item: T) -> u32 {
