@@ -85,3 +85,16 @@ bays() {
 expect_report "$(depot 400 '')" "$(depot 400 "$(bays '')")" conforms
 expect_report "$(depot 400 '')" "$(depot 400 "$(bays '[b * n < 400 * 32]')")" \
   'can refuse something required'
+
+# Takes the highest reading of a meter, and what happens at each.
+meter() {
+  echo "N = $1 event meter(0..N), tick
+    Charger = Count(0)
+    Count(n: 0..N) = $2"
+}
+
+counting=$(meter 499999 'meter(n) -> [n < N] Count(n + 1)')
+expect_report "$counting" "$counting" conforms
+expect_report "$counting" 'event meter.0 Charger = meter.0 -> STOP' \
+  'can refuse something required' 'after: meter.0' \
+  'it can offer only: (nothing)' 'it must also accept: meter.1'
