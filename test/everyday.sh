@@ -98,3 +98,15 @@ expect_report "$counting" "$counting" conforms
 expect_report "$counting" 'event meter.0 Charger = meter.0 -> STOP' \
   'can refuse something required' 'after: meter.0' \
   'it can offer only: (nothing)' 'it must also accept: meter.1'
+expect_report "$counting" "$(meter 499999 'meter(n) -> [n < N - 1] Count(n + 1)')" \
+  'can refuse something required'
+
+# An event costs no more for the others that a reference declares, or that it accepts in its place.
+for step in 'meter(N - n) -> [n < N] Count(n + 1)' \
+  'meter(n) -> tick -> [n < N] Count(n + 1) \ {tick}' \
+  'STOP |~| meter(n) -> [n < N] Count(n + 1)'; do
+  expect_report "$(meter 499999 "$step")" "$(meter 499999 "$step")" conforms
+done
+
+expect_report 'N = 499999 event meter(0..N) Any = STOP |~| ([] n: 0..N @ meter(n) -> Any)' \
+  "$counting" conforms
