@@ -19,6 +19,17 @@ pub fn tidy(edit moves: List<Move>) {
   moves.dedup()
 }
 
+// Returns the hidden steps, from a tidy list.
+pub fn hidden_steps(moves: [Move]) -> [Move] {
+  claim if is_tidy(moves) {
+    every move: Move {
+      result.has(move) == (moves.has(move) and move.label is :hidden(_))
+    }
+  }
+
+  moves[..moves.partition_point(move => rank(move.label) < 0)]
+}
+
 // Returns the moves that perform `event`, from a tidy list.
 pub fn performing(moves: [Move], event: Event) -> [Move] {
   claim if is_tidy(moves) {

@@ -4,7 +4,7 @@ part proofs/reference, proofs/renumbering
 import ./behavior { Behavior, History, Run, reaches_end, reaches_start, reaches_target }
 import ./events { Event }
 import ./machine { Machine }
-import ./moves { Move, State, accepts, is_tidy, offered_events, performing, tidy }
+import ./moves { Move, State, accepts, hidden_steps, is_tidy, offered_events, performing, tidy }
 
 // `moves` has a tidy list for each state. The first state is the start.
 pub type Reference { moves: List<List<Move>> }
@@ -187,7 +187,9 @@ pub fn Reference.with_hidden_steps(self, seeds: [State]) -> List<State> {
   found.into_list().sorted()
 }
 
+// A state may accept a great many events, so it doesn't go through those.
 fn add_hidden_targets(edit found: Set<State>, moves: [Move]) {
+  proved require is_tidy(moves)
   claim found.size >= (old found).size
   claim every at in 0..(old found).size { found.key_at(at) == (old found).key_at(at) }
   claim every state: State {
@@ -196,9 +198,7 @@ fn add_hidden_targets(edit found: Set<State>, moves: [Move]) {
         or any move in moves { move.label is :hidden(_) and move.target == state })
   }
 
-  for move in moves {
-    if move.label is :hidden(_) { found.add(move.target) }
-  }
+  for move in hidden_steps(moves) { found.add(move.target) }
 }
 
 fn add_events(edit events: Set<Event>, moves: [Move]) {
