@@ -12,6 +12,10 @@ type Group = distinct u32
 
 const never_hidden = Group(0)
 
+// Thousands of groups that are each let out along a long path would cost more to trace than
+// trimming could save. So trimming stops once the searches have reached this many nodes in all.
+const max_reached = 1 << 24
+
 pub type HiddenId = distinct u32
 
 pub type HiddenSets {
@@ -30,6 +34,7 @@ type Leaks {
   starts: Map<State, NodeId> = Map(),      // one of the nodes that start in a state
   leaking: Map<Group, List<u32>> = Map(),  // sorted, for each group that has been asked about
   is_marked: List<Bool>,                   // each node's is false between searches
+  reached_count: Int = 0,
 }
 
 // Sets are only trimmed if the model hides more than `few_groups`.
@@ -72,6 +77,7 @@ pub fn HiddenSets.trimmed(edit self, set: HiddenId, state: State) -> HiddenId? {
   edit leaks = @leaks else return set
   node = leaks.starts.get(state) else return set
   kept = @sets.key_at(Int(set)).filter(group => leaks.lets_out(node, group, @sets))
+  if leaks.reached_count > max_reached { @leaks = none }
   if kept.is_empty() { none } else { @id(kept) }
 }
 
@@ -121,14 +127,19 @@ fn Leaks.new(model: Model, hidden: HiddenSets) -> Leaks {
   Leaks { users, prefixes, hidings, is_marked: List.filled(model.nodes.size, false) }
 }
 
-// It searches back from the group's events, which seldom takes it far before they're hidden.
+// Whether the node may let the group out. It searches back from the group's events, which seldom
+// takes it far before they're hidden.
 fn Leaks.lets_out(edit self, node: NodeId, group: Group, sets: Set<List<Group>>) -> Bool {
   if @leaking.get(group) is some(known) { return has_sorted(known, u32(node)) }
   prefixes = @prefixes.get(group) else return false
+  if @reached_count > max_reached { return true }
+
+  // allow(slow-guard): it only looks at each of the prefixes once.
   reached = @users.mark_reached(edit @is_marked, prefixes, (_, user) => {
     not (@hidings.get(user) is some(set) and has_sorted(sets.key_at(Int(set)), group))
   })
 
+  @reached_count += reached.size
   for marked in reached { @is_marked[marked] = false }
   @leaking[group] = reached.sorted()
   reached.has(u32(node))

@@ -67,6 +67,11 @@ expect_report 'event a P = a -> P |~| STOP' 'N = 250000 event a, wire, log(0..N)
   Charger = Count(0) \ {log}
   Count(n: 0..N) = a -> wire -> log(n) -> [n < N] Count(n + 1) \ {wire}' conforms
 
+# Nor does it take long to find that thousands of hidden events are all still needed.
+expect_report 'event a P = a -> P |~| STOP' 'N = 20000 event a, log(0..N)
+  Charger = Count(0) \ {log}
+  Count(n: 0..N) = a -> log(n) -> ([n < N] Count(n + 1) \ {log(n)})' conforms
+
 # Takes how many bays take turns at a supply, and any processes that come before it.
 depot() {
   echo "Bays = $1 event draw(1..Bays, 6..32), release(1..Bays, 6..32)
