@@ -2,7 +2,10 @@
 
 ## Open questions about the spec
 
-None.
+- May a large model get another of its equally short faults than it did before? Rules 12 and 14
+  used to promise the same report for any file, but the ticket on slow models asks only for the same
+  verdicts, with histories as short. For now small models keep their reports, and large ones may
+  not, since the old choice depended on the very work that made them slow.
 
 ## Rules that must always hold
 
@@ -19,11 +22,12 @@ None.
 10. A usable file behaves just as its written-out form does, with the same verdict and as short a
     history.
 11. No file gets a verdict while its written-out form has a value out of range.
-12. A file that was usable before there were numbers gets the same answers, even where faults tie,
-    unless it has a mistyped arrow. `STOP` and `event` are the only reserved words.
+12. A file that was usable before there were numbers gets the same verdicts, with histories as
+    short, unless it has a mistyped arrow. If it's small, it gets the same reports, even where
+    faults tie. `STOP` and `event` are the only reserved words.
 13. An ignored event never appears in a design's history, and never counts toward its length.
 14. Without `--ignore`, every verdict and report is what it was before there was that option, with
-    the same exception.
+    the exceptions in rule 12.
 15. No file gets a verdict while one of its comments begins like a mistyped arrow.
 
 ## Other rules
@@ -36,6 +40,8 @@ None.
   on the command line with no verdict.
 - Of the faults with a shortest history, a spin is reported first, then a forbidden event, and then
   a refusal. Other ties are broken arbitrarily, but the same files always give the same report.
+- A model is small if its hidden events fall into at most five groups that are always hidden
+  together, and the parts on one side of a `[| set |]` never have over 64 next steps between them.
 - A loop of hidden steps is a spin even if it has a way out, since nothing makes the charger take
   it.
 - A design only refuses an event in a state that has no hidden step left to take.

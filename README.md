@@ -97,9 +97,17 @@ So that every check ends, three kinds of recursion are refused:
 Parentheses can be nested 500 deep. Otherwise only time and memory limit a model: a design with 4.8
 million states took about 30 seconds and 2.6 GB. The reference is explored whole. A design is only
 explored through the histories that are no longer than its fault's, with all their hidden steps, and
-no further once a spin is found. Three shapes cost far more than their size suggests: hundreds of
-parts in one row of `[| set |]`, which parentheses can split up; a choice among tens of thousands of
-options; and a `[]` with more than a dozen options that each begin with a hidden step.
+no further once a spin is found. Four bays that each choose among 27 currents take about 2 seconds
+and 200 MB, and 400 bays that take turns at one supply take under a second.
+
+Some shapes cost far more than their size suggests:
+
+- hundreds of parts in one row of `[| set |]`, which parentheses can split up
+- a choice among tens of thousands of options
+- a `[]` with more than a dozen options that each begin with a hidden step, or fewer with several
+- hundreds of different hidden sets that each have a large family, as in `\ {log, ack(b)}`
+- a reference whose parallel parts do the same events separately, so that a history doesn't show
+  which part did what
 
 ## Numbers
 
@@ -136,7 +144,7 @@ that runs out, as in `Row(n: 0..3) = [n > 0] (Bay(n) ||| Row(n - 1))`.
 In that form, a value outside an event's or a parameter's range is a mistake. So is a number or a
 result beyond a billion either way, or making over a million events, processes and copies from
 values, in all. A million take a few seconds, unless they have one of the costly shapes above.
-Copies of `[| set |]` are split up for you, but a choice among 20,000 events took up to 11 seconds.
+Copies of `[| set |]` are split up for you, but a choice among 20,000 events took up to 2 seconds.
 
 The examples have a station whose bays share a supply:
 
@@ -187,12 +195,14 @@ Proved about the files and `--ignore`:
 Only tested:
 
 - Reading a model, listing the events that it declares, and working out its steps from the
-  operators.
+  operators. That includes two shortcuts for large models: no longer hiding an event that can't
+  happen in the open, and skipping the steps that a parallel part blocks.
 - That a file behaves as its written-out form does, that no part of that form is missed, and that
   the million is counted rightly.
 - That a design with ignored events behaves just as if they were hidden around the whole of it.
   Checking a name's spelling, and passing the names on from the command line.
 - Which mistake is reported first, and its place and words.
+- How long a check takes, and its memory.
 - That every check ends, that the three kinds of recursion and a reference which can spin are
   refused, and which hidden events a spin's report names.
 - Matching the two files' events by name, handing the models to the proved search, and turning its
@@ -207,6 +217,10 @@ that conforms. Another 3,000 random models test that just the three kinds of rec
 and that the rest have an end of states. Others test the messages for unused processes, and for
 public events that are hidden or ignored. 3,000 pairs are also compared with the account while one
 or two of the design's events are ignored, and 1,452 of those reach a verdict.
+
+Those models are too small to take the shortcuts, so others are run with and without them. Over 500
+that the first one changes have to behave the same, and over 1,000 that the second one changes have
+to match step for step.
 
 6,000 random models that use numbers, each with three values of a constant, are written out by
 separate code as files that use none. Each has to have that file's mistakes and verdicts, with

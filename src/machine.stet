@@ -15,9 +15,9 @@ import ./terms { Filter, SetId, Terms }
 // and so which of two equally short faults is reported. Small models don't need one, and keep their
 // reports.
 pub data Small {
-  groups: Int = 5,           // of hidden events, which can merge into no more than 31 sets
-  moves: Int = 64,           // that one side of a parallel operator may have
-  moves_per_event: Int = 8,  // that cost about as much as asking for one event's
+  groups: Int = 5,           // this many groups of hidden events can only merge into 31 sets
+  moves: Int = 64,           // a part with no more moves than this is worked out whole
+  moves_per_event: Int = 8,  // asking about one event costs about as much as this many moves
 }
 
 pub type Machine {

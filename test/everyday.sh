@@ -3,7 +3,7 @@
 set -e
 set -u
 
-# Takes a reference, a design and the report's first lines. The time limit allows for a slow machine.
+# Takes a reference, a design and the report's first lines. Its limit allows for a slow machine.
 expect_report() {
   printf '%s\n' "$1" > ref.csp
   printf '%s\n' "$2" > design.csp
@@ -14,7 +14,8 @@ expect_report() {
 
   code=0
   timeout 30 "$PROGRAM" ref.csp design.csp > out || code=$?
-  if [ "$code" != "$expected_code" ] || ! head -n "$(wc -l < expected)" out | cmp -s - expected; then
+  head -n "$(wc -l < expected)" out > actual
+  if [ "$code" != "$expected_code" ] || ! cmp -s actual expected; then
     cat design.csp
     echo "got exit code $code, where 124 means too slow, and: $(head -c 500 out)"
     exit 1
@@ -62,12 +63,12 @@ expect_report "$one_at_a_time" \
   'can refuse something required' 'after: plug.22' \
   'it can offer only: (nothing)' 'it must also accept: unplug.22'
 
-# Nor does a step cost more for the events that are hidden around it.
+# A step costs no more for the events that are hidden around it.
 expect_report 'event a P = a -> P |~| STOP' 'N = 250000 event a, wire, log(0..N)
   Charger = Count(0) \ {log}
   Count(n: 0..N) = a -> wire -> log(n) -> [n < N] Count(n + 1) \ {wire}' conforms
 
-# Nor does it take long to find that thousands of hidden events are all still needed.
+# It doesn't take long to find that thousands of hidden events are all still needed.
 expect_report 'event a P = a -> P |~| STOP' 'N = 20000 event a, log(0..N)
   Charger = Count(0) \ {log}
   Count(n: 0..N) = a -> log(n) -> ([n < N] Count(n + 1) \ {log(n)})' conforms
