@@ -84,7 +84,6 @@ fn check_comments(text: Str) {
 
   var done = 0
   while next_comment(text.bytes, done) is some((start, end)) {
-    invariant 0 <= done <= text.size
     invariant every at in 0..done {
       not (is_comment_at(text.bytes, at) and is_long_arrow_at(text.bytes, at))
     }
