@@ -1,34 +1,21 @@
 # Notes
 
-## Open questions about the spec
-
-- May a large model get another of its equally short faults than it did before? Rules 12 and 14
-  used to promise the same report for any file, but the ticket on slow models asks only for the same
-  verdicts, with histories as short. For now small models keep their reports, and large ones may
-  not, since the old choice depended on the very work that made them slow.
-
 ## Rules that must always hold
 
-1. A charger that can do something forbidden, refuse something required or spin is never approved.
-2. A charger is never blamed for something that it can't do, or that the reference allows.
+1. A design is never approved if it can do something forbidden, spin, or refuse something required,
+   such as an event that the reference guarantees to accept.
+2. A design is never blamed for something that it can't do, or that the reference allows. So it may
+   drop what the reference leaves to its own choice, and a usable reference conforms to itself.
 3. No fault has a shorter visible history than the one that's reported.
-4. A hidden step never appears in a history, and never counts toward its length.
-5. A design may drop what the reference leaves to its own choice, but it may never refuse an event
-   that the reference guarantees to accept.
-6. Every check ends. A model with a mistake in it gets a message that says where, and no verdict.
-7. No file gets a verdict while one of its processes is unused.
-8. No design gets a verdict while it hides a public event, or declares one that `--ignore` covers.
-9. A usable reference conforms to itself.
-10. A usable file behaves just as its written-out form does, with the same verdict and as short a
-    history.
-11. No file gets a verdict while its written-out form has a value out of range.
-12. A file that was usable before there were numbers gets the same verdicts, with histories as
-    short, unless it has a mistyped arrow. If it's small, it gets the same reports, even where
-    faults tie. `STOP` and `event` are the only reserved words.
-13. An ignored event never appears in a design's history, and never counts toward its length.
-14. Without `--ignore`, every verdict and report is what it was before there was that option, with
-    the exceptions in rule 12.
-15. No file gets a verdict while one of its comments begins like a mistyped arrow.
+4. A hidden step, which an ignored event is too, never appears in a history, and never counts toward
+   its length.
+5. Every check ends.
+6. A file with a mistake in it gets a message that says where, and no verdict. An unused process, a
+   value out of range in the written-out form and a comment that begins like a mistyped arrow are
+   always mistakes.
+7. No design gets a verdict while it hides a public event, or declares one that `--ignore` covers.
+8. A usable file behaves just as its written-out form does, with the same verdict and as short a
+   history.
 
 ## Other rules
 
@@ -36,12 +23,8 @@
   drop them all.
 - A reference that can spin is refused, since in CSP every design would conform from that point on.
 - A forbidden event doesn't count toward the history's length.
-- A design has no limit of its own on time or memory, so one that's too large leaves those after it
-  on the command line with no verdict.
 - Of the faults with a shortest history, a spin is reported first, then a forbidden event, and then
   a refusal. Other ties are broken arbitrarily, but the same files always give the same report.
-- A model is small if its hidden events fall into at most five groups that are always hidden
-  together, and the parts on one side of a `[| set |]` never have over 64 next steps between them.
 - A loop of hidden steps is a spin even if it has a way out, since nothing makes the charger take
   it.
 - A design only refuses an event in a state that has no hidden step left to take.
@@ -59,6 +42,7 @@
   a public event, or a reference's spin. An ignored public event is last.
 - Of a hidden set's public events, in all of its copies, the alphabetically first is named. As in a
   report's lists, that's ASCII order, so capitals come before small letters.
+- `STOP` and `event` are the only reserved words.
 - A family's events share the file's one namespace, so after `event a(1..2)` it may write `a.1`, and
   it can't declare that name as anything, above or below. `a.01` is another name, but `a(01)` is
   `a.1`.
