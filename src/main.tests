@@ -7,6 +7,8 @@ fn with_tool(scene: fn()) {
   scenarios.run(main, autostart: false, files: examples, scene)
 }
 
+fn write_model(file: Str, lines: [Str]) { write_file(file, "{lines.join("\n")}\n") }
+
 test "a design that conforms exits with 0" with scenarios {
   with_tool(() => {
     expect run_command("reference.csp sound.csp reference.csp")
@@ -124,20 +126,16 @@ test "a comment that ends in a lone CR doesn't get the next line's fault approve
   })
 }
 
-// Writes a model that declares a charger's events on its first line.
-fn write_charger(file: Str, lines: [Str]) {
-  write_file(file, "event plug, power_on, unplug\n{lines.join("\n")}\n")
-}
-
+const charger_events = "event plug, power_on, unplug"
 const idle = "Idle = plug -> power_on -> unplug -> Idle"
 const panel = "Panel = plug -> power_on -> unplug -> Panel"
 const self_test = "SelfTest = power_on -> STOP"
 
 test "a charger whose parts come first isn't approved on its first part alone" with scenarios {
   with_tool(() => {
-    write_charger("ref.csp", [idle])
-    write_charger("parts.csp", [panel, self_test, "Charger = Panel ||| SelfTest"])
-    write_charger("whole.csp", ["Charger = Panel ||| SelfTest", panel, self_test])
+    write_model("ref.csp", [charger_events, idle])
+    write_model("parts.csp", [charger_events, panel, self_test, "Charger = Panel ||| SelfTest"])
+    write_model("whole.csp", [charger_events, "Charger = Panel ||| SelfTest", panel, self_test])
     expect run_command("ref.csp parts.csp whole.csp") == CommandResult {
       exit_code: 2,
       stdout: "whole.csp: can do something forbidden\n  after: (no events)\n"
@@ -149,8 +147,13 @@ test "a charger whose parts come first isn't approved on its first part alone" w
 
 test "a reference with an unused process gives no verdicts" with scenarios {
   with_tool(() => {
-    write_charger("ref.csp", [idle, "  Spare = plug -> Other", "Other = unplug -> Spare"])
-    write_charger("good.csp", [panel])
+    write_model("ref.csp", [
+      charger_events,
+      idle,
+      "  Spare = plug -> Other",
+      "Other = unplug -> Spare",
+    ])
+    write_model("good.csp", [charger_events, panel])
     expect run_command("ref.csp good.csp") == CommandResult {
       exit_code: 2,
       stderr: "ref.csp:3:3: Spare is never used by Idle, the file's first process\n",
@@ -160,8 +163,8 @@ test "a reference with an unused process gives no verdicts" with scenarios {
 
 test "refused recursion is reported before an earlier unused process" with scenarios {
   with_tool(() => {
-    write_charger("ref.csp", [idle])
-    write_charger("loop.csp", [panel, self_test, "Loop = Loop [] plug -> STOP"])
+    write_model("ref.csp", [charger_events, idle])
+    write_model("loop.csp", [charger_events, panel, self_test, "Loop = Loop [] plug -> STOP"])
     expect run_command("ref.csp loop.csp") == CommandResult {
       exit_code: 2,
       stderr: "loop.csp:4:1: Loop leads back to itself with no event or |~| on the way\n",
@@ -171,9 +174,14 @@ test "refused recursion is reported before an earlier unused process" with scena
 
 test "a charger isn't approved by hiding the event that's at fault" with scenarios {
   with_tool(() => {
-    write_charger("ref.csp", [idle])
-    write_charger("masked.csp", [`Charger = Panel ||| (SelfTest \ {power_on})`, panel, self_test])
-    write_charger("good.csp", [panel])
+    write_model("ref.csp", [charger_events, idle])
+    write_model("masked.csp", [
+      charger_events,
+      `Charger = Panel ||| (SelfTest \ {power_on})`,
+      panel,
+      self_test,
+    ])
+    write_model("good.csp", [charger_events, panel])
     expect run_command("ref.csp masked.csp good.csp") == CommandResult {
       exit_code: 2,
       stdout: "good.csp: conforms\n",
@@ -185,13 +193,15 @@ test "a charger isn't approved by hiding the event that's at fault" with scenari
 test "a public event can't be hidden even if neither model does it" with scenarios {
   with_tool(() => {
     write_file("ref.csp", "event overheat, arc\nevent plug, power_on, unplug\n{idle}\n")
-    write_charger("named.csp", [
+    write_model("named.csp", [
+      charger_events,
       "event wire, overheat, arc",
       `Quiet = {wire, overheat, arc}`,
       `Charger = Panel \ {wire} \ Quiet`,
       panel,
     ])
-    write_charger("quiet.csp", [
+    write_model("quiet.csp", [
+      charger_events,
       "event overheat, arc",
       `Charger = Panel \ {unplug, overheat}`,
       panel,
@@ -206,12 +216,14 @@ test "a public event can't be hidden even if neither model does it" with scenari
 
 test "a design may hide its own events and the reference's hidden ones" with scenarios {
   with_tool(() => {
-    write_charger("ref.csp", [
+    write_model("ref.csp", [
+      charger_events,
       "event audit",
       `Network = Idle \ {audit}`,
       "Idle = plug -> audit -> power_on -> unplug -> Idle",
     ])
-    write_charger("fine.csp", [
+    write_model("fine.csp", [
+      charger_events,
       "event audit, wire, never, spare",
       `Unused = {plug, spare}`,
       `Charger = (Panel [| {power_on, never} |] Relay) \ {audit, wire}`,
@@ -226,8 +238,8 @@ test "a design may hide its own events and the reference's hidden ones" with sce
 
 test "an unused process is reported before an earlier hidden public event" with scenarios {
   with_tool(() => {
-    write_charger("ref.csp", [idle])
-    write_charger("both.csp", [`Charger = Panel \ {power_on}`, panel, self_test])
+    write_model("ref.csp", [charger_events, idle])
+    write_model("both.csp", [charger_events, `Charger = Panel \ {power_on}`, panel, self_test])
     expect run_command("ref.csp both.csp") == CommandResult {
       exit_code: 2,
       stderr: "both.csp:4:1: SelfTest is never used by Charger, the file's first process\n",
@@ -235,21 +247,19 @@ test "an unused process is reported before an earlier hidden public event" with 
   })
 }
 
-fn write_lines(file: Str, lines: [Str]) { write_file(file, "{lines.join("\n")}\n") }
-
 test "a count of tries matches one that's written by hand" with scenarios {
   with_tool(() => {
-    write_lines("ref.csp", [
+    write_model("ref.csp", [
       "Tries = 3",
       "event card(1..Tries), approve, decline, lock",
       "Idle = Try(1)",
       "Try(n: 1..Tries) = card(n) -> (approve -> Idle |~| decline -> ([n < Tries] Try(n + 1) [] [n == Tries] lock -> STOP))",
     ])
-    write_lines("byhand.csp", [
+    write_model("byhand.csp", [
       "event card.1, card.2, card.3, decline, lock",
       "Panel = card.1 -> decline -> card.2 -> decline -> card.3 -> decline -> lock -> STOP",
     ])
-    write_lines("lenient.csp", [
+    write_model("lenient.csp", [
       "event card(1..4), decline, lock",
       "Panel = card.1 -> decline -> Left(3)",
       "Left(k: 0..3) = [k != 0] card(5 - k) -> decline -> Left(k - 1) [] [k <= 0] lock -> STOP",
@@ -270,25 +280,25 @@ test "a count of tries matches one that's written by hand" with scenarios {
 
 test "copies offer a choice of currents" with scenarios {
   with_tool(() => {
-    write_lines("ref.csp", [
+    write_model("ref.csp", [
       "Low = 8",
       "High = 12",
       "event limit(Low..High), draw(Low..High)",
       "Idle = ([] n: Low..High @ limit(n) -> (|~| a: Low..n @ draw(a) -> Idle))",
     ])
-    write_lines("full.csp", [
+    write_model("full.csp", [
       "Low = 8",
       "High = 12",
       "event limit(Low..High), draw(Low..High)",
       "Panel = ([] n: Low..High @ limit(n) -> draw(20 - 30 - n + 2 * (n + 5)) -> Panel)",
     ])
-    write_lines("greedy.csp", [
+    write_model("greedy.csp", [
       "Low = 8",
       "High = 12",
       "event limit(Low..High), draw(Low..High)",
       "Panel = ([] n: Low..High @ limit(n) -> ([n != 11] draw(n) -> Panel [] [n > 10] [n < 12] draw(n + 1) -> Panel))",
     ])
-    write_lines("deaf.csp", [
+    write_model("deaf.csp", [
       "Low = 8",
       "High = 12",
       "event limit(Low..High), draw(Low..High)",
@@ -313,12 +323,12 @@ test "copies offer a choice of currents" with scenarios {
 
 test "a ramp that leaves its range gets no verdict" with scenarios {
   with_tool(() => {
-    write_lines("ref.csp", [
+    write_model("ref.csp", [
       "event amps(1..2, 6..32)",
       "Station = (||| b: 1..2 @ Ramp(b, 6))",
       "Ramp(b: 1..2, n: 6..32) = amps(b, n) -> [n < 32] Ramp(b, n + 1)",
     ])
-    write_lines("over.csp", [
+    write_model("over.csp", [
       "event amps(1..2, 6..32)",
       `Station = Ramp(1, 6) [| {amps} |] STOP`,
       "Ramp(b: 1..2, n: 6..32) = amps(b, n) -> Ramp(b, n + 1)",
@@ -333,18 +343,18 @@ test "a ramp that leaves its range gets no verdict" with scenarios {
 
 test "a design may hide only the part of a family that the reference hides" with scenarios {
   with_tool(() => {
-    write_lines("ref.csp", [
+    write_model("ref.csp", [
       "event plug, log(1..2, 0..1)",
       `Network = Idle \ {log(1)}`,
       "Idle = plug -> log(1, 0) -> log(1, 1) -> log(2, 1) -> Idle",
     ])
-    write_lines("fine.csp", [
+    write_model("fine.csp", [
       "event plug, log(1..2, 0..1)",
       "Charger = Quiet(1)",
       `Quiet(b: 1..2) = Idle \ {log(b)}`,
       "Idle = plug -> log(1, 0) -> log(1, 1) -> log(2, 1) -> Idle",
     ])
-    write_lines("masked.csp", [
+    write_model("masked.csp", [
       "event plug, log(1..2, 0..1)",
       `Charger = Idle \ {log}`,
       "Idle = plug -> log(1, 0) -> log(1, 1) -> log(2, 1) -> Idle",
@@ -359,18 +369,18 @@ test "a design may hide only the part of a family that the reference hides" with
 
 test "a row of bays may nest itself until its count runs out" with scenarios {
   with_tool(() => {
-    write_lines("ref.csp", [
+    write_model("ref.csp", [
       "event plug(1..3), unplug(1..3)",
       "Station = (||| b: 1..3 @ Bay(b))",
       "Bay(b: 1..3) = plug(b) -> unplug(b) -> Bay(b)",
     ])
-    write_lines("row.csp", [
+    write_model("row.csp", [
       "event plug(1..3), unplug(1..3)",
       "Station = Row(3)",
       "Row(n: 0..3) = [n >= 1] (Bay(n) ||| Row(n - 1))",
       "Bay(b: 1..3) = plug(b) -> unplug(b) -> Bay(b)",
     ])
-    write_lines("endless.csp", [
+    write_model("endless.csp", [
       "event plug(1..3), unplug(1..3)",
       "Station = Row(3)",
       "Row(n: 0..3) = [n >= 1] (Bay(n) ||| plug(n) -> Row(n))",
@@ -386,23 +396,23 @@ test "a row of bays may nest itself until its count runs out" with scenarios {
 
 test "retries that run out conform, and those that start again spin" with scenarios {
   with_tool(() => {
-    write_lines("ref.csp", [
+    write_model("ref.csp", [
       "event card, approve, decline",
       "Idle = card -> (approve -> Idle |~| decline -> Idle)",
     ])
-    write_lines("patient.csp", [
+    write_model("patient.csp", [
       "event card, approve, decline, send(0..2)",
       `Charger = Idle \ {send}`,
       "Idle = card -> Ask(0)",
       "Ask(n: 0..2) = send(n) -> (approve -> Idle |~| [n < 2] Ask(n + 1) [] [n == 2] decline -> Idle)",
     ])
-    write_lines("restless.csp", [
+    write_model("restless.csp", [
       "event card, approve, decline, send(0..2)",
       `Charger = Idle \ {send}`,
       "Idle = card -> Ask(0)",
       "Ask(n: 0..2) = send(n) -> (approve -> Idle |~| [n < 2] Ask(n + 1) [] [n == 2] Ask(1))",
     ])
-    write_lines("stuck.csp", [
+    write_model("stuck.csp", [
       "event card, approve",
       "Idle = card -> (|~| n: 0..1 @ [n > 0] approve -> Idle)",
     ])
@@ -424,18 +434,18 @@ test "retries that run out conform, and those that start again spin" with scenar
 
 test "bays halt together, and a process behind a false guard is used" with scenarios {
   with_tool(() => {
-    write_lines("ref.csp", [
+    write_model("ref.csp", [
       "event on.1, on.2, halt",
       "Idle = on.1 -> on.2 -> halt -> Idle [] on.2 -> on.1 -> halt -> Idle",
     ])
-    write_lines("joint.csp", [
+    write_model("joint.csp", [
       "Bays = 2",
       "event on(1..Bays), halt",
       `Station = ([| {halt} |] b: 1..Bays @ Bay(b)) ||| [Bays > 4] Fan`,
       "Bay(b: 0..1000000000) = on(b) -> halt -> Bay(b)",
       "Fan = halt -> Fan",
     ])
-    write_lines("spare.csp", [
+    write_model("spare.csp", [
       "Bays = 2",
       "event on(1..Bays), halt",
       `Station = ([| {halt} |] b: 1..Bays @ Bay(b))`,
@@ -453,13 +463,13 @@ test "bays halt together, and a process behind a false guard is used" with scena
 test "a long count is checked, and one of over a million is refused" with scenarios {
   set_time_limit(120s)
   with_tool(() => {
-    write_lines("ref.csp", ["event tick", "Idle = tick -> Idle"])
-    write_lines("huge.csp", [
+    write_model("ref.csp", ["event tick", "Idle = tick -> Idle"])
+    write_model("huge.csp", [
       "event tick",
       "Meter = Count(0)",
       "Count(n: 0..1000000000) = tick -> [n < 1000000000] Count(n + 1)",
     ])
-    write_lines("long.csp", [
+    write_model("long.csp", [
       "event tick",
       "Meter = Count(0)",
       "Count(n: 0..20000) = tick -> ([n < 20000] Count(n + 1) [] [n == 20000] Meter)",
@@ -472,25 +482,17 @@ test "a long count is checked, and one of over a million is refused" with scenar
   })
 }
 
+const session_events = "event plug, card, power_on, unplug"
 const session = "Idle = plug -> (unplug -> Idle [] card -> power_on -> unplug -> Idle)"
-
-// Writes a model that declares a session's events, and then its own.
-fn write_session(file: Str, own_events: [Str], lines: [Str]) {
-  more = own_events.map(event => ", {event}").join("")
-  write_file(file, "event plug, card, power_on, unplug{more}\n{lines.join("\n")}\n")
-}
 
 fn with_sessions(scene: fn()) {
   with_tool(() => {
-    write_session("ref.csp", [], [session])
-    write_session("quiet.csp", [], [session])
-    write_session(
-      "chatty.csp",
-      ["log(1..2)", "log.done"],
-      [
-        "Idle = plug -> log(1) -> (unplug -> Idle [] card -> log(2) -> power_on -> unplug -> log.done -> Idle)",
-      ],
-    )
+    write_model("ref.csp", [session_events, session])
+    write_model("quiet.csp", [session_events, session])
+    write_model("chatty.csp", [
+      "{session_events}, log(1..2), log.done",
+      "Idle = plug -> log(1) -> (unplug -> Idle [] card -> log(2) -> power_on -> unplug -> log.done -> Idle)",
+    ])
     scene()
   })
 }
@@ -517,11 +519,10 @@ test "logging that isn't ignored is forbidden" with scenarios {
 
 test "log.1 covers log.1.5, but not log.10.5" with scenarios {
   with_sessions(() => {
-    write_session(
-      "bays.csp",
-      ["log(1..10, 5..6)"],
-      ["Idle = log(1, 5) -> plug -> log(1, 6) -> log(10, 5) -> STOP"],
-    )
+    write_model("bays.csp", [
+      "{session_events}, log(1..10, 5..6)",
+      "Idle = log(1, 5) -> plug -> log(1, 6) -> log(10, 5) -> STOP",
+    ])
     stdout = """
       bays.csp: can do something forbidden
         after: plug
@@ -535,11 +536,10 @@ test "log.1 covers log.1.5, but not log.10.5" with scenarios {
 
 test "log doesn't cover logout, and repeats and overlaps are harmless" with scenarios {
   with_sessions(() => {
-    write_session(
-      "session.csp",
-      ["log", "logout"],
-      ["Idle = plug -> log -> (unplug -> logout -> Idle [] card -> power_on -> unplug -> Idle)"],
-    )
+    write_model("session.csp", [
+      "{session_events}, log, logout",
+      "Idle = plug -> log -> (unplug -> logout -> Idle [] card -> power_on -> unplug -> Idle)",
+    ])
     stdout = """
       session.csp: can do something forbidden
         after: plug -> unplug
@@ -555,14 +555,11 @@ test "log doesn't cover logout, and repeats and overlaps are harmless" with scen
 
 test "ignored events aren't in a history, and don't count toward its length" with scenarios {
   with_sessions(() => {
-    write_session(
-      "eager.csp",
-      ["log", "ping"],
-      [
-        "Idle = plug -> (Menu [] log -> ping -> log -> (Menu [] power_on -> STOP))",
-        "Menu = unplug -> Idle [] card -> unplug -> Idle",
-      ],
-    )
+    write_model("eager.csp", [
+      "{session_events}, log, ping",
+      "Idle = plug -> (Menu [] log -> ping -> log -> (Menu [] power_on -> STOP))",
+      "Menu = unplug -> Idle [] card -> unplug -> Idle",
+    ])
     stdout = """
       eager.csp: can do something forbidden
         after: plug
@@ -577,15 +574,12 @@ test "ignored events aren't in a history, and don't count toward its length" wit
 
 test "parts still do an ignored event together" with scenarios {
   with_sessions(() => {
-    write_session(
-      "parts.csp",
-      ["ping.go", "ping.done"],
-      [
-        `Charger = Panel [| {ping.go, ping.done} |] Relay`,
-        "Panel = plug -> (unplug -> Panel [] card -> ping.go -> ping.done -> unplug -> Panel)",
-        "Relay = ping.go -> power_on -> ping.done -> Relay",
-      ],
-    )
+    write_model("parts.csp", [
+      "{session_events}, ping.go, ping.done",
+      `Charger = Panel [| {ping.go, ping.done} |] Relay`,
+      "Panel = plug -> (unplug -> Panel [] card -> ping.go -> ping.done -> unplug -> Panel)",
+      "Relay = ping.go -> power_on -> ping.done -> Relay",
+    ])
     expect run_command("--ignore ping ref.csp parts.csp")
       == CommandResult { stdout: "parts.csp: conforms\n" }
   })
@@ -593,21 +587,15 @@ test "parts still do an ignored event together" with scenarios {
 
 test "an ignored event can lead to a spin or a refusal" with scenarios {
   with_sessions(() => {
-    write_session(
-      "retry.csp",
-      ["ping", "log.lost"],
-      [
-        "Idle = plug -> (unplug -> Idle [] card -> Call)",
-        "Call = ping -> (power_on -> unplug -> Idle [] log.lost -> Call)",
-      ],
-    )
-    write_session(
-      "sleepy.csp",
-      ["log.idle"],
-      [
-        "Idle = plug -> (unplug -> Idle [] card -> power_on -> unplug -> Idle [] log.idle -> unplug -> Idle)",
-      ],
-    )
+    write_model("retry.csp", [
+      "{session_events}, ping, log.lost",
+      "Idle = plug -> (unplug -> Idle [] card -> Call)",
+      "Call = ping -> (power_on -> unplug -> Idle [] log.lost -> Call)",
+    ])
+    write_model("sleepy.csp", [
+      "{session_events}, log.idle",
+      "Idle = plug -> (unplug -> Idle [] card -> power_on -> unplug -> Idle [] log.idle -> unplug -> Idle)",
+    ])
     stdout = """
       retry.csp: can spin internally
         after: plug -> card
@@ -634,9 +622,9 @@ test "a name that's misspelled gives no verdicts" with scenarios {
 
 test "a charger isn't approved by ignoring the event that's at fault" with scenarios {
   with_tool(() => {
-    write_charger("ref.csp", ["Idle = plug -> unplug -> Idle"])
-    write_charger("live.csp", ["Panel = power_on -> plug -> unplug -> Panel"])
-    write_lines("good.csp", ["event plug, unplug", "Panel = plug -> unplug -> Panel"])
+    write_model("ref.csp", [charger_events, socket])
+    write_model("live.csp", [charger_events, "Panel = power_on -> plug -> unplug -> Panel"])
+    write_model("good.csp", ["event plug, unplug", "Panel = plug -> unplug -> Panel"])
     expect run_command("--ignore power_on ref.csp live.csp good.csp") == CommandResult {
       exit_code: 2,
       stdout: "good.csp: conforms\n",
@@ -645,14 +633,15 @@ test "a charger isn't approved by ignoring the event that's at fault" with scena
   })
 }
 
-const plain_charger = "event plug, unplug\nIdle = plug -> unplug -> Idle\n"
+const socket_events = "event plug, unplug"
+const socket = "Idle = plug -> unplug -> Idle"
 const mistyped_arrow = "an arrow is ->, and a comment can't begin like a longer one\n"
 
 test "a mistyped arrow doesn't drop a forbidden event" with scenarios {
   with_tool(() => {
-    write_file("ref.csp", plain_charger)
-    write_file("sound.csp", plain_charger)
-    write_charger("typo.csp", ["Idle = plug --> power_on", "  -> unplug -> Idle"])
+    write_model("ref.csp", [socket_events, socket])
+    write_model("sound.csp", [socket_events, socket])
+    write_model("typo.csp", [charger_events, "Idle = plug --> power_on", "  -> unplug -> Idle"])
     expect run_command("ref.csp typo.csp sound.csp") == CommandResult {
       exit_code: 2,
       stdout: "sound.csp: conforms\n",
@@ -663,13 +652,13 @@ test "a mistyped arrow doesn't drop a forbidden event" with scenarios {
 
 test "a mistyped arrow in a reference gives no verdicts" with scenarios {
   with_tool(() => {
-    write_lines("ref.csp", [
+    write_model("ref.csp", [
       "event plug, card, unplug",
       "Idle = plug",
       "  ---> card",
       "  -> unplug -> Idle",
     ])
-    write_file("sound.csp", plain_charger)
+    write_model("sound.csp", [socket_events, socket])
     expect run_command("ref.csp sound.csp")
       == CommandResult { exit_code: 2, stderr: "ref.csp:3:3: {mistyped_arrow}" }
   })
@@ -677,8 +666,8 @@ test "a mistyped arrow in a reference gives no verdicts" with scenarios {
 
 test "a mistyped arrow is reported before a mistake above it" with scenarios {
   with_tool(() => {
-    write_file("ref.csp", plain_charger)
-    write_lines("both.csp", ["event plug, unplug", "Idle = swipe -> plug", "  -> unplug --> Idle"])
+    write_model("ref.csp", [socket_events, socket])
+    write_model("both.csp", ["event plug, unplug", "Idle = swipe -> plug", "  -> unplug --> Idle"])
     expect run_command("ref.csp both.csp")
       == CommandResult { exit_code: 2, stderr: "both.csp:3:13: {mistyped_arrow}" }
   })
@@ -686,8 +675,8 @@ test "a mistyped arrow is reported before a mistake above it" with scenarios {
 
 test "an arrow further into a comment is no mistake" with scenarios {
   with_tool(() => {
-    write_file("ref.csp", plain_charger)
-    write_lines("noted.csp", [
+    write_model("ref.csp", [socket_events, socket])
+    write_model("noted.csp", [
       "-- plug --> unplug",
       "------",
       "event plug, unplug, power_on -- > 22 kW",
