@@ -3,11 +3,22 @@ import server/scenarios { CommandResult, run_command, start_command, write_file 
 
 const examples = embed "../examples/"
 
+// The lines of two models that many of the tests use.
+const socket_events = "event plug, unplug"
+const socket = "Idle = plug -> unplug -> Idle"
+
+const charger_events = "event plug, power_on, unplug"
+const idle = "Idle = plug -> power_on -> unplug -> Idle"
+const panel = "Panel = plug -> power_on -> unplug -> Panel"
+const self_test = "SelfTest = power_on -> STOP"
+
 fn with_tool(scene: fn()) {
   scenarios.run(main, autostart: false, files: examples, scene)
 }
 
 fn write_model(file: Str, lines: [Str]) { write_file(file, "{lines.join("\n")}\n") }
+
+// Verdicts and exit codes.
 
 test "a design that conforms exits with 0" with scenarios {
   with_tool(() => {
@@ -38,18 +49,13 @@ test "each design gets a verdict, and any fault exits with 1" with scenarios {
   })
 }
 
-test "a station's bays have to share their supply" with scenarios {
-  stdout = """
-    metered.csp: conforms
-    greedy.csp: can do something forbidden
-      after: plug.1 -> plug.2 -> draw.1.7
-      it can do: draw.2.10
-      the reference allows only: draw.2.6, draw.2.7, draw.2.8, draw.2.9, release.1.7, unplug.2
-
-    """
+test "a design's report doesn't depend on the designs before it, or on the run" with scenarios {
   with_tool(() => {
-    expect run_command("station.csp metered.csp greedy.csp")
-      == CommandResult { exit_code: 1, stdout }
+    write_file("first", "event y, x P = x -> P [] y -> P")
+    write_file("second", "event x, y P = x -> P [] y -> P")
+    apart = ["first", "second"].map(design => run_command("reference.csp {design}").stdout)
+    expect apart[0].contains("it can do: y") and apart[1].contains("it can do: x")
+    expect run_command("reference.csp first second first").stdout == apart[0] + apart[1] + apart[0]
   })
 }
 
@@ -81,6 +87,16 @@ test "a reference that can't be used gives no verdicts" with scenarios {
   })
 }
 
+test "a verdict that can't be written exits with 3" with scenarios {
+  with_tool(() => {
+    process = start_command("reference.csp sound.csp")
+    process.close_output()
+    expect process.wait_for_exit(1m) == 3
+  })
+}
+
+// The command line and the files that it names.
+
 test "the command line needs a reference and a design" with scenarios {
   with_tool(() => {
     expect run_command("").exit_code == 2 and run_command("reference.csp").exit_code == 2
@@ -97,23 +113,9 @@ test "a byte-order mark is skipped, and a file's name can't control the terminal
   })
 }
 
-test "a verdict that can't be written exits with 3" with scenarios {
-  with_tool(() => {
-    process = start_command("reference.csp sound.csp")
-    process.close_output()
-    expect process.wait_for_exit(1m) == 3
-  })
-}
+// Comments that could swallow a part of the model.
 
-test "a design's report doesn't depend on the designs before it, or on the run" with scenarios {
-  with_tool(() => {
-    write_file("first", "event y, x P = x -> P [] y -> P")
-    write_file("second", "event x, y P = x -> P [] y -> P")
-    apart = ["first", "second"].map(design => run_command("reference.csp {design}").stdout)
-    expect apart[0].contains("it can do: y") and apart[1].contains("it can do: x")
-    expect run_command("reference.csp first second first").stdout == apart[0] + apart[1] + apart[0]
-  })
-}
+const mistyped_arrow = "an arrow is ->, and a comment can't begin like a longer one\n"
 
 test "a comment that ends in a lone CR doesn't get the next line's fault approved" with scenarios {
   with_tool(() => {
@@ -126,10 +128,64 @@ test "a comment that ends in a lone CR doesn't get the next line's fault approve
   })
 }
 
-const charger_events = "event plug, power_on, unplug"
-const idle = "Idle = plug -> power_on -> unplug -> Idle"
-const panel = "Panel = plug -> power_on -> unplug -> Panel"
-const self_test = "SelfTest = power_on -> STOP"
+test "a mistyped arrow doesn't drop a forbidden event" with scenarios {
+  with_tool(() => {
+    write_model("ref.csp", [socket_events, socket])
+    write_model("sound.csp", [socket_events, socket])
+    write_model("typo.csp", [charger_events, "Idle = plug --> power_on", "  -> unplug -> Idle"])
+    expect run_command("ref.csp typo.csp sound.csp") == CommandResult {
+      exit_code: 2,
+      stdout: "sound.csp: conforms\n",
+      stderr: "typo.csp:2:13: {mistyped_arrow}",
+    }
+  })
+}
+
+test "a mistyped arrow in a reference gives no verdicts" with scenarios {
+  with_tool(() => {
+    write_model("ref.csp", [
+      "event plug, card, unplug",
+      "Idle = plug",
+      "  ---> card",
+      "  -> unplug -> Idle",
+    ])
+    write_model("sound.csp", [socket_events, socket])
+    expect run_command("ref.csp sound.csp")
+      == CommandResult { exit_code: 2, stderr: "ref.csp:3:3: {mistyped_arrow}" }
+  })
+}
+
+test "a mistyped arrow is reported before a mistake above it" with scenarios {
+  with_tool(() => {
+    write_model("ref.csp", [socket_events, socket])
+    write_model("both.csp", ["event plug, unplug", "Idle = swipe -> plug", "  -> unplug --> Idle"])
+    expect run_command("ref.csp both.csp")
+      == CommandResult { exit_code: 2, stderr: "both.csp:3:13: {mistyped_arrow}" }
+  })
+}
+
+test "an arrow further into a comment is no mistake" with scenarios {
+  with_tool(() => {
+    write_model("ref.csp", [socket_events, socket])
+    write_model("noted.csp", [
+      "-- plug --> unplug",
+      "------",
+      "event plug, unplug, power_on -- > 22 kW",
+      "Idle = plug -> power_on -- -> card",
+      "  -> unplug -> Idle --",
+    ])
+    stdout = """
+      noted.csp: can do something forbidden
+        after: plug
+        it can do: power_on
+        the reference allows only: unplug
+
+      """
+    expect run_command("ref.csp noted.csp") == CommandResult { exit_code: 1, stdout }
+  })
+}
+
+// Unused processes and refused recursion.
 
 test "a charger whose parts come first isn't approved on its first part alone" with scenarios {
   with_tool(() => {
@@ -161,6 +217,17 @@ test "a reference with an unused process gives no verdicts" with scenarios {
   })
 }
 
+test "an unused process is reported before an earlier hidden public event" with scenarios {
+  with_tool(() => {
+    write_model("ref.csp", [charger_events, idle])
+    write_model("both.csp", [charger_events, `Charger = Panel \ {power_on}`, panel, self_test])
+    expect run_command("ref.csp both.csp") == CommandResult {
+      exit_code: 2,
+      stderr: "both.csp:4:1: SelfTest is never used by Charger, the file's first process\n",
+    }
+  })
+}
+
 test "refused recursion is reported before an earlier unused process" with scenarios {
   with_tool(() => {
     write_model("ref.csp", [charger_events, idle])
@@ -171,6 +238,35 @@ test "refused recursion is reported before an earlier unused process" with scena
     }
   })
 }
+
+test "a row of bays may nest itself until its count runs out" with scenarios {
+  with_tool(() => {
+    write_model("ref.csp", [
+      "event plug(1..3), unplug(1..3)",
+      "Station = (||| b: 1..3 @ Bay(b))",
+      "Bay(b: 1..3) = plug(b) -> unplug(b) -> Bay(b)",
+    ])
+    write_model("row.csp", [
+      "event plug(1..3), unplug(1..3)",
+      "Station = Row(3)",
+      "Row(n: 0..3) = [n >= 1] (Bay(n) ||| Row(n - 1))",
+      "Bay(b: 1..3) = plug(b) -> unplug(b) -> Bay(b)",
+    ])
+    write_model("endless.csp", [
+      "event plug(1..3), unplug(1..3)",
+      "Station = Row(3)",
+      "Row(n: 0..3) = [n >= 1] (Bay(n) ||| plug(n) -> Row(n))",
+      "Bay(b: 1..3) = plug(b) -> unplug(b) -> Bay(b)",
+    ])
+    expect run_command("ref.csp row.csp endless.csp") == CommandResult {
+      exit_code: 2,
+      stdout: "row.csp: conforms\n",
+      stderr: "endless.csp:3:1: Row restarts itself inside a parallel part, so it could grow without end\n",
+    }
+  })
+}
+
+// Hiding, and the public events that a design may not hide.
 
 test "a charger isn't approved by hiding the event that's at fault" with scenarios {
   with_tool(() => {
@@ -236,14 +332,46 @@ test "a design may hide its own events and the reference's hidden ones" with sce
   })
 }
 
-test "an unused process is reported before an earlier hidden public event" with scenarios {
+test "a design may hide only the part of a family that the reference hides" with scenarios {
   with_tool(() => {
-    write_model("ref.csp", [charger_events, idle])
-    write_model("both.csp", [charger_events, `Charger = Panel \ {power_on}`, panel, self_test])
-    expect run_command("ref.csp both.csp") == CommandResult {
+    write_model("ref.csp", [
+      "event plug, log(1..2, 0..1)",
+      `Network = Idle \ {log(1)}`,
+      "Idle = plug -> log(1, 0) -> log(1, 1) -> log(2, 1) -> Idle",
+    ])
+    write_model("fine.csp", [
+      "event plug, log(1..2, 0..1)",
+      "Charger = Quiet(1)",
+      `Quiet(b: 1..2) = Idle \ {log(b)}`,
+      "Idle = plug -> log(1, 0) -> log(1, 1) -> log(2, 1) -> Idle",
+    ])
+    write_model("masked.csp", [
+      "event plug, log(1..2, 0..1)",
+      `Charger = Idle \ {log}`,
+      "Idle = plug -> log(1, 0) -> log(1, 1) -> log(2, 1) -> Idle",
+    ])
+    expect run_command("ref.csp fine.csp masked.csp") == CommandResult {
       exit_code: 2,
-      stderr: "both.csp:4:1: SelfTest is never used by Charger, the file's first process\n",
+      stdout: "fine.csp: conforms\n",
+      stderr: "masked.csp:2:18: log.2.0 is public in the reference, so a design can't hide it\n",
     }
+  })
+}
+
+// Numbers, families and copies.
+
+test "a station's bays have to share their supply" with scenarios {
+  stdout = """
+    metered.csp: conforms
+    greedy.csp: can do something forbidden
+      after: plug.1 -> plug.2 -> draw.1.7
+      it can do: draw.2.10
+      the reference allows only: draw.2.6, draw.2.7, draw.2.8, draw.2.9, release.1.7, unplug.2
+
+    """
+  with_tool(() => {
+    expect run_command("station.csp metered.csp greedy.csp")
+      == CommandResult { exit_code: 1, stdout }
   })
 }
 
@@ -341,59 +469,6 @@ test "a ramp that leaves its range gets no verdict" with scenarios {
   })
 }
 
-test "a design may hide only the part of a family that the reference hides" with scenarios {
-  with_tool(() => {
-    write_model("ref.csp", [
-      "event plug, log(1..2, 0..1)",
-      `Network = Idle \ {log(1)}`,
-      "Idle = plug -> log(1, 0) -> log(1, 1) -> log(2, 1) -> Idle",
-    ])
-    write_model("fine.csp", [
-      "event plug, log(1..2, 0..1)",
-      "Charger = Quiet(1)",
-      `Quiet(b: 1..2) = Idle \ {log(b)}`,
-      "Idle = plug -> log(1, 0) -> log(1, 1) -> log(2, 1) -> Idle",
-    ])
-    write_model("masked.csp", [
-      "event plug, log(1..2, 0..1)",
-      `Charger = Idle \ {log}`,
-      "Idle = plug -> log(1, 0) -> log(1, 1) -> log(2, 1) -> Idle",
-    ])
-    expect run_command("ref.csp fine.csp masked.csp") == CommandResult {
-      exit_code: 2,
-      stdout: "fine.csp: conforms\n",
-      stderr: "masked.csp:2:18: log.2.0 is public in the reference, so a design can't hide it\n",
-    }
-  })
-}
-
-test "a row of bays may nest itself until its count runs out" with scenarios {
-  with_tool(() => {
-    write_model("ref.csp", [
-      "event plug(1..3), unplug(1..3)",
-      "Station = (||| b: 1..3 @ Bay(b))",
-      "Bay(b: 1..3) = plug(b) -> unplug(b) -> Bay(b)",
-    ])
-    write_model("row.csp", [
-      "event plug(1..3), unplug(1..3)",
-      "Station = Row(3)",
-      "Row(n: 0..3) = [n >= 1] (Bay(n) ||| Row(n - 1))",
-      "Bay(b: 1..3) = plug(b) -> unplug(b) -> Bay(b)",
-    ])
-    write_model("endless.csp", [
-      "event plug(1..3), unplug(1..3)",
-      "Station = Row(3)",
-      "Row(n: 0..3) = [n >= 1] (Bay(n) ||| plug(n) -> Row(n))",
-      "Bay(b: 1..3) = plug(b) -> unplug(b) -> Bay(b)",
-    ])
-    expect run_command("ref.csp row.csp endless.csp") == CommandResult {
-      exit_code: 2,
-      stdout: "row.csp: conforms\n",
-      stderr: "endless.csp:3:1: Row restarts itself inside a parallel part, so it could grow without end\n",
-    }
-  })
-}
-
 test "retries that run out conform, and those that start again spin" with scenarios {
   with_tool(() => {
     write_model("ref.csp", [
@@ -481,6 +556,8 @@ test "a long count is checked, and one of over a million is refused" with scenar
     }
   })
 }
+
+// Ignoring events with --ignore.
 
 const session_events = "event plug, card, power_on, unplug"
 const session = "Idle = plug -> (unplug -> Idle [] card -> power_on -> unplug -> Idle)"
@@ -630,66 +707,5 @@ test "a charger isn't approved by ignoring the event that's at fault" with scena
       stdout: "good.csp: conforms\n",
       stderr: "live.csp:1:13: power_on is public in the reference, so --ignore can't hide it\n",
     }
-  })
-}
-
-const socket_events = "event plug, unplug"
-const socket = "Idle = plug -> unplug -> Idle"
-const mistyped_arrow = "an arrow is ->, and a comment can't begin like a longer one\n"
-
-test "a mistyped arrow doesn't drop a forbidden event" with scenarios {
-  with_tool(() => {
-    write_model("ref.csp", [socket_events, socket])
-    write_model("sound.csp", [socket_events, socket])
-    write_model("typo.csp", [charger_events, "Idle = plug --> power_on", "  -> unplug -> Idle"])
-    expect run_command("ref.csp typo.csp sound.csp") == CommandResult {
-      exit_code: 2,
-      stdout: "sound.csp: conforms\n",
-      stderr: "typo.csp:2:13: {mistyped_arrow}",
-    }
-  })
-}
-
-test "a mistyped arrow in a reference gives no verdicts" with scenarios {
-  with_tool(() => {
-    write_model("ref.csp", [
-      "event plug, card, unplug",
-      "Idle = plug",
-      "  ---> card",
-      "  -> unplug -> Idle",
-    ])
-    write_model("sound.csp", [socket_events, socket])
-    expect run_command("ref.csp sound.csp")
-      == CommandResult { exit_code: 2, stderr: "ref.csp:3:3: {mistyped_arrow}" }
-  })
-}
-
-test "a mistyped arrow is reported before a mistake above it" with scenarios {
-  with_tool(() => {
-    write_model("ref.csp", [socket_events, socket])
-    write_model("both.csp", ["event plug, unplug", "Idle = swipe -> plug", "  -> unplug --> Idle"])
-    expect run_command("ref.csp both.csp")
-      == CommandResult { exit_code: 2, stderr: "both.csp:3:13: {mistyped_arrow}" }
-  })
-}
-
-test "an arrow further into a comment is no mistake" with scenarios {
-  with_tool(() => {
-    write_model("ref.csp", [socket_events, socket])
-    write_model("noted.csp", [
-      "-- plug --> unplug",
-      "------",
-      "event plug, unplug, power_on -- > 22 kW",
-      "Idle = plug -> power_on -- -> card",
-      "  -> unplug -> Idle --",
-    ])
-    stdout = """
-      noted.csp: can do something forbidden
-        after: plug
-        it can do: power_on
-        the reference allows only: unplug
-
-      """
-    expect run_command("ref.csp noted.csp") == CommandResult { exit_code: 1, stdout }
   })
 }
