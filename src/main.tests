@@ -49,6 +49,29 @@ test "each design gets a verdict, and any fault exits with 1" with scenarios {
   })
 }
 
+test "among equally short faults, a spin comes first and a refusal last" with scenarios {
+  with_tool(() => {
+    write_model("ref.csp", [socket_events, socket])
+    write_model("three.csp", [
+      "event plug, arc",
+      "Idle = plug -> (STOP |~| arc -> STOP |~| Busy)",
+      "Busy = Busy |~| Busy",
+    ])
+    write_model("two.csp", ["event plug, arc", "Idle = plug -> (STOP |~| arc -> STOP)"])
+    stdout = """
+      three.csp: can spin internally
+        after: plug
+        it can repeat forever: (internal choices)
+      two.csp: can do something forbidden
+        after: plug
+        it can do: arc
+        the reference allows only: unplug
+
+      """
+    expect run_command("ref.csp three.csp two.csp") == CommandResult { exit_code: 1, stdout }
+  })
+}
+
 test "a design's report doesn't depend on the designs before it, or on the run" with scenarios {
   with_tool(() => {
     write_file("first", "event y, x P = x -> P [] y -> P")
@@ -87,6 +110,23 @@ test "a reference that can't be used gives no verdicts" with scenarios {
   })
 }
 
+test "a reference that can poll unseen forever is refused, though it has a way out" with scenarios {
+  with_tool(() => {
+    write_model("ref.csp", [
+      "event plug, unplug, poll",
+      `Network = Idle \ {poll}`,
+      "Idle = plug -> Wait",
+      "Wait = poll -> Wait [] unplug -> Idle",
+    ])
+    write_model("sound.csp", [socket_events, socket])
+    expect run_command("ref.csp sound.csp") == CommandResult {
+      exit_code: 2,
+      stderr: "ref.csp: a reference must not spin internally\n  after: plug\n"
+        + "  it can repeat forever, unseen: poll\n",
+    }
+  })
+}
+
 test "a verdict that can't be written exits with 3" with scenarios {
   with_tool(() => {
     process = start_command("reference.csp sound.csp")
@@ -103,6 +143,27 @@ test "the command line needs a reference and a design" with scenarios {
     help = run_command("--help").stdout
     expect help.contains("usage: conform [options] REFERENCE [DESIGN...]")
     expect help.contains("--ignore NAME")
+  })
+}
+
+test "after --, a file's name doesn't act as an option" with scenarios {
+  with_tool(() => {
+    write_model("ref.csp", [socket_events, socket])
+    write_model("--ignore=overheat", [socket_events, socket])
+    write_model("hot.csp", [
+      "event plug, unplug, overheat",
+      "Idle = plug -> overheat -> unplug -> Idle",
+    ])
+    stdout = """
+      --ignore=overheat: conforms
+      hot.csp: can do something forbidden
+        after: plug
+        it can do: overheat
+        the reference allows only: unplug
+
+      """
+    expect run_command("-- ref.csp --ignore=overheat hot.csp")
+      == CommandResult { exit_code: 1, stdout }
   })
 }
 
@@ -124,6 +185,19 @@ test "a comment that ends in a lone CR doesn't get the next line's fault approve
     expect run_command("steady rogue") == CommandResult {
       exit_code: 2,
       stderr: "rogue:2:20: a comment has to end with LF or CR LF, not this kind of line break\n",
+    }
+  })
+}
+
+test "a file from Windows is read, where one with a lone CR isn't" with scenarios {
+  with_tool(() => {
+    write_model("ref.csp", [socket_events, socket])
+    write_file("windows.csp", "\u{feff}{socket_events} -- the cable\r\n{socket}\r\n")
+    write_model("rogue.csp", ["event plug, unplug, arc", "{socket} -- usual\r  [] arc -> Idle"])
+    expect run_command("ref.csp windows.csp rogue.csp") == CommandResult {
+      exit_code: 2,
+      stdout: "windows.csp: conforms\n",
+      stderr: "rogue.csp:2:39: a comment has to end with LF or CR LF, not this kind of line break\n",
     }
   })
 }
@@ -235,6 +309,27 @@ test "refused recursion is reported before an earlier unused process" with scena
     expect run_command("ref.csp loop.csp") == CommandResult {
       exit_code: 2,
       stderr: "loop.csp:4:1: Loop leads back to itself with no event or |~| on the way\n",
+    }
+  })
+}
+
+test "a loop may be hidden outside a choice, but not inside one of its options" with scenarios {
+  with_tool(() => {
+    write_model("ref.csp", ["event plug, card", "Idle = plug -> Idle [] card -> Idle"])
+    write_model("inside.csp", [
+      "event plug, card, log",
+      `Idle = plug -> Idle [] (card -> log -> Idle \ {log})`,
+    ])
+    write_model("outside.csp", [
+      "event plug, card, log",
+      `Charger = Idle \ {log}`,
+      "Idle = plug -> Idle [] card -> log -> Idle",
+    ])
+    expect run_command("ref.csp inside.csp outside.csp") == CommandResult {
+      exit_code: 2,
+      stdout: "outside.csp: conforms\n",
+      stderr: "inside.csp:2:1: Idle restarts itself inside an option of [] that has \\, "
+        + "so it could grow without end\n",
     }
   })
 }
@@ -358,6 +453,32 @@ test "a design may hide only the part of a family that the reference hides" with
   })
 }
 
+test "a bay's log stays hidden after its session, but another bay's doesn't" with scenarios {
+  events = "event plug(1..8), unplug(1..8), log(1..8)"
+  bays = [
+    "Idle = ([] b: 1..8 @ plug(b) -> Session(b))",
+    `Session(b: 1..8) = log(b) -> unplug(b) -> Next(b) \ {log(b)}`,
+    "Next(b: 1..8) = [b < 8] Idle [] [b == 8] log(1) -> Idle",
+  ].join("\n")
+  with_tool(() => {
+    write_model("ref.csp", [
+      "event plug(1..8), unplug(1..8)",
+      "Idle = ([] b: 1..8 @ plug(b) -> unplug(b) -> Idle)",
+    ])
+    write_model("leaky.csp", [events, bays])
+    write_model("sealed.csp", [events, `Boot = log(1) -> Idle \ {log(1)}`, bays])
+    stdout = """
+      leaky.csp: can do something forbidden
+        after: plug.8 -> unplug.8
+        it can do: log.1
+        the reference allows only: plug.1, plug.2, plug.3, plug.4, plug.5, plug.6, plug.7, plug.8
+      sealed.csp: conforms
+
+      """
+    expect run_command("ref.csp leaky.csp sealed.csp") == CommandResult { exit_code: 1, stdout }
+  })
+}
+
 // Numbers, families and copies.
 
 test "a station's bays have to share their supply" with scenarios {
@@ -372,6 +493,41 @@ test "a station's bays have to share their supply" with scenarios {
   with_tool(() => {
     expect run_command("station.csp metered.csp greedy.csp")
       == CommandResult { exit_code: 1, stdout }
+  })
+}
+
+test "a bay that waits for the supply can still take steps of its own" with scenarios {
+  events = "event draw(1..20, 6..32), release(1..20)"
+  supply = """
+    Supply = Turn(1)
+    Turn(b: 1..20) = draw(b, 16) -> release(b) -> ([b < 20] Turn(b + 1) [] [b == 20] Supply)
+    """
+  with_tool(() => {
+    write_model("ref.csp", [events, supply])
+    write_model("arcing.csp", [
+      "{events}, arc",
+      `Station = (||| b: 1..20 @ Bay(b)) [| {draw, release} |] Supply`,
+      "Bay(b: 1..20) = ([] n: 6..32 @ draw(b, n) -> release(b) -> (Bay(b) [] [b == 2] arc -> STOP))",
+      supply,
+    ])
+    write_model("dozing.csp", [
+      "{events}, doze",
+      `Station = (||| b: 1..20 @ Bay(b)) [| {draw, release} |] Supply \ {doze}`,
+      "Bay(b: 1..20) = ([] n: 6..32 @ draw(b, n) -> release(b) -> Bay(b)) [] [b == 2] doze -> STOP",
+      supply,
+    ])
+    stdout = """
+      arcing.csp: can do something forbidden
+        after: draw.1.16 -> release.1 -> draw.2.16 -> release.2
+        it can do: arc
+        the reference allows only: draw.3.16
+      dozing.csp: can refuse something required
+        after: draw.1.16 -> release.1
+        it can offer only: (nothing)
+        it must also accept: draw.2.16
+
+      """
+    expect run_command("ref.csp arcing.csp dozing.csp") == CommandResult { exit_code: 1, stdout }
   })
 }
 
@@ -706,6 +862,20 @@ test "a charger isn't approved by ignoring the event that's at fault" with scena
       exit_code: 2,
       stdout: "good.csp: conforms\n",
       stderr: "live.csp:1:13: power_on is public in the reference, so --ignore can't hide it\n",
+    }
+  })
+}
+
+test "only a design that declares a covered public event is refused" with scenarios {
+  chatty = "Idle = plug -> log.1 -> unplug -> Idle"
+  with_tool(() => {
+    write_model("ref.csp", ["event plug, unplug, log.audit", socket])
+    write_model("audited.csp", ["event plug, unplug, log.audit, log.1", chatty])
+    write_model("chatty.csp", ["event plug, unplug, log.1", chatty])
+    expect run_command("--ignore log ref.csp audited.csp chatty.csp") == CommandResult {
+      exit_code: 2,
+      stdout: "chatty.csp: conforms\n",
+      stderr: "audited.csp:1:21: log.audit is public in the reference, so --ignore can't hide it\n",
     }
   })
 }
