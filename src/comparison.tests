@@ -11,6 +11,7 @@ import ./exhaustive { Chart, shortest_fault }
 import ./ignored { Ignored, Name }
 import ./large_models { random_large_pair }
 import ./machine { Machine, Small }
+import ./mistakes { design_mistake, located, reference_mistake }
 import ./model { Model }
 import ./moves { State }
 import ./plain { Action, Kind, Process, Program, action_sets, first_fault }
@@ -133,7 +134,7 @@ fn confirmed(reference: Chart, design: Chart, finding: Finding) -> (Int, Kind) {
 
 // The generated models are well formed, so only their recursion can be at fault.
 fn refused_recursion(program: Program, mistake: scan.ParseError) -> Verdict {
-  expect true_complaints(program).has("{mistake.line}: {mistake.message}")
+  expect true_complaints(program).has(located(mistake))
   :unusable_recursion
 }
 
@@ -503,21 +504,4 @@ test "a model whose recursion is allowed is refused just for its earliest unused
   }
 
   expect counts.size == 4 and counts.all((_, count) => count >= 50)
-}
-
-pub fn design_mistake(protocol: Protocol, text: Str, ignored: Ignored = Ignored([])) -> Text? {
-  _ = protocol.check(text, ignored) catch mistake { return located(mistake) }
-  none
-}
-
-fn reference_mistake(text: Str) -> Text? {
-  _ = Protocol.read(text) catch e {
-    if e is scan.ParseError(mistake) { return located(mistake) }
-  }
-
-  none
-}
-
-fn located(mistake: scan.ParseError) -> Text {
-  "{mistake.line}:{mistake.column}: {mistake.message}"
 }

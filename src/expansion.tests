@@ -1,15 +1,5 @@
-import ./model { Model }
+import ./mistakes { mistake }
 import ./protocol { Protocol }
-
-// Returns a model's mistake, if it has one. The text is line 2, after the events a and b.
-fn mistake(text: Str) -> Text? {
-  var alphabet = Alphabet()
-  _ = Model.read("event a, b\n{text}", edit alphabet) catch e {
-    return "{e.line}:{e.column}: {e.message}"
-  }
-
-  none
-}
 
 // Whether each model conforms to the other. Both have the events a and b.
 fn are_alike(first: Str, second: Str) -> Bool {

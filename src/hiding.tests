@@ -1,7 +1,7 @@
 // Draws files that declare and hide some events, and knows where each hidden set was written.
 import random { Rng }
-import ./comparison { design_mistake }
 import ./ignored { Ignored, Name }
+import ./mistakes { design_mistake }
 import ./protocol { Protocol }
 
 const alphabetical: List<Text> = ["arc", "card", "hum", "plug", "wire"]

@@ -1,30 +1,25 @@
-// Returns the mistake in a model that has the events a and b, if there is one.
-fn mistake(text: Str) -> Text? {
-  var alphabet = Alphabet()
-  _ = Model.read("event a, b\n{text}", edit alphabet) catch e { return "{e.line}: {e.message}" }
-  none
-}
+import ./mistakes { mistake }
 
 test "a process has to take a step before it comes back to itself" {
   text = each("P = P", "P = a -> STOP [] P", `P = Q \ {a} Q = P`, "P = P ||| STOP")
-  expect mistake(text) == "2: P leads back to itself with no event or |~| on the way"
+  expect mistake(text) == "2:1: P leads back to itself with no event or |~| on the way"
 }
 
 test "the blame falls on a definition that's in the loop" {
   expect mistake("Top = a -> Q\nQ = R\nR = Q")
-    == "3: Q leads back to itself with no event or |~| on the way"
+    == "3:1: Q leads back to itself with no event or |~| on the way"
 }
 
 test "a loop can't go through a parallel operator" {
   text = each("P = a -> (P ||| P)", `P = a -> STOP [| {a} |] Q Q = b -> P`)
   expect mistake(text)
-    == "2: P restarts itself inside a parallel part, so it could grow without end"
+    == "2:1: P restarts itself inside a parallel part, so it could grow without end"
 }
 
 test "a loop can't go through hiding that's an option of a choice" {
   text = each(`P = a -> STOP [] (b -> P \ {b})`, `P = a -> P [] (STOP |~| Q) Q = b -> P \ {b}`)
   expect mistake(text)
-    == `2: P restarts itself inside an option of [] that has \, so it could grow without end`
+    == `2:1: P restarts itself inside an option of [] that has \, so it could grow without end`
 }
 
 test "other loops are allowed" {
@@ -41,27 +36,27 @@ test "other loops are allowed" {
 }
 
 test "a mistake counts even in a definition that's never used" {
-  expect mistake("P = STOP\nQ = c -> Q") == "3: c isn't an event that's declared above"
-  expect mistake("P = STOP\nQ = R") == "3: no process is named R"
-  expect mistake("P = STOP\nQ = Q") == "3: Q leads back to itself with no event or |~| on the way"
+  expect mistake("P = STOP\nQ = c -> Q") == "3:5: c isn't an event that's declared above"
+  expect mistake("P = STOP\nQ = R") == "3:5: no process is named R"
+  expect mistake("P = STOP\nQ = Q") == "3:1: Q leads back to itself with no event or |~| on the way"
   expect mistake("P = STOP\nQ = a -> (Q ||| P)")
-    == "3: Q restarts itself inside a parallel part, so it could grow without end"
+    == "3:1: Q restarts itself inside a parallel part, so it could grow without end"
 }
 
 test "a mistake in the text comes before a missing process, and that before any recursion" {
   expect mistake("P = P\nQ = R\nS = c -> S\nT = d -> T")
-    == "4: c isn't an event that's declared above"
-  expect mistake("P = P\nQ = R\nS = T") == "3: no process is named R"
+    == "4:5: c isn't an event that's declared above"
+  expect mistake("P = P\nQ = R\nS = T") == "3:5: no process is named R"
 }
 
 test "a process is used if the first leads to its name, even where no run gets" {
   expect mistake(`P = STOP [| {a} |] a -> Q Q = b -> R R = STOP`) is none
-  expect mistake("P = STOP\nQ = a -> P") == "3: Q is never used by P, the file's first process"
+  expect mistake("P = STOP\nQ = a -> P") == "3:1: Q is never used by P, the file's first process"
 }
 
 test "the earliest unused definition is blamed, whichever was named first" {
   expect mistake("P = a -> S\nS = STOP\nQ = a -> T [] b -> R\nR = STOP\nT = Q")
-    == "4: Q is never used by P, the file's first process"
+    == "4:1: Q is never used by P, the file's first process"
 }
 
 test "events and sets may go unused" { expect mistake(`event c S = {a, c} P = STOP`) is none }

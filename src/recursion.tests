@@ -3,13 +3,13 @@
 import graph
 import ./plain { Process, Program }
 
-// Returns each complaint that would be true of the program, as "line: message". A program that has
-// none has to be accepted.
+// Returns each complaint that would be true of the program, as "line:column: message". A program
+// that has none has to be accepted.
 pub fn true_complaints(program: Program) -> List<Text> {
   var complaints = List<Text>()
   for at in 0..program.definitions.size {
     name: Process = :call(at)
-    blame = "{at + 2}: P{at}"
+    blame = "{at + 2}:1: P{at}"
     if below(program, name, it => it is not :prefix(_, _) | :internal(_, _)).has(name) {
       complaints.push("{blame} leads back to itself with no event or |~| on the way")
     }

@@ -2,7 +2,7 @@
 // The writing out goes by names and text, and shares no code with the checker.
 import random { Rng }
 import scan
-import ./comparison { design_mistake }
+import ./mistakes { design_mistake }
 import ./protocol { Finding, Protocol, SpinningReference }
 
 type Sum = number(Int) | name(Text) | apply(Sum, Text, Sum)
