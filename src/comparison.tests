@@ -1,7 +1,6 @@
 // Compares the checker with the plain accounts in plain.tests, exhaustive.tests and
 // recursion.tests, on random pairs of models.
 import codec
-import graph
 import random { Rng }
 import scan
 import sha256
@@ -10,10 +9,9 @@ import ./events { Alphabet, Event }
 import ./exhaustive { Chart, shortest_fault }
 import ./ignored { Ignored, Name }
 import ./large_models { random_large_pair }
-import ./machine { Machine, Small }
+import ./machine { Machine, Small, states_of }
 import ./mistakes { design_mistake, located, reference_mistake }
 import ./model { Model }
-import ./moves { State }
 import ./plain { Action, Kind, Process, Program, action_sets, first_fault }
 import ./protocol { Finding, Protocol, SpinningReference }
 import ./recursion { true_complaints, unused_definitions }
@@ -387,14 +385,6 @@ fn compare_trimmed(program: Program) -> Bool {
   expect find_counterexample(Reference.of(edit usual), edit quick) is none
   expect find_counterexample(Reference.of(edit quick), edit usual) is none
   states_of(edit usual).keys() != states_of(edit quick).keys()
-}
-
-// Returns the states that the machine can reach, in the order that they're met.
-fn states_of(edit machine: Machine) -> Set<State> {
-  graph.reachable([machine.start], state => {
-    machine.expand(state)
-    machine.moves(state).map(move => move.target)
-  })
 }
 
 // Returns a body in which hidings often meet, and may or may not let each other's events out.

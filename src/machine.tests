@@ -1,17 +1,29 @@
 import random
 import ./events { Alphabet }
 
+// Expands the states that the machine can reach, and returns them in the order that they're met. It
+// stops once it has found more than `limit`.
+pub fn states_of(edit machine: Machine, limit: Int = Int.max_value()) -> Set<State> {
+  var states = Set.of([machine.start]), at = 0
+  while at < states.size <= limit {
+    state = states.key_at(at)
+    machine.expand(state)
+    states.extend(machine.moves(state).map(move => move.target))
+    at += 1
+  }
+
+  states
+}
+
 // Lists every move that can be reached, as "state label target". States are numbered as they're
 // met, and a hidden step is in parentheses.
 fn drawn(text: Str) -> Text {
   var alphabet = Alphabet()
   var machine = Machine(Model.read("event a, b, c\n{text}", edit alphabet))
-  var states = Set.of([machine.start]), lines = List<Text>(), at = 0
-  while at < states.size {
-    state = states.key_at(at)
-    machine.expand(state)
+  states = states_of(edit machine)
+  var lines = List<Text>()
+  for at, state in states.keys() {
     for move in machine.moves(state) {
-      states.add(move.target)
       label = match move.label {
         :visible(event) => "{alphabet.name(event)}"
         :hidden(some(event)) => "({alphabet.name(event)})"
@@ -20,8 +32,6 @@ fn drawn(text: Str) -> Text {
 
       lines.push("{at} {label} {states.position(move.target) else -1}")
     }
-
-    at += 1
   }
 
   lines.join(", ")
@@ -64,20 +74,6 @@ test "guards and calls add no states to those of the written-out form" {
     == drawn("P = Q Q = a -> c -> Q [] b -> c -> Q")
 }
 
-// Counts a model's states, but stops once it has found more than `limit`.
-fn count_states(text: Str, limit: Int) -> Int {
-  var alphabet = Alphabet()
-  var machine = Machine(Model.read(text, edit alphabet))
-  var states = Set.of([machine.start]), at = 0
-  while at < states.size <= limit {
-    machine.expand(states.key_at(at))
-    states.extend(machine.moves(states.key_at(at)).map(move => move.target))
-    at += 1
-  }
-
-  states.size
-}
-
 // Ways for a session to hide its own events, and then hand on. # stands for the bay's number.
 const sessions: List<Text> = [
   `log(#) -> unplug -> Next# \ {log(#)}`,
@@ -103,7 +99,10 @@ test "a design's states don't multiply with the sets that it has hidden in the p
     text.add("From{bay} = plug -> Session{bay} [] unplug -> From{bay + 1}\n")
   }
 
+  var alphabet = Alphabet()
+  var machine = Machine(Model.read(text, edit alphabet))
+
   // No session has ten steps, and nothing of one is needed once it's over.
   limit = 10 * bays
-  expect count_states(text, limit) <= limit
+  expect states_of(edit machine, limit).size <= limit
 }
