@@ -3,24 +3,8 @@
 set -e
 set -u
 
-# Takes a reference, a design and the report's first lines. Its limit allows for a slow machine.
-expect_report() {
-  printf '%s\n' "$1" > ref.csp
-  printf '%s\n' "$2" > design.csp
-  shift 2
-  expected_code=1
-  if [ "$1" = conforms ]; then expected_code=0; fi
-  { printf 'design.csp: %s\n' "$1"; shift; for line; do printf '  %s\n' "$line"; done; } > expected
-
-  code=0
-  timeout 30 "$PROGRAM" ref.csp design.csp > out || code=$?
-  head -n "$(wc -l < expected)" out > actual
-  if [ "$code" != "$expected_code" ] || ! cmp -s actual expected; then
-    cat design.csp
-    echo "got exit code $code, where 124 means too slow, and: $(head -c 500 out)"
-    exit 1
-  fi
-}
+. "$(dirname "$0")/expect_report.sh"
+max_seconds=30  # This allows for a slow machine.
 
 # Takes how many bays there are, their highest current, and what each does.
 station() {
