@@ -8,12 +8,16 @@ import tasks
 import ./events { Alphabet, Event }
 import ./exhaustive { Chart, shortest_fault }
 import ./ignored { Ignored, Name }
-import ./large_models { random_large_pair }
 import ./machine { Machine, Small, states_of }
 import ./mistakes { design_mistake, located, reference_mistake }
 import ./model { Model }
 import ./plain { Action, Kind, Process, Program, action_sets, first_fault }
 import ./protocol { Finding, Protocol, SpinningReference }
+import ./random_loops {
+  loop_count, random_action, random_call, random_loop, random_loops_pair, random_set,
+}
+import ./random_parts { random_parts_pair }
+import ./random_tangles { random_tangle }
 import ./recursion { true_complaints, unused_definitions }
 import ./reference { Reference }
 import ./report
@@ -21,77 +25,6 @@ import ./search { find_counterexample }
 
 // Without laws, the plain account tries every history up to this length, or up to a reported one.
 const horizon = 4
-
-const loop_count = 3
-
-// The small models use only a, b and c, so that their parts often meet.
-fn random_set(edit rng: Rng) -> List<Action> { action_sets[rng.below(8)] }
-
-fn random_action(edit rng: Rng) -> Action { Action.all[rng.below(3)] }
-
-fn random_call(edit rng: Rng) -> Process { :call(1 + rng.below(loop_count)) }
-
-// Returns the body of a definition that may call itself and the others.
-fn random_loop(edit rng: Rng, depth: Int) -> Process {
-  if depth == 0 {
-    return match rng.below(10) {
-      0 => :stop
-      1 => random_call(edit rng)
-      else => :prefix(random_action(edit rng), random_call(edit rng))
-    }
-  }
-
-  first = random_loop(edit rng, depth - 1)
-  match rng.below(12) {
-    0..=3 => :prefix(random_action(edit rng), first)
-    4..=7 => :external(first, random_loop(edit rng, depth - 1))
-    8..=9 => :internal(first, random_loop(edit rng, depth - 1))
-    10 => :hide(first, [random_action(edit rng)])
-    else => first
-  }
-}
-
-// Returns a way of putting the loops together.
-fn random_system(edit rng: Rng) -> Process {
-  first = random_call(edit rng)
-  second = random_call(edit rng)
-  hidden: List<Action> = [random_action(edit rng)]
-  match rng.below(7) {
-    0 => :parallel(first, random_set(edit rng), second)
-    1 => :hide(:parallel(first, random_set(edit rng), second), hidden)
-    2 => :parallel(:hide(first, hidden), random_set(edit rng), second)
-    3 => :external(:hide(first, hidden), second)
-    4 => :hide(first, hidden)
-    else => first
-  }
-}
-
-// Changes one part of a loop. Two unrelated models would nearly always differ at once.
-fn mutated(edit rng: Rng, process: Process) -> Process {
-  match (process, rng.below(5)) {
-    (:prefix(action, next), 0..=3) => :prefix(action, mutated(edit rng, next))
-    (:hide(inner, set), 0..=3) => :hide(mutated(edit rng, inner), set)
-    (:external(left, right), 0..=2) => :external(right, mutated(edit rng, left))
-    (:external(left, right), 3) => :internal(left, right)
-    (:internal(left, right), 0..=1) => :internal(right, mutated(edit rng, left))
-    (:internal(left, right), 2) => :external(left, right)
-    (:internal(left, _), 3) => left
-    else => random_loop(edit rng, 1)
-  }
-}
-
-fn random_pair(seed: Int) -> (Program, Program) {
-  var rng = random.new(seed)
-  var reference = Program { definitions: [random_system(edit rng)] }
-  for _ in 0..loop_count { reference.definitions.push(random_loop(edit rng, 2)) }
-  var design = copy reference
-  for _ in 0..2 {
-    at = 1 + rng.below(loop_count)
-    design.definitions[at] = mutated(edit rng, design.definitions[at])
-  }
-
-  (reference, design)
-}
 
 fn actions(finding: Finding, events: [Event]) -> List<Action> {
   events.map(event => Action.from_name(finding.alphabet.name(event)) else panic("it's an Action"))
@@ -229,7 +162,7 @@ test "verdicts, histories and evidence agree with the plain account" {
   set_time_limit(120s)
   var counts = Map<Text, Int>(), coverage = Coverage {}
   for seed in 0..3000 {
-    (reference, design) = admissible(random_pair(seed))
+    (reference, design) = admissible(random_loops_pair(seed))
     verdict = compare(reference, design)
     compare_without_laws(reference, design, verdict)
     counts.increment(case_of(verdict, late: 2))
@@ -241,11 +174,11 @@ test "verdicts, histories and evidence agree with the plain account" {
   expect coverage == Coverage { verdicts: 1631, hiding_references: 713, hiding_designs: 794 }
 }
 
-test "so do those of larger models, with parallel parts anywhere and faults far from the start" {
+test "so do those of models with parallel parts anywhere and faults far from the start" {
   set_time_limit(120s)
   var counts = Map<Text, Int>(), coverage = Coverage {}
   for seed in 0..6000 {
-    (reference, design) = admissible(random_large_pair(seed))
+    (reference, design) = admissible(random_parts_pair(seed))
     verdict = compare(reference, design)
     counts.increment(case_of(verdict, late: horizon + 1))
     coverage.add(reference, design, verdict)
@@ -261,7 +194,7 @@ test "so do those of designs that have some events ignored" {
   var counts = Map<Text, Int>(), verdicts = 0, changed = 0
   for seed in 0..1500 {
     var rng = random.new(-seed)
-    for (whole, drawn) in [random_pair(seed), random_large_pair(seed)] {
+    for (whole, drawn) in [random_loops_pair(seed), random_parts_pair(seed)] {
       ignored = List.filled_by(1 + rng.below(2), _ => Action.all[rng.below(Action.all.size)])
 
       // The reference hides those events, so that they aren't public.
@@ -285,7 +218,7 @@ test "models without numbers keep their reports, word for word" {
   set_time_limit(120s)
   var reports = ""
   for seed in 0..1500 {
-    for pair in [random_pair(seed), random_large_pair(seed)] {
+    for pair in [random_loops_pair(seed), random_parts_pair(seed)] {
       (reference, design) = admissible(pair)
       finding = Protocol.read(reference.source()).check(design.source()) catch _ { continue }
       reports.add("{seed}: {report.describe(finding)}\n")
@@ -324,29 +257,12 @@ test "thousands of hidden states with no loop among them aren't a spin" {
   expect Protocol.read(program.source()).check(program.source()) is none
 }
 
-// Any operator can be inside any other, and any definition can be called from anywhere.
-fn random_tangle(edit rng: Rng, depth: Int) -> Process {
-  if depth == 0 {
-    return if rng.below(2) == 0 { :stop } else { :call(rng.below(loop_count)) }
-  }
-
-  first = random_tangle(edit rng, depth - 1)
-  match rng.below(12) {
-    0..=3 => :prefix(random_action(edit rng), first)
-    4..=6 => :external(first, random_tangle(edit rng, rng.below(depth)))
-    7..=8 => :internal(first, random_tangle(edit rng, rng.below(depth)))
-    9..=10 => :hide(first, random_set(edit rng))
-    else => :parallel(first, random_set(edit rng), random_tangle(edit rng, rng.below(depth)))
-  }
-}
-
 test "just the three kinds of recursion are refused, and any other model has an end of states" {
   set_time_limit(120s)
   var counts = Map<Text, Int>()
   for seed in 0..3000 {
     var rng = random.new(seed)
-    program =
-      trimmed(Program { definitions: List.filled_by(loop_count, _ => random_tangle(edit rng, 3)) })
+    program = trimmed(random_tangle(edit rng, 3))
     var alphabet = Alphabet()
     model = Model.read(program.source(), edit alphabet) catch mistake {
       _ = refused_recursion(program, mistake)
@@ -407,8 +323,8 @@ test "trimming the hidden sets changes nothing that a model does" {
   for seed in 0..1500 {
     var rng = random.new(seed)
     hidings = Program { definitions: List.filled_by(loop_count, _ => random_hidings(edit rng, 2)) }
-    tangle = Program { definitions: List.filled_by(loop_count, _ => random_tangle(edit rng, 3)) }
-    for program in [hidings, tangle, random_pair(seed).1, random_large_pair(seed).1] {
+    tangle = random_tangle(edit rng, 3)
+    for program in [hidings, tangle, random_loops_pair(seed).1, random_parts_pair(seed).1] {
       if compare_trimmed(trimmed(program)) { changed += 1 }
     }
   }
@@ -466,7 +382,7 @@ test "asking a part for just some of its moves neither loses a move nor adds one
     for _ in 0..loop_count { network.definitions.push(random_loop(edit rng, 1)) }
     usual = Small { groups: rng.below(2) * 5 }
     small = Small { ..usual, moves: rng.below(3), moves_per_event: rng.below(2) }
-    for program in [network, random_large_pair(seed).1] {
+    for program in [network, random_parts_pair(seed).1] {
       var alphabet = Alphabet()
       model = Model.read(trimmed(program).source(), edit alphabet) catch _ { continue }
       var whole = Machine(model, small: usual), filtered = Machine(model, small: small)
@@ -483,7 +399,7 @@ test "a model whose recursion is allowed is refused just for its earliest unused
   var counts = Map<List<Int>, Int>()
   for seed in 0..3000 {
     var rng = random.new(seed)
-    program = Program { definitions: List.filled_by(loop_count, _ => random_tangle(edit rng, 2)) }
+    program = random_tangle(edit rng, 2)
     if not true_complaints(program).is_empty() { continue }
     unused = unused_definitions(program)
     expected =

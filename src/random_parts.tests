@@ -5,7 +5,7 @@ import ./plain { Action, Process, Program, action_sets }
 
 const max_parts = 4
 
-pub fn random_large_pair(seed: Int) -> (Program, Program) {
+pub fn random_parts_pair(seed: Int) -> (Program, Program) {
   var rng = random.new(seed)
   part_count = 2 + rng.below(max_parts - 1)
   var reference = Program { definitions: [random_system(edit rng, 1, part_count)] }
