@@ -4,12 +4,11 @@ import codec
 import random { Rng }
 import scan
 import sha256
-import tasks
 import ./events { Alphabet, Event }
 import ./exhaustive { Chart, shortest_fault }
 import ./ignored { Ignored, Name }
 import ./machine { Machine, Small, states_of }
-import ./mistakes { design_mistake, located, reference_mistake }
+import ./mistakes { located }
 import ./model { Model }
 import ./plain { Action, Kind, Process, Program, action_sets, first_fault }
 import ./protocol { Finding, Protocol, SpinningReference }
@@ -18,7 +17,7 @@ import ./random_loops {
 }
 import ./random_parts { random_parts_pair }
 import ./random_tangles { random_tangle }
-import ./recursion { true_complaints, unused_definitions }
+import ./recursion { true_complaints, without_unused }
 import ./reference { Reference }
 import ./report
 import ./search { find_counterexample }
@@ -69,18 +68,11 @@ fn refused_recursion(program: Program, mistake: scan.ParseError) -> Verdict {
   :unusable_recursion
 }
 
-// Drops the definitions that are never used, so that a random model isn't refused for them. One
-// whose recursion is refused stays whole, since that mistake has to be reported first.
-fn trimmed(program: Program) -> Program {
-  if not true_complaints(program).is_empty() { return program }
-  program.without(unused_definitions(program))
-}
-
 // Makes a random pair fit for a verdict, without changing what either model does. So that the
 // design keeps all of its hiding, the reference also hides those events, in an option that's STOP.
 fn admissible(pair: (Program, Program)) -> (Program, Program) {
-  var reference = trimmed(pair.0)
-  design = trimmed(pair.1)
+  var reference = without_unused(pair.0)
+  design = without_unused(pair.1)
   public = Action.all.filter(it => design.hides(it) and not reference.hides(it))
   if not public.is_empty() {
     reference.definitions[0] = :external(reference.definitions[0], :hide(:stop, public))
@@ -257,31 +249,6 @@ test "thousands of hidden states with no loop among them aren't a spin" {
   expect Protocol.read(program.source()).check(program.source()) is none
 }
 
-test "just the three kinds of recursion are refused, and any other model has an end of states" {
-  set_time_limit(120s)
-  var counts = Map<Text, Int>()
-  for seed in 0..3000 {
-    var rng = random.new(seed)
-    program = trimmed(random_tangle(edit rng, 3))
-    var alphabet = Alphabet()
-    model = Model.read(program.source(), edit alphabet) catch mistake {
-      _ = refused_recursion(program, mistake)
-      counts.increment(mistake.message.cut(' ').1 else "")
-      continue
-    }
-
-    expect true_complaints(program).is_empty()
-    tasks.isolated(limits: tasks.Limits { memory: 1 << 28 }, () => {
-      var machine = Machine(model)
-      _ = Reference.of(edit machine)
-    })
-
-    counts.increment("accepted")
-  }
-
-  expect counts.size == 4 and counts.all((_, count) => count >= 100)
-}
-
 // Checks that a model spins as early, or else behaves just the same, when its hidden sets are
 // trimmed. Returns whether that changed how its states are numbered.
 fn compare_trimmed(program: Program) -> Bool {
@@ -325,7 +292,7 @@ test "trimming the hidden sets changes nothing that a model does" {
     hidings = Program { definitions: List.filled_by(loop_count, _ => random_hidings(edit rng, 2)) }
     tangle = random_tangle(edit rng, 3)
     for program in [hidings, tangle, random_loops_pair(seed).1, random_parts_pair(seed).1] {
-      if compare_trimmed(trimmed(program)) { changed += 1 }
+      if compare_trimmed(without_unused(program)) { changed += 1 }
     }
   }
 
@@ -384,7 +351,7 @@ test "asking a part for just some of its moves neither loses a move nor adds one
     small = Small { ..usual, moves: rng.below(3), moves_per_event: rng.below(2) }
     for program in [network, random_parts_pair(seed).1] {
       var alphabet = Alphabet()
-      model = Model.read(trimmed(program).source(), edit alphabet) catch _ { continue }
+      model = Model.read(without_unused(program).source(), edit alphabet) catch _ { continue }
       var whole = Machine(model, small: usual), filtered = Machine(model, small: small)
       expect match_move_for_move(edit whole, edit filtered)
       if states_of(edit whole).keys() != states_of(edit filtered).keys() { changed += 1 }
@@ -392,22 +359,4 @@ test "asking a part for just some of its moves neither loses a move nor adds one
   }
 
   expect changed >= 1000
-}
-
-test "a model whose recursion is allowed is refused just for its earliest unused process" {
-  protocol = Protocol.read("R = STOP")
-  var counts = Map<List<Int>, Int>()
-  for seed in 0..3000 {
-    var rng = random.new(seed)
-    program = random_tangle(edit rng, 2)
-    if not true_complaints(program).is_empty() { continue }
-    unused = unused_definitions(program)
-    expected =
-      unused.first().map(at => "{at + 2}:1: P{at} is never used by P0, the file's first process")
-    expect design_mistake(protocol, program.source()) == expected
-    expect reference_mistake(program.source()) == expected
-    counts.increment(unused)
-  }
-
-  expect counts.size == 4 and counts.all((_, count) => count >= 50)
 }

@@ -1,4 +1,11 @@
-import ./mistakes { mistake }
+import random
+import tasks
+import ./machine { Machine }
+import ./mistakes { design_mistake, located, mistake, reference_mistake }
+import ./protocol { Protocol }
+import ./random_tangles { random_tangle }
+import ./recursion { true_complaints, unused_definitions, without_unused }
+import ./reference { Reference }
 
 test "a process has to take a step before it comes back to itself" {
   text = each("P = P", "P = a -> STOP [] P", `P = Q \ {a} Q = P`, "P = P ||| STOP")
@@ -35,6 +42,31 @@ test "other loops are allowed" {
   expect mistake(text) is none
 }
 
+test "just the three kinds of recursion are refused, and any other model has an end of states" {
+  set_time_limit(120s)
+  var counts = Map<Text, Int>()
+  for seed in 0..3000 {
+    var rng = random.new(seed)
+    program = without_unused(random_tangle(edit rng, 3))
+    var alphabet = Alphabet()
+    model = Model.read(program.source(), edit alphabet) catch e {
+      expect true_complaints(program).has(located(e))
+      counts.increment(e.message.cut(' ').1 else "")
+      continue
+    }
+
+    expect true_complaints(program).is_empty()
+    tasks.isolated(limits: tasks.Limits { memory: 1 << 28 }, () => {
+      var machine = Machine(model)
+      _ = Reference.of(edit machine)
+    })
+
+    counts.increment("accepted")
+  }
+
+  expect counts.size == 4 and counts.all((_, count) => count >= 100)
+}
+
 test "a mistake counts even in a definition that's never used" {
   expect mistake("P = STOP\nQ = c -> Q") == "3:5: c isn't an event that's declared above"
   expect mistake("P = STOP\nQ = R") == "3:5: no process is named R"
@@ -60,3 +92,21 @@ test "the earliest unused definition is blamed, whichever was named first" {
 }
 
 test "events and sets may go unused" { expect mistake(`event c S = {a, c} P = STOP`) is none }
+
+test "a model whose recursion is allowed is refused just for its earliest unused process" {
+  protocol = Protocol.read("R = STOP")
+  var counts = Map<List<Int>, Int>()
+  for seed in 0..3000 {
+    var rng = random.new(seed)
+    program = random_tangle(edit rng, 2)
+    if not true_complaints(program).is_empty() { continue }
+    unused = unused_definitions(program)
+    expected =
+      unused.first().map(at => "{at + 2}:1: P{at} is never used by P0, the file's first process")
+    expect design_mistake(protocol, program.source()) == expected
+    expect reference_mistake(program.source()) == expected
+    counts.increment(unused)
+  }
+
+  expect counts.size == 4 and counts.all((_, count) => count >= 50)
+}
