@@ -1,10 +1,11 @@
 import random
 import tasks
 import ./machine { Machine }
+import ./mending { without_unused }
 import ./mistakes { design_mistake, located, mistake, reference_mistake }
 import ./protocol { Protocol }
 import ./random_tangles { random_tangle }
-import ./recursion { true_complaints, unused_definitions, without_unused }
+import ./recursion { true_complaints, unused_definitions }
 import ./reference { Reference }
 
 test "a process has to take a step before it comes back to itself" {

@@ -43,13 +43,6 @@ pub fn unused_definitions(program: Program) -> List<Int> {
     .filter(at => at > 0 and not used.has(:call(at)))
 }
 
-// Drops the definitions that are never used, so that a random model isn't refused for them. One
-// whose recursion is refused stays whole, since that mistake has to be reported first.
-pub fn without_unused(program: Program) -> Program {
-  if not true_complaints(program).is_empty() { return program }
-  program.without(unused_definitions(program))
-}
-
 // Returns the operands of `top`, and theirs in turn, looking only inside those that are open.
 fn below(program: Program, top: Process, is_open: fn(Process) -> Bool) -> Set<Process> {
   graph.reachable(operands(program, top), it => if is_open(it) {
