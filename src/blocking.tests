@@ -1,6 +1,7 @@
 // Runs random models with and without the shortcut for blocked moves.
 import random { Rng }
 import ./events { Alphabet }
+import ./lookup { position_or_add }
 import ./machine { Machine, Small, states_of }
 import ./mending { without_unused }
 import ./model { Model }
@@ -30,8 +31,7 @@ fn match_move_for_move(edit first: Machine, edit second: Machine) -> Bool {
     var kinds = Set<List<(Text, Int)>>()
     finer = edges.map(moves => {
       kind = Set.of(moves.map(((label, target)) => (label, classes[target]))).keys().sorted()
-      kinds.add(kind)
-      kinds.position(kind) else panic("it was just added")
+      Int(position_or_add(edit kinds, kind))
     })
 
     if finer == classes { return classes[0] == classes[second_start] }

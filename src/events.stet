@@ -1,4 +1,5 @@
 // Events are numbered, so that a reference and a design agree on them by name just once.
+import ./lookup { position_or_add }
 
 pub type Event = distinct u32
 
@@ -8,10 +9,7 @@ pub type Alphabet { names: Set<Text> = Set() }
 pub fn Alphabet.new() -> Alphabet { Alphabet {} }
 
 // Returns the event with this name, which is added if it's new.
-pub fn Alphabet.add(edit self, name: Str) -> Event {
-  @names.add(name)
-  Event(u32(@names.position(name) else panic("the name was just added")))
-}
+pub fn Alphabet.add(edit self, name: Text) -> Event { Event(position_or_add(edit @names, name)) }
 
 pub fn Alphabet.name(self, event: Event) -> Str { @names.key_at(Int(event)) }
 

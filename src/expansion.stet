@@ -1,6 +1,7 @@
 // Makes a file's written-out form, which is all that the rest of the check looks at.
 import scan
 import ./events { Alphabet, Event }
+import ./lookup { position_or_add }
 import ./numbered { event_name }
 import ./syntax { Copies, EventSet, Family, Mention, NodeId, Syntax }
 import ./values { Number, Range, are_within, fit }
@@ -222,8 +223,7 @@ fn Writer.set(edit self, set: EventSet, variables: [Number]) -> Size {
 
 fn Writer.listed_set(edit self, members: [Mention], variables: [Number]) -> Size {
   spans = members.map(member => @span(member, variables))
-  @sets.add(spans)
-  @sets.position(spans) else panic("the set was just added")
+  position_or_add(edit @sets, spans)
 }
 
 // Returns the family's events that begin with the mention's values.

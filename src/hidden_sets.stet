@@ -2,6 +2,7 @@
 // a set that the file may not have.
 import graph { Graph }
 import ./events { Event }
+import ./lookup { has_sorted, position_or_add }
 import ./model { Model, links_of }
 import ./moves { State }
 import ./syntax { NodeId }
@@ -86,8 +87,7 @@ fn HiddenSets.members(self, set: HiddenId) -> [Group] { @sets.key_at(Int(set)) }
 fn HiddenSets.id(edit self, take members: List<Group>) -> HiddenId {
   members.sort()
   members.dedup()
-  @sets.add(members)
-  HiddenId(u32(@sets.position(members) else panic("the set was just added")))
+  HiddenId(position_or_add(edit @sets, members))
 }
 
 // The events begin in one group, and each set moves its part of a group to a new one.
@@ -143,8 +143,4 @@ fn Leaks.lets_out(edit self, node: NodeId, group: Group, sets: Set<List<Group>>)
   for marked in reached { @is_marked[marked] = false }
   @leaking[group] = reached.sorted()
   reached.has(u32(node))
-}
-
-fn has_sorted<T: Ordered + Equal + Copy>(items: [T], wanted: T) -> Bool {
-  items.get(items.partition_point(item => item < wanted)) == wanted
 }

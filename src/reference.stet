@@ -3,6 +3,7 @@ part proofs/reference, proofs/renumbering
 
 import ./behavior { Behavior, History, Run, reaches_end, reaches_start, reaches_target }
 import ./events { Event }
+import ./lookup { position_or_add }
 import ./machine { Machine }
 import ./moves { Move, State, accepts, hidden_steps, is_tidy, offered_events, performing, tidy }
 
@@ -51,9 +52,7 @@ fn renumbered(moves: [Move], edit states: Set<State>) -> List<Move> {
   for done, Move { label, target } in moves {
     invariant is_renumbered(copies, moves[..done], states.keys())
 
-    states.add(target)
-    position = states.position(target) else panic("the target was just added")
-    copies.push(Move { label, target: State(u32(position)) })
+    copies.push(Move { label, target: State(position_or_add(edit states, target)) })
   }
 
   tidy(edit copies)

@@ -3,6 +3,7 @@
 // made, which is what keeps a recursive model's states finite.
 import ./events { Event }
 import ./hidden_sets { HiddenId, HiddenSets }
+import ./lookup { has_sorted, position_or_add }
 import ./moves { Label, State }
 import ./syntax { NodeId }
 
@@ -49,15 +50,12 @@ pub fn Terms.extent(self, state: State) -> Extent { @extents[Int(state)] }
 
 pub fn Terms.members(self, set: SetId) -> [Event] { @event_sets.key_at(Int(set)) }
 
-pub fn Terms.set_has(self, set: SetId, event: Event) -> Bool {
-  members = @members(set)
-  members.get(members.partition_point(member => member < event)) == event
-}
+pub fn Terms.set_has(self, set: SetId, event: Event) -> Bool { has_sorted(@members(set), event) }
 
 pub fn Terms.event_set(edit self, take members: List<Event>) -> SetId {
   members.sort()
   members.dedup()
-  SetId(number(edit @event_sets, members))
+  SetId(position_or_add(edit @event_sets, members))
 }
 
 pub fn Terms.union(edit self, first: SetId, second: SetId) -> SetId {
@@ -104,7 +102,7 @@ pub fn Terms.external(edit self, options: [State]) -> State {
   flat.sort()
   flat.dedup()
   if flat is [only] { return only }
-  @state(:external(OptionsId(number(edit @option_lists, flat))))
+  @state(:external(OptionsId(position_or_add(edit @option_lists, flat))))
 }
 
 pub fn Terms.parallel(edit self, left: State, together: SetId, right: State) -> State {
@@ -158,7 +156,7 @@ pub fn Terms.hide(edit self, inner: State, set: HiddenId) -> State {
 pub fn Terms.ignore(edit self, whole: State) -> State { @state(:ignore(whole)) }
 
 fn Terms.state(edit self, term: Term) -> State {
-  position = number(edit @terms, term)
+  position = position_or_add(edit @terms, term)
   if position == @extents.size { @extents.push(@measure(term)) }
   State(position)
 }
@@ -179,13 +177,6 @@ fn Terms.measure(self, term: Term) -> Extent {
     }
     :hide(inner, _) | :ignore(inner) | :filtered(inner, _) => @extent(inner)
   }
-}
-
-// Returns the item's position, after adding it if it's new.
-fn number<T: Key + Copy + Owned>(edit known: Set<T>, item: T) -> u32 {
-  if known.position(item) is some(position) { return u32(position) }
-  known.add(item)
-  u32(known.size - 1)
 }
 
 pub spec fn Terms.is_ignoring(self, state: State) -> Bool {
