@@ -2,6 +2,7 @@
 // give it finitely many states.
 import graph { Graph }
 import scan
+import ./comments { has_mistyped_arrow }
 import ./events { Alphabet, Event }
 import ./expansion { Declaration, Node, WrittenOut, write_out }
 import ./parser
@@ -40,7 +41,7 @@ pub fn Model.read(text: Str, edit alphabet: Alphabet) -> Model {
   }
 
   // Nor does it leave out what follows a mistyped arrow.
-  claim if succeeds { not parser.has_mistyped_arrow(text.bytes) }
+  claim if succeeds { not has_mistyped_arrow(text.bytes) }
 
   syntax = parser.parse(text)
   form = write_out(text, syntax, edit alphabet) catch Overflow(overflow) {
