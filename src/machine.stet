@@ -10,6 +10,7 @@ import ./model { Model }
 import ./moves { Label, Move, State, is_tidy, performing, tidy }
 import ./syntax { NodeId }
 import ./terms { Filter, SetId, Terms }
+import ./trimming { Trimmer }
 
 // How large a model can be before it takes a shortcut. A shortcut changes how states are numbered,
 // and so which of two equally short faults is reported. Small models don't need one, and keep their
@@ -40,7 +41,9 @@ pub type Machine {
 
 // The `ignored` events are hidden around the whole model, so its parts still do them together.
 pub fn Machine.new(model: Model, ignored: [Event] = [], small: Small = Small {}) -> Machine {
-  var terms = Terms(HiddenSets(model, small.groups)), shared = Map<Size, SetId>()
+  sets = HiddenSets(model)
+  trimmer: Trimmer? = if sets.group_count() > small.groups { Trimmer(model, sets) } else { none }
+  var terms = Terms(sets, trimmer), shared = Map<Size, SetId>()
   var entries = List.filled(model.nodes.size, terms.external([]))
   for id in model.order {
     entries[id] = match model.nodes[id] {

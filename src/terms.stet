@@ -6,6 +6,7 @@ import ./hidden_sets { HiddenId, HiddenSets }
 import ./lookup { has_sorted, position_or_add }
 import ./moves { Label, State }
 import ./syntax { NodeId }
+import ./trimming { Trimmer }
 
 pub type OptionsId = distinct u32
 pub type SetId = distinct u32
@@ -28,6 +29,7 @@ pub Extent is Ordered
 
 pub type Terms {
   pub readonly hidden: HiddenSets,
+  trimmer: Trimmer?,  // none for a small model, and once it's spent
   terms: Set<Term> = Set(),
   option_lists: Set<List<State>> = Set(),  // each is sorted, with no repeats
   event_sets: Set<List<Event>> = Set(),    // likewise
@@ -38,7 +40,9 @@ pub type Terms {
 }
   claim every method { @extends(old self) }
 
-pub fn Terms.new(take hidden: HiddenSets) -> Terms { Terms { hidden } }
+pub fn Terms.new(take hidden: HiddenSets, take trimmer: Trimmer?) -> Terms {
+  Terms { hidden, trimmer }
+}
 
 pub fn Terms.count(self) -> Size { @terms.size }
 
@@ -140,15 +144,26 @@ fn Terms.tallest_first(self, left: State, right: State) -> (State, State) {
 fn Terms.height(self, state: State) -> Int { @heights.get(state) else 0 }
 
 // What's known of a node lets `hide` simplify the state that it starts in.
-pub fn Terms.note_start(edit self, node: NodeId, state: State) { @hidden.note_start(node, state) }
+pub fn Terms.note_start(edit self, node: NodeId, state: State) {
+  if edit @trimmer is some(trimmer) { trimmer.note_start(node, state) }
+}
 
 // Hiding an event that P never lets out changes nothing, and (P \ A) \ B hides both sets at once.
 pub fn Terms.hide(edit self, inner: State, set: HiddenId) -> State {
-  hidden = @hidden.trimmed(set, inner) else return inner
+  hidden = @trim(set, inner) else return inner
   :hide(core, also_hidden) = @term(inner) else return @state(:hide(inner, hidden))
   if hidden == also_hidden { return inner }
   both = @hidden.merge(hidden, also_hidden)
   @state(:hide(core, both))
+}
+
+// Returns what's left of the set to hide around the state. If that spends the trimmer, it's
+// dropped, so no later set is trimmed.
+fn Terms.trim(edit self, set: HiddenId, state: State) -> HiddenId? {
+  edit trimmer = @trimmer else return set
+  rest = trimmer.trimmed(edit @hidden, set, state)
+  if trimmer.is_spent() { @trimmer = none }
+  rest
 }
 
 // Unlike `hide`, this doesn't merge with a hiding inside it, since that would copy the ignored
