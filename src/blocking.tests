@@ -2,12 +2,13 @@
 import random { Rng }
 import ./events { Alphabet }
 import ./lookup { position_or_add }
-import ./machine { Machine, Small, states_of }
+import ./machine { Machine, states_of }
 import ./mending { without_unused }
 import ./model { Model }
 import ./plain { Action, Process, Program }
 import ./random_loops { loop_count, random_action, random_call, random_loop, random_set }
 import ./random_parts { random_parts_pair }
+import ./shortcuts { ShortcutThresholds }
 
 // Joins parts that each offer a few events, and that often block or hide some of each other's.
 fn random_network(edit rng: Rng, count: Int) -> Process {
@@ -59,12 +60,12 @@ test "asking a part for just some of its moves neither loses a move nor adds one
 
     // It has to work with trimming and without it. No model has more groups than events.
     is_trimming = rng.below(2) == 0
-    usual = Small { groups: if is_trimming { 0 } else { Action.all.size } }
-    small = Small { ..usual, moves: rng.below(3), moves_per_event: rng.below(2) }
+    usual = ShortcutThresholds { groups: if is_trimming { 0 } else { Action.all.size } }
+    lowered = ShortcutThresholds { ..usual, moves: rng.below(3), moves_per_event: rng.below(2) }
     for program in [network, random_parts_pair(seed).1] {
       var alphabet = Alphabet()
       model = Model.read(without_unused(program).source(), edit alphabet) catch _ { continue }
-      var whole = Machine(model, small: usual), filtered = Machine(model, small: small)
+      var whole = Machine(model, thresholds: usual), filtered = Machine(model, thresholds: lowered)
       expect match_move_for_move(edit whole, edit filtered)
       if states_of(edit whole).keys() != states_of(edit filtered).keys() { changed += 1 }
     }

@@ -8,18 +8,10 @@ import ./expansion { Node }
 import ./hidden_sets { HiddenId, HiddenSets }
 import ./model { Model }
 import ./moves { Label, Move, State, is_tidy, performing, tidy }
+import ./shortcuts { ShortcutThresholds }
 import ./syntax { NodeId }
 import ./terms { Filter, SetId, Terms }
 import ./trimming { Trimmer }
-
-// How large a model can be before it takes a shortcut. A shortcut changes how states are numbered,
-// and so which of two equally short faults is reported. Small models don't need one, and keep their
-// reports.
-pub data Small {
-  groups: Int = 5,           // this many groups of hidden events can only merge into 31 sets
-  moves: Int = 64,           // a part with no more moves than this is worked out whole
-  moves_per_event: Int = 8,  // asking about one event costs about as much as this many moves
-}
 
 pub type Machine {
   pub readonly start: State,
@@ -27,7 +19,7 @@ pub type Machine {
   nodes: List<Node>,
   entries: List<State>,  // the state in which each node starts
   terms: Terms,
-  small: Small,
+  thresholds: ShortcutThresholds,
   asked: Map<State, Int> = Map(),  // how many events each has been asked about, one at a time
   known: List<List<Move>?> = [],   // the moves of each state that has been expanded
 }
@@ -40,9 +32,18 @@ pub type Machine {
   }
 
 // The `ignored` events are hidden around the whole model, so its parts still do them together.
-pub fn Machine.new(model: Model, ignored: [Event] = [], small: Small = Small {}) -> Machine {
+pub fn Machine.new(
+  model: Model,
+  ignored: [Event] = [],
+  thresholds: ShortcutThresholds = ShortcutThresholds {},
+) -> Machine {
   sets = HiddenSets(model)
-  trimmer: Trimmer? = if sets.group_count() > small.groups { Trimmer(model, sets) } else { none }
+  trimmer: Trimmer? = if sets.group_count() > thresholds.groups {
+    Trimmer(model, sets)
+  } else {
+    none
+  }
+
   var terms = Terms(sets, trimmer), shared = Map<Size, SetId>()
   var entries = List.filled(model.nodes.size, terms.external([]))
   for id in model.order {
@@ -67,7 +68,7 @@ pub fn Machine.new(model: Model, ignored: [Event] = [], small: Small = Small {})
 
   var start = entries[model.start]
   if not ignored.is_empty() { start = terms.ignore(start) }
-  Machine { start, ignored: Set.of(ignored), nodes: model.nodes, entries, terms, small }
+  Machine { start, ignored: Set.of(ignored), nodes: model.nodes, entries, terms, thresholds }
 }
 
 // Returns the moves of a state that has been expanded, as a tidy list.

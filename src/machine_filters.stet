@@ -11,7 +11,7 @@ fn Sides.both(self) -> List<State> { @left + @right }
 
 // Whether the part has so many moves that it's cheaper to ask it about this many events.
 fn Machine.is_wide(self, state: State, event_count: Int) -> Bool {
-  @terms.extent(state).moves > @small.moves + @small.moves_per_event * event_count
+  @terms.extent(state).moves > @thresholds.moves + @thresholds.moves_per_event * event_count
 }
 
 // Whether a filter is passed down to the state's parts. One that's asked about again and again, as

@@ -3,7 +3,7 @@ import random { Rng }
 import ./events { Alphabet }
 import ./evidence { confirmed }
 import ./exhaustive { Chart }
-import ./machine { Machine, Small, states_of }
+import ./machine { Machine, states_of }
 import ./mending { without_unused }
 import ./plain { Action, Process, Program }
 import ./protocol { Finding }
@@ -12,6 +12,7 @@ import ./random_parts { random_parts_pair }
 import ./random_tangles { random_tangle }
 import ./reference { Reference }
 import ./search { find_counterexample }
+import ./shortcuts { ShortcutThresholds }
 
 // Returns a body in which hidings often meet, and may or may not let each other's events out.
 fn random_hidings(edit rng: Rng, depth: Int) -> Process {
@@ -32,7 +33,7 @@ fn random_hidings(edit rng: Rng, depth: Int) -> Process {
 fn compare_trimmed(program: Program) -> Bool {
   var alphabet = Alphabet()
   model = Model.read(program.source(), edit alphabet) catch _ { return false }
-  var usual = Machine(model), quick = Machine(model, small: Small { groups: 0 })
+  var usual = Machine(model), quick = Machine(model, thresholds: ShortcutThresholds { groups: 0 })
   permissive = Reference.permissive(alphabet.events())
   spin = find_counterexample(permissive, edit usual)
   quick_spin = find_counterexample(permissive, edit quick)
