@@ -13,6 +13,9 @@ import ./syntax { NodeId }
 import ./terms { Filter, SetId, Terms }
 import ./trimming { Trimmer }
 
+// What's hidden around a state.
+type Hiding = set(HiddenId) | ignored
+
 pub type Machine {
   pub readonly start: State,
   pub readonly ignored: Set<Event>,
@@ -136,8 +139,8 @@ fn Machine.derive(edit self, state: State) -> List<Move> {
       left_moves = known_moves(@known, left)
       parallel_moves(edit @terms, left, left_moves, together, right, known_moves(@known, right))
     }
-    :hide(inner, hidden) => @hiding_moves(inner, hidden)
-    :ignore(whole) => @ignoring_moves(whole)
+    :hide(inner, hidden) => @hiding_moves(inner, :set(hidden))
+    :ignore(whole) => @hiding_moves(whole, :ignored)
     :filtered(whole, filter) => @filtered_moves(whole, filter)
   }
 }
@@ -193,26 +196,25 @@ fn parallel_moves(
   moves
 }
 
-fn Machine.hiding_moves(edit self, inner: State, hidden: HiddenId) -> List<Move> {
-  known_moves(@known, inner).map(move => {
-    label: Label = match move.label {
-      :visible(event) if @terms.hidden.has(hidden, event) => :hidden(event)
-      else => move.label
+// A hidden event becomes a hidden step, and whatever follows a step is hidden in the same way.
+fn Machine.hiding_moves(edit self, inner: State, hiding: Hiding) -> List<Move> {
+  var moves = copy known_moves(@known, inner)
+  for edit move in moves {
+    if move.label is :visible(event) and @hides(hiding, event) { move.label = :hidden(event) }
+    move.target = match hiding {
+      :set(hidden) => @terms.hide(move.target, hidden)
+      :ignored => @terms.ignore(move.target)
     }
+  }
 
-    Move { label, target: @terms.hide(move.target, hidden) }
-  })
+  moves
 }
 
-fn Machine.ignoring_moves(edit self, whole: State) -> List<Move> {
-  known_moves(@known, whole).map(move => {
-    label: Label = match move.label {
-      :visible(event) if @ignored.has(event) => :hidden(event)
-      else => move.label
-    }
-
-    Move { label, target: @terms.ignore(move.target) }
-  })
+fn Machine.hides(self, hiding: Hiding, event: Event) -> Bool {
+  match hiding {
+    :set(hidden) => @terms.hidden.has(hidden, event)
+    :ignored => @ignored.has(event)
+  }
 }
 
 // This borrows only `known`, so that its callers can add terms while they read the moves.

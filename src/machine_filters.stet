@@ -51,7 +51,7 @@ fn Machine.filtered_moves(edit self, whole: State, filter: Filter) -> List<Move>
     :parallel(left, together, right) => @moves_of_sides(left, together, right, filter)
     :hide(inner, hidden) => {
       inside = @terms.filtered_inside(inner, hidden, filter)
-      @hiding_moves(inside, hidden).filter(move => @terms.admits(filter, move.label))
+      @hiding_moves(inside, :set(hidden)).filter(move => @terms.admits(filter, move.label))
     }
     else => panic("no other term passes a filter down")
   }
