@@ -2,7 +2,7 @@
 import random { Rng }
 import ./events { Alphabet }
 import ./lookup { position_or_add }
-import ./machine { Machine, states_of }
+import ./machine { Machine, has_filtered, states_of }
 import ./mending { without_unused }
 import ./model { Model }
 import ./plain { Action, Process, Program }
@@ -52,7 +52,7 @@ fn add_edges(edit edges: List<List<(Text, Int)>>, edit machine: Machine) {
 
 test "asking a part for just some of its moves neither loses a move nor adds one" {
   set_time_limit(120s)
-  var changed = 0
+  var taken = 0, renumbered = 0
   for seed in 0..1000 {
     var rng = random.new(seed)
     var network = Program { definitions: [random_network(edit rng, 2 + rng.below(4))] }
@@ -67,9 +67,11 @@ test "asking a part for just some of its moves neither loses a move nor adds one
       model = Model.read(without_unused(program).source(), edit alphabet) catch _ { continue }
       var whole = Machine(model, thresholds: usual), filtered = Machine(model, thresholds: lowered)
       expect match_move_for_move(edit whole, edit filtered)
-      if states_of(edit whole).keys() != states_of(edit filtered).keys() { changed += 1 }
+      if has_filtered(filtered) { taken += 1 }
+      if states_of(edit whole).keys() != states_of(edit filtered).keys() { renumbered += 1 }
     }
   }
 
-  expect changed >= 1000
+  // The shortcut has to be taken often, and often change which states are made or in what order.
+  expect taken >= 1100 and renumbered >= 300
 }

@@ -1,16 +1,16 @@
 // Runs a model by the operational semantics of CSP. A state's moves are only worked out when
 // they're first needed, so an early fault is found even in a design that's too large to explore.
-part machine_filters
-
 import ./behavior { Behavior, History, Run }
+import ./blocking { Blocking }
 import ./events { Event }
 import ./expansion { Node }
 import ./hidden_sets { HiddenId, HiddenSets }
 import ./model { Model }
-import ./moves { Label, Move, State, is_tidy, performing, tidy }
+import ./moves { Label, Move, State, is_tidy, performing }
+import ./questions { Answers, Filter, Question, Unanswered }
 import ./shortcuts { ShortcutThresholds }
 import ./syntax { NodeId }
-import ./terms { Filter, SetId, Terms }
+import ./terms { SetId, Terms }
 import ./trimming { Trimmer }
 
 // What's hidden around a state.
@@ -22,14 +22,11 @@ pub type Machine {
   nodes: List<Node>,
   entries: List<State>,  // the state in which each node starts
   terms: Terms,
-  thresholds: ShortcutThresholds,
-  asked: Map<State, Int> = Map(),  // how many events each has been asked about, one at a time
-  known: List<List<Move>?> = [],   // the moves of each state that has been expanded
+  blocking: Blocking,
+  answers: Answers = Answers(),
 }
-  claim every entry in @known {
-    if entry is some(moves) { is_tidy(moves) }
-  }
-  claim @known.size <= @terms.count() and (@ignored.is_empty() or @terms.is_ignoring(@start))
+  claim @answers.known.size <= @terms.count()
+    and (@ignored.is_empty() or @terms.is_ignoring(@start))
   claim every state: State {
     if @terms.is_ignoring(state) { @keeps_ignoring(@moves_from(state)) }
   }
@@ -71,77 +68,72 @@ pub fn Machine.new(
 
   var start = entries[model.start]
   if not ignored.is_empty() { start = terms.ignore(start) }
-  Machine { start, ignored: Set.of(ignored), nodes: model.nodes, entries, terms, thresholds }
+  blocking = Blocking(thresholds)
+  Machine { start, ignored: Set.of(ignored), nodes: model.nodes, entries, terms, blocking }
 }
 
 // Returns the moves of a state that has been expanded, as a tidy list.
 pub fn Machine.moves(self, state: State) -> [Move] {
   claim @knows(state) and result == @moves_from(state) and is_tidy(result)
 
-  known_moves(@known, state)
+  @answers.get(Question { state }) else panic("a state is expanded before its moves are read")
 }
 
-// Works out a state's moves, after those of its operands. It keeps a stack of its own, since a
-// chain of definitions can nest terms to any depth.
+// Works out a state's moves. A question that needs other answers first is tried again after them.
+// It keeps a stack of its own, since a chain of definitions can nest terms to any depth.
 pub fn Machine.expand(edit self, state: State) {
   // Once a state's moves are known, they never change.
   claim @knows(state) and @extends(old self)
 
-  if @is_expanded(state) { return }
-  var pending: List<State> = [state]
+  wanted = Question { state }
+  if @answers.has(wanted) { return }
+  var pending: List<Question> = [wanted]
   while pending.pop() is some(next) {
-    invariant @extends(old self) and (@knows(state) or pending.has(state))
+    invariant @extends(old self) and (@knows(state) or pending.has(wanted))
 
-    if @is_expanded(next) { continue }
-    missing = @missing_operands(next)
-    if missing.is_empty() {
-      var moves = @derive(next)
-      tidy(edit moves)
-      @known.grow_to(@terms.count(), none)
-      @known[Int(next)] = moves
-    } else {
+    if @answers.has(next) { continue }
+    moves = @answer(next) catch Unanswered(first) {
       pending.push(next)
-      pending.extend(missing)
+      pending.extend(first.questions)
+      continue
     }
+
+    @answers.add(next, moves)
   }
 }
 
-fn Machine.is_expanded(self, state: State) -> Bool { @known.get(Int(state)) is some(some(_)) }
-
-fn Machine.missing_operands(edit self, state: State) -> List<State> {
-  var operands: List<State> = match @terms.term(state) {
-    :prefix(_, _) | :internal(_, _) => []
-    :external(options) => @terms.options(options)
-    :parallel(left, together, right) if @may_block(left, together, right) => {
-      @sides(left, together, right, :all).both()
-    }
-    :parallel(left, _, right) => [left, right]
-    :hide(inner, _) | :ignore(inner) => [inner]
-    :filtered(whole, filter) => @filtered_operands(whole, filter)
+// Fails with Unanswered.
+fn Machine.answer(edit self, question: Question) -> List<Move> {
+  Question { state, filter } = question
+  if filter is not :all and not @blocking.passes_filters(@terms, @answers, state) {
+    return filter.select(@terms, @answers.need(Question { state }))
   }
 
-  operands.retain(it => not @is_expanded(it))
-  operands
+  moves = @derive(state, filter)
+  @blocking.note_passed(question)
+  moves
 }
 
-fn Machine.derive(edit self, state: State) -> List<Move> {
+// Works out moves from those of the state's operands, or fails with Unanswered. Only :parallel and
+// :hide pass a filter down, so any other term's is :all.
+fn Machine.derive(edit self, state: State, filter: Filter) -> List<Move> {
   claim @terms.extends(old @terms)
-  claim if @terms.is_ignoring(state) { @keeps_ignoring(result) }
+  claim if succeeds and @terms.is_ignoring(state) { @keeps_ignoring(result) }
 
   match @terms.term(state) {
     :prefix(event, next) => [Move { label: :visible(event), target: @entries[next] }]
     :internal(node, _) => @internal_moves(node)
     :external(options) => @external_moves(copy @terms.options(options))
-    :parallel(left, together, right) if @may_block(left, together, right) => {
-      @moves_of_sides(left, together, right, :all)
-    }
     :parallel(left, together, right) => {
-      left_moves = known_moves(@known, left)
-      parallel_moves(edit @terms, left, left_moves, together, right, known_moves(@known, right))
+      @parallel_moves(Question { state: left, filter }, together, Question { state: right, filter })
     }
-    :hide(inner, hidden) => @hiding_moves(inner, :set(hidden))
-    :ignore(whole) => @hiding_moves(whole, :ignored)
-    :filtered(whole, filter) => @filtered_moves(whole, filter)
+    :hide(inner, hidden) => {
+      inside = @blocking.filter_inside(edit @terms, filter, hidden)
+      var moves = @hiding_moves(Question { state: inner, filter: inside }, :set(hidden))
+      if filter is not :all { moves.retain(move => filter.admits(@terms, move.label)) }
+      moves
+    }
+    :ignore(whole) => @hiding_moves(Question { state: whole }, :ignored)
   }
 }
 
@@ -152,9 +144,10 @@ fn Machine.internal_moves(self, node: NodeId) -> List<Move> {
 
 // An event decides the choice, but an option's hidden step leaves it open.
 fn Machine.external_moves(edit self, options: [State]) -> List<Move> {
+  @answers.need_all(options.map(state => Question { state }))
   var moves = List<Move>()
   for at, option in options {
-    for move in known_moves(@known, option) {
+    for move in @answers.need(Question { state: option }) {
       if move.label is :visible(_) {
         moves.push(move)
       } else {
@@ -168,8 +161,29 @@ fn Machine.external_moves(edit self, options: [State]) -> List<Move> {
   moves
 }
 
+// The side with fewer parts leads, since it's likely to have fewer states to work out. The other
+// may then skip the moves that it blocks.
+fn Machine.parallel_moves(
+  edit self,
+  left: Question,
+  together: SetId,
+  right: Question,
+) -> List<Move> {
+  var left_unblocked: List<Move>? = none, right_unblocked: List<Move>? = none
+  if @terms.extent(left.state) < @terms.extent(right.state) {
+    right_unblocked = @blocking.unblocked_moves(edit @terms, @answers, right, together, left)
+  } else {
+    left_unblocked = @blocking.unblocked_moves(edit @terms, @answers, left, together, right)
+  }
+
+  // The side that's needed first has its targets numbered first, which decides ties between faults.
+  right_moves: [Move] = if right_unblocked is some(moves) { moves } else { @answers.need(right) }
+  left_moves: [Move] = if left_unblocked is some(moves) { moves } else { @answers.need(left) }
+  joined_moves(edit @terms, left.state, left_moves, together, right.state, right_moves)
+}
+
 // An event in `together` needs both sides at once. Either side takes any other step by itself.
-fn parallel_moves(
+fn joined_moves(
   edit terms: Terms,
   left: State,
   left_moves: [Move],
@@ -197,8 +211,8 @@ fn parallel_moves(
 }
 
 // A hidden event becomes a hidden step, and whatever follows a step is hidden in the same way.
-fn Machine.hiding_moves(edit self, inner: State, hiding: Hiding) -> List<Move> {
-  var moves = copy known_moves(@known, inner)
+fn Machine.hiding_moves(edit self, inner: Question, hiding: Hiding) -> List<Move> {
+  var moves = copy @answers.need(inner)
   for edit move in moves {
     if move.label is :visible(event) and @hides(hiding, event) { move.label = :hidden(event) }
     move.target = match hiding {
@@ -217,16 +231,12 @@ fn Machine.hides(self, hiding: Hiding, event: Event) -> Bool {
   }
 }
 
-// This borrows only `known`, so that its callers can add terms while they read the moves.
-fn known_moves(known: [List<Move>?], state: State) -> [Move] {
-  some(moves) = known[Int(state)] else panic("a state is expanded before its moves are read")
-  moves
+pub spec fn Machine.knows(self, state: State) -> Bool {
+  @answers.known.get(Int(state)) is some(some(_))
 }
 
-pub spec fn Machine.knows(self, state: State) -> Bool { @known.get(Int(state)) is some(some(_)) }
-
 pub spec fn Machine.moves_from(self, state: State) -> [Move] {
-  if @known.get(Int(state)) is some(some(moves)) { moves } else { [] }
+  if @answers.known.get(Int(state)) is some(some(moves)) { moves } else { [] }
 }
 
 pub spec fn Machine.extends(self, earlier: Machine) -> Bool {
@@ -249,7 +259,7 @@ pub spec fn Machine.is_part_of(self, whole: Behavior) -> Bool {
 pub proof fn is_part_of_something(machine: Machine) {
   claim any whole: Behavior { machine.is_part_of(whole) }
 
-  moves = machine.known.map(entry => entry else [])
+  moves = machine.answers.known.map(entry => entry else [])
   prove machine.is_part_of(Behavior { start: machine.start, moves })
 }
 
@@ -270,7 +280,11 @@ pub proof fn history_omits_ignored(machine: Machine, history: History) {
 
   claim every event in history.events { not machine.ignored.has(event) }
 
-  explored = Behavior { start: machine.start, moves: machine.known.map(entry => entry else []) }
+  explored = Behavior {
+    start: machine.start,
+    moves: machine.answers.known.map(entry => entry else []),
+  }
+
   prove every run: Run {
     if explored.has_run(run) {
       every event in run.history().events { not machine.ignored.has(event) }

@@ -15,6 +15,9 @@ pub fn states_of(edit machine: Machine, limit: Int = Int.max_value()) -> Set<Sta
   states
 }
 
+// Whether it has asked any part for just some of its moves.
+pub fn has_filtered(machine: Machine) -> Bool { not machine.answers.filtered.is_empty() }
+
 // Lists every move that can be reached, as "state label target". States are numbered as they're
 // met, and a hidden step is in parentheses.
 fn drawn(text: Str) -> Text {

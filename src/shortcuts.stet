@@ -1,4 +1,4 @@
-// When a model is large enough for the shortcuts in trimming.stet and machine_filters.stet.
+// When a model is large enough for the shortcuts in trimming.stet and blocking.stet.
 
 // A shortcut changes how states are numbered, and so which of two equally short faults is reported.
 // A model that's within these thresholds is small, and takes neither. Only tests set others.

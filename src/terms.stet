@@ -4,7 +4,7 @@
 import ./events { Event }
 import ./hidden_sets { HiddenId, HiddenSets }
 import ./lookup { has_sorted, position_or_add }
-import ./moves { Label, State }
+import ./moves { State }
 import ./syntax { NodeId }
 import ./trimming { Trimmer }
 
@@ -17,10 +17,7 @@ pub type Term =
   | external(OptionsId)    // STOP is the choice with no options
   | parallel(State, SetId, State)
   | hide(State, HiddenId)
-  | ignore(State)            // a whole model, with its ignored events hidden
-  | filtered(State, Filter)  // just some of a state's moves, so no move leads here
-
-pub type Filter = all | only(Event) | except(SetId)  // :except lets hidden steps through
+  | ignore(State)  // a whole model, with its ignored events hidden
 
 // How many parts run side by side in a state, and the moves that they have in all.
 pub data Extent { parts: u32, moves: u32 }
@@ -35,8 +32,6 @@ pub type Terms {
   event_sets: Set<List<Event>> = Set(),    // likewise
   heights: Map<State, Int> = Map(),        // of the trees that `interleave` has made
   extents: List<Extent> = [],              // of each term
-  unions: Map<(SetId, SetId), SetId> = Map(),
-  unhidden: Map<(SetId, HiddenId), SetId> = Map(),  // what's left of a set after a hiding
 }
   claim every method { @extends(old self) }
 
@@ -60,34 +55,6 @@ pub fn Terms.event_set(edit self, take members: List<Event>) -> SetId {
   members.sort()
   members.dedup()
   SetId(position_or_add(edit @event_sets, members))
-}
-
-pub fn Terms.union(edit self, first: SetId, second: SetId) -> SetId {
-  if @unions.get((first, second)) is some(known) { return known }
-  both = @event_set(@members(first) + @members(second))
-  @unions[(first, second)] = both
-  both
-}
-
-pub fn Terms.admits(self, filter: Filter, label: Label) -> Bool {
-  match filter {
-    :all => true
-    :only(event) => label == :visible(event)
-    :except(set) => not (label is :visible(event) and @set_has(set, event))
-  }
-}
-
-pub fn Terms.filtered(edit self, whole: State, filter: Filter) -> State {
-  if filter is :all { whole } else { @state(:filtered(whole, filter)) }
-}
-
-// Filters what's inside a hiding. An event that becomes a hidden step there gets past :except.
-pub fn Terms.filtered_inside(edit self, inner: State, hidden: HiddenId, filter: Filter) -> State {
-  :except(set) = filter else return @filtered(inner, filter)
-  if @unhidden.get((set, hidden)) is some(known) { return @filtered(inner, :except(known)) }
-  rest = @event_set(@members(set).filter(event => not @hidden.has(hidden, event)))
-  @unhidden[(set, hidden)] = rest
-  @filtered(inner, :except(rest))
 }
 
 pub fn Terms.prefix(edit self, event: Event, next: NodeId) -> State { @state(:prefix(event, next)) }
@@ -190,7 +157,7 @@ fn Terms.measure(self, term: Term) -> Extent {
       parts: @extent(left).parts.saturating_add(@extent(right).parts),
       moves: @extent(left).moves.saturating_add(@extent(right).moves),
     }
-    :hide(inner, _) | :ignore(inner) | :filtered(inner, _) => @extent(inner)
+    :hide(inner, _) | :ignore(inner) => @extent(inner)
   }
 }
 
