@@ -3,21 +3,26 @@ import scan
 import ./events { Alphabet, Event }
 import ./lookup { position_or_add }
 import ./numbered { event_name }
-import ./syntax { Copies, EventSet, Family, Mention, NodeId, Syntax }
+import ./syntax { Copies, EventSet, ExpressionId, Family, Mention, Syntax }
 import ./values { Number, Range, are_within, fit }
 
 // The most events, processes and copies that one file may make from values, in all.
 const max_made = 1_000_000
 
-// A set is given by its position in the form's `sets`, since many nodes may use a large one.
+// A position in the form's `nodes`.
+pub type NodeId = distinct u32
+
+// A position in the form's `sets`. Nodes don't hold their sets, since many may use a large one.
+pub type SetPosition = distinct u32
+
 pub type Node =
   | stop
-  | named(NodeId)                   // a process's name, and its definition
-  | prefix(Event, NodeId)           // event -> P
-  | external(List<NodeId>)          // P [] Q
-  | internal(List<NodeId>)          // P |~| Q
-  | parallel(NodeId, Size, NodeId)  // P [| shared |] Q, or P ||| Q
-  | hide(NodeId, Size, Size)        // P \ hidden, and where the set begins in the file
+  | named(NodeId)                            // a process's name, and its definition
+  | prefix(Event, NodeId)                    // event -> P
+  | external(List<NodeId>)                   // P [] Q
+  | internal(List<NodeId>)                   // P |~| Q
+  | parallel(NodeId, SetPosition, NodeId)    // P [| shared |] Q, or P ||| Q
+  | hide(NodeId, SetPosition, offset: Size)  // P \ hidden, and where the set begins in the file
 
 // A process with its values, if it takes any. `definition` is a position in the file's definitions.
 pub data Instance { definition: Size, node: NodeId }
@@ -25,8 +30,6 @@ pub data Instance { definition: Size, node: NodeId }
 // `offset` is where the event, or its family, is declared in the file.
 pub data Declaration { event: Event, offset: Size }
 
-// Where no variable is in scope, an expression's node has the same id as the expression, which
-// keeps the order that ties between faults are broken in. An id that's left over has a :stop.
 pub data WrittenOut {
   declarations: List<Declaration>,
   nodes: List<Node>,
@@ -35,7 +38,7 @@ pub data WrittenOut {
 }
 
 // A node that has yet to be written, from an expression and the values of the variables in scope.
-data Job { node: NodeId, expression: NodeId, variables: List<Number> }
+data Job { node: NodeId, expression: ExpressionId, variables: List<Number> }
 
 // A run of the file's events, by position. Those that begin with the same values are together.
 data Span { start: Size, count: Size }
@@ -48,10 +51,10 @@ type Writer {
   families: List<Span> = [],
   made: Int = 0,
   sets: Set<List<Span>> = Set(),
-  named_sets: List<Size> = [],
+  named_sets: List<SetPosition> = [],
   processes: List<Instance> = [],
-  callable: Map<NodeId, Size> = Map(),  // the position of each definition that has parameters
-  called: Map<(NodeId, List<Number>), NodeId> = Map(),
+  callable: Map<ExpressionId, Size> = Map(),  // the position of each definition that has parameters
+  called: Map<(ExpressionId, List<Number>), NodeId> = Map(),
   pending: List<Job> = [],  // in place of recursion, since expressions can nest to any depth
 }
 
@@ -76,7 +79,7 @@ pub fn write_out(text: Str, syntax: Syntax, edit alphabet: Alphabet) -> WrittenO
   writer.pending.reverse()  // The first definition is written first.
   while writer.pending.pop() is some(job) {
     node = writer.write(job.expression, job.variables)
-    writer.nodes[job.node] = node
+    writer.nodes[Int(job.node)] = node
   }
 
   sets = writer.sets.map(spans => writer.events_in(spans))
@@ -124,7 +127,7 @@ fn Writer.check_room(self, count: Int, offset: Size) {
   }
 }
 
-fn Writer.write(edit self, expression: NodeId, variables: [Number]) -> Node {
+fn Writer.write(edit self, expression: ExpressionId, variables: [Number]) -> Node {
   match @syntax.nodes[expression] {
     :stop => :stop
     :named(body) => :named(@operand(body, variables))
@@ -142,15 +145,15 @@ fn Writer.write(edit self, expression: NodeId, variables: [Number]) -> Node {
 
 // Returns the node that an operand stands for, which may not have been written yet. Guards and
 // calls get no nodes of their own, since those would keep apart states that are the same.
-fn Writer.operand(edit self, expression: NodeId, variables: [Number]) -> NodeId {
+fn Writer.operand(edit self, expression: ExpressionId, variables: [Number]) -> NodeId {
   var id = expression
   while @syntax.nodes[id] is :guarded(condition, inner) {
-    if not condition.holds(variables) { return id }  // A guard's id is left over, so this is STOP.
+    if not condition.holds(variables) { return reserved_node(id) }  // A guard's node stays STOP.
     id = inner
   }
 
   match @syntax.nodes[id] {
-    :named(_) => id
+    :named(_) => reserved_node(id)  // `write_out` writes every process that has no parameters.
     :call(mention) => @call(mention, variables)
     :copies(copies, body) => @join_copies(copies, body, variables)
     else => @schedule(id, variables)
@@ -168,7 +171,12 @@ fn Writer.call(edit self, mention: Mention, variables: [Number]) -> NodeId {
   node
 }
 
-fn Writer.join_copies(edit self, copies: Copies, body: NodeId, variables: [Number]) -> NodeId {
+fn Writer.join_copies(
+  edit self,
+  copies: Copies,
+  body: ExpressionId,
+  variables: [Number],
+) -> NodeId {
   range = Range { low: copies.low.work_out(variables), high: copies.high.work_out(variables) }
   if range.count() == 0 {
     if copies.joiner is :external { return @add(:stop) }
@@ -187,7 +195,7 @@ fn Writer.join_copies(edit self, copies: Copies, body: NodeId, variables: [Numbe
 
 // [| set |] is associative, so the parts can be in a balanced tree, which costs far less than a
 // row.
-fn Writer.in_parallel(edit self, parts: [NodeId], together: Size) -> NodeId {
+fn Writer.in_parallel(edit self, parts: [NodeId], together: SetPosition) -> NodeId {
   if parts is [only] { return only }
   left = @in_parallel(parts[..parts.size / 2], together)
   right = @in_parallel(parts[parts.size / 2..], together)
@@ -203,27 +211,31 @@ fn Writer.add_process(edit self, definition: Size, numbers: [Number]) -> NodeId 
   node
 }
 
-fn Writer.schedule(edit self, expression: NodeId, variables: [Number]) -> NodeId {
-  node = if variables.is_empty() { expression } else { @add(:stop) }
+fn Writer.schedule(edit self, expression: ExpressionId, variables: [Number]) -> NodeId {
+  node = if variables.is_empty() { reserved_node(expression) } else { @add(:stop) }
   @pending.push(Job { node, expression, variables })
   node
 }
 
 fn Writer.add(edit self, take node: Node) -> NodeId {
   @nodes.push(node)
-  @nodes.size - 1
+  NodeId(u32(@nodes.size - 1))
 }
 
-fn Writer.set(edit self, set: EventSet, variables: [Number]) -> Size {
+// The form begins with a node for each expression, which is STOP unless the expression is written
+// out with no variable in scope. Their order plays a part in which of two tied faults is reported.
+pub fn reserved_node(expression: ExpressionId) -> NodeId { NodeId(u32(expression)) }
+
+fn Writer.set(edit self, set: EventSet, variables: [Number]) -> SetPosition {
   match set {
     :named(position) => @named_sets[position]
     :listed(members) => @listed_set(members, variables)
   }
 }
 
-fn Writer.listed_set(edit self, members: [Mention], variables: [Number]) -> Size {
+fn Writer.listed_set(edit self, members: [Mention], variables: [Number]) -> SetPosition {
   spans = members.map(member => @span(member, variables))
-  position_or_add(edit @sets, spans)
+  SetPosition(position_or_add(edit @sets, spans))
 }
 
 // Returns the family's events that begin with the mention's values.

@@ -1,6 +1,7 @@
 // The sets that a model's states hide. Where one hiding is directly inside another, they merge into
 // a set that the file may not have.
 import ./events { Event }
+import ./expansion { SetPosition }
 import ./lookup { has_sorted, position_or_add }
 import ./model { Model }
 
@@ -13,16 +14,16 @@ const never_hidden = Group(0)
 pub type HiddenId = distinct u32
 
 pub type HiddenSets {
-  groups: List<Group>,               // of each event, up to the last that's hidden
-  sets: Set<List<Group>> = Set(),    // each is sorted, with no repeats
-  ids: Map<Size, HiddenId> = Map(),  // of the model's own sets, by position
+  groups: List<Group>,                      // of each event, up to the last that's hidden
+  sets: Set<List<Group>> = Set(),           // each is sorted, with no repeats
+  ids: Map<SetPosition, HiddenId> = Map(),  // of the model's own sets
 }
 
 pub fn HiddenSets.new(model: Model) -> HiddenSets {
   positions = model.hidden_positions()
   var hidden = HiddenSets { groups: groups_of_events(model, positions) }
   for position in positions {
-    id = hidden.id(model.sets[position].map(event => hidden.groups[Int(event)]))
+    id = hidden.id(model.sets[Int(position)].map(event => hidden.groups[Int(event)]))
     hidden.ids[position] = id
   }
 
@@ -30,7 +31,7 @@ pub fn HiddenSets.new(model: Model) -> HiddenSets {
 }
 
 // Returns the set that's at this position in the model's sets.
-pub fn HiddenSets.written(self, position: Size) -> HiddenId {
+pub fn HiddenSets.written(self, position: SetPosition) -> HiddenId {
   @ids.get(position) else panic("only a set that a node hides is asked for")
 }
 
@@ -59,14 +60,14 @@ pub fn HiddenSets.id(edit self, take members: List<Group>) -> HiddenId {
 }
 
 // The events begin in one group, and each set moves its part of a group to a new one.
-fn groups_of_events(model: Model, positions: Set<Size>) -> List<Group> {
+fn groups_of_events(model: Model, positions: Set<SetPosition>) -> List<Group> {
   var groups = List<Group>()
 
   // Each group has the one that was last split from it, or else itself.
   var moved_to: List<Group> = [never_hidden]
   for position in positions {
     first_new = moved_to.size
-    for event in model.sets[position] {
+    for event in model.sets[Int(position)] {
       groups.grow_to(Int(event) + 1, never_hidden)
       old_group = Int(groups[Int(event)])
       if Int(moved_to[old_group]) < first_new {

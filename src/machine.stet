@@ -3,13 +3,12 @@
 import ./behavior { Behavior, History, Run }
 import ./blocking { Blocking }
 import ./events { Event }
-import ./expansion { Node }
+import ./expansion { Node, NodeId, SetPosition }
 import ./hidden_sets { HiddenId, HiddenSets }
 import ./model { Model }
 import ./moves { Label, Move, State, is_tidy, performing }
 import ./questions { Answers, Filter, Question, Unanswered }
 import ./shortcuts { ShortcutThresholds }
-import ./syntax { NodeId }
 import ./terms { SetId, Terms }
 import ./trimming { Trimmer }
 
@@ -44,29 +43,29 @@ pub fn Machine.new(
     none
   }
 
-  var terms = Terms(sets, trimmer), shared = Map<Size, SetId>()
+  var terms = Terms(sets, trimmer), shared = Map<SetPosition, SetId>()
   var entries = List.filled(model.nodes.size, terms.external([]))
   for id in model.order {
-    entries[id] = match model.nodes[id] {
+    entries[Int(id)] = match model.nodes[Int(id)] {
       :stop => terms.external([])
-      :named(body) => entries[body]
+      :named(body) => entries[Int(body)]
       :prefix(event, next) => terms.prefix(event, next)
       :internal(options) => terms.internal(id, options.size)
-      :external(options) => terms.external(options.map(option => entries[option]))
-      :parallel(left, together, right) if model.sets[together].is_empty() => {
-        terms.interleave(entries[left], entries[right])
+      :external(options) => terms.external(options.map(option => entries[Int(option)]))
+      :parallel(left, together, right) if model.sets[Int(together)].is_empty() => {
+        terms.interleave(entries[Int(left)], entries[Int(right)])
       }
       :parallel(left, together, right) => {
-        set = shared.get_or_insert_by(together, () => terms.event_set(model.sets[together]))
-        terms.parallel(entries[left], set, entries[right])
+        set = shared.get_or_insert_by(together, () => terms.event_set(model.sets[Int(together)]))
+        terms.parallel(entries[Int(left)], set, entries[Int(right)])
       }
-      :hide(inner, hidden, _) => terms.hide(entries[inner], terms.hidden.written(hidden))
+      :hide(inner, hidden, _) => terms.hide(entries[Int(inner)], terms.hidden.written(hidden))
     }
 
-    terms.note_start(id, entries[id])
+    terms.note_start(id, entries[Int(id)])
   }
 
-  var start = entries[model.start]
+  var start = entries[Int(model.start)]
   if not ignored.is_empty() { start = terms.ignore(start) }
   blocking = Blocking(thresholds)
   Machine { start, ignored: Set.of(ignored), nodes: model.nodes, entries, terms, blocking }
@@ -121,7 +120,7 @@ fn Machine.derive(edit self, state: State, filter: Filter) -> List<Move> {
   claim if succeeds and @terms.is_ignoring(state) { @keeps_ignoring(result) }
 
   match @terms.term(state) {
-    :prefix(event, next) => [Move { label: :visible(event), target: @entries[next] }]
+    :prefix(event, next) => [Move { label: :visible(event), target: @entries[Int(next)] }]
     :internal(node, _) => @internal_moves(node)
     :external(options) => @external_moves(copy @terms.options(options))
     :parallel(left, together, right) => {
@@ -138,8 +137,9 @@ fn Machine.derive(edit self, state: State, filter: Filter) -> List<Move> {
 }
 
 fn Machine.internal_moves(self, node: NodeId) -> List<Move> {
-  :internal(options) = @nodes[node] else panic("an :internal term is made from an :internal node")
-  options.map(option => Move { label: :hidden(none), target: @entries[option] })
+  :internal(options) =
+    @nodes[Int(node)] else panic("an :internal term is made from an :internal node")
+  options.map(option => Move { label: :hidden(none), target: @entries[Int(option)] })
 }
 
 // An event decides the choice, but an option's hidden step leaves it open.

@@ -4,9 +4,9 @@ import graph { Graph }
 import scan
 import ./comments { has_mistyped_arrow }
 import ./events { Alphabet, Event }
-import ./expansion { Declaration, Node, WrittenOut, write_out }
+import ./expansion { Declaration, Node, NodeId, SetPosition, WrittenOut, reserved_node, write_out }
 import ./parser
-import ./syntax { NodeId, Syntax }
+import ./syntax { ExpressionId, Syntax }
 import ./values { Overflow }
 
 pub type Model {
@@ -35,7 +35,7 @@ pub fn Model.read(text: Str, edit alphabet: Alphabet) -> Model {
             and result.nodes == written.nodes
             and result.sets == written.sets
         })
-        and result.start == parsed.definitions[0].node
+        and Int(result.start) == parsed.definitions[0].node
         and every definition in parsed.definitions { parsed.is_used(definition.node) }
     }
   }
@@ -60,8 +60,8 @@ pub fn Model.read(text: Str, edit alphabet: Alphabet) -> Model {
     declarations: form.declarations,
     nodes: form.nodes,
     sets: form.sets,
-    start: syntax.definitions[0].node,
-    order: order.map(node => Size(node)),
+    start: reserved_node(syntax.definitions[0].node),
+    order: order.map(node => NodeId(node)),
   }
 }
 
@@ -73,21 +73,21 @@ pub fn Model.hidden_events(self) -> Set<Event> {
   for hidden in hidden_sets {
     invariant every event: Event {
       events.has(event) == any set in hidden_sets {
-        not _rest.has(set) and @sets.get(set) is some(members) and members.has(event)
+        not _rest.has(set) and @sets.get(Int(set)) is some(members) and members.has(event)
       }
     }
 
-    events.extend(@sets[hidden])
+    events.extend(@sets[Int(hidden)])
   }
 
   events
 }
 
 // Returns the positions of the sets that it hides.
-pub fn Model.hidden_positions(self) -> Set<Size> {
-  var positions = Set<Size>()
+pub fn Model.hidden_positions(self) -> Set<SetPosition> {
+  var positions = Set<SetPosition>()
   for at, node in @nodes {
-    invariant every set: Size {
+    invariant every set: SetPosition {
       positions.has(set) == any seen in @nodes[..at] { seen is :hide(_, its, _) and its == set }
     }
 
@@ -100,7 +100,7 @@ pub fn Model.hidden_positions(self) -> Set<Size> {
 // Whether the event is in a set that's hidden anywhere, even around a part that never does it.
 pub spec fn Model.hides(self, event: Event) -> Bool {
   any node in @nodes {
-    node is :hide(_, hidden, _) and @sets.get(hidden) is some(members) and members.has(event)
+    node is :hide(_, hidden, _) and @sets.get(Int(hidden)) is some(members) and members.has(event)
   }
 }
 
@@ -132,7 +132,7 @@ fn reject_growth(text: Str, syntax: Syntax, form: WrittenOut) {
       syntax,
       form,
       problem,
-      other => loops.labels[other] == loops.labels[id],
+      other => loops.labels[Int(other)] == loops.labels[id],
     )
   }
 }
@@ -167,7 +167,7 @@ fn used_nodes(syntax: Syntax) -> Set<Int> {
   var used = Set.of([Int(syntax.definitions[0].node)]), done = 0
   while done < used.size {
     invariant done <= used.size and every at in 0..done {
-      syntax.nodes.get(used.key_at(at)) is some(node) and every other: NodeId {
+      syntax.nodes.get(used.key_at(at)) is some(node) and every other: ExpressionId {
         if node.has_operand(other) { used.has(other) }
       }
     }
@@ -187,9 +187,9 @@ pub fn links_of(nodes: [Node]) -> Graph {
 fn operands(node: Node) -> List<Int> {
   match node {
     :stop => []
-    :named(inner) | :prefix(_, inner) | :hide(inner, _, _) => [inner]
+    :named(inner) | :prefix(_, inner) | :hide(inner, _, _) => [Int(inner)]
     :external(options) | :internal(options) => options.map(option => Int(option))
-    :parallel(left, _, right) => [left, right]
+    :parallel(left, _, right) => [Int(left), Int(right)]
   }
 }
 

@@ -5,7 +5,7 @@ import scan
 import ./comments { check_comments, comment_start, has_mistyped_arrow }
 import ./numbered { NumberedNames }
 import ./syntax {
-  Copies, Definition, EventSet, Expression, Family, Joiner, Mention, NodeId, Syntax,
+  Copies, Definition, EventSet, Expression, Family, Joiner, Mention, ExpressionId, Syntax,
 }
 import ./values { Comparison, Condition, Number, Operation, Operator, Range, Value }
 
@@ -24,8 +24,8 @@ type Meaning =
   | family(Size)
   | member(Size, List<Number>)  // an event such as amps.1.6, and the numbers that end its name
   | set(Size)
-  | process(NodeId, Size)  // its name's node, and how many parameters it has
-  | awaited(NodeId)        // a process that isn't defined yet
+  | process(ExpressionId, Size)  // its name's node, and how many parameters it has
+  | awaited(ExpressionId)        // a process that isn't defined yet
 
 // A process that's named above its definition.
 data EarlyUse { name: Name, value_count: Size }
@@ -153,7 +153,7 @@ fn Parser.define_process(edit self, name: Name, take ranges: List<Range>) {
 }
 
 // This and the next five methods each read one operator, from the loosest to the tightest.
-fn Parser.process(edit self) -> NodeId {
+fn Parser.process(edit self) -> ExpressionId {
   max_depth max_nesting + 1
 
   var process = @interleaving()
@@ -166,7 +166,7 @@ fn Parser.process(edit self) -> NodeId {
   process
 }
 
-fn Parser.interleaving(edit self) -> NodeId {
+fn Parser.interleaving(edit self) -> ExpressionId {
   var left = @parallel()
   while @input.eat_token("|||") {
     right = @parallel()
@@ -176,7 +176,7 @@ fn Parser.interleaving(edit self) -> NodeId {
   left
 }
 
-fn Parser.parallel(edit self) -> NodeId {
+fn Parser.parallel(edit self) -> ExpressionId {
   var left = @internal_choice()
   while @input.eat_token("[|") {
     together = @event_set()
@@ -188,20 +188,20 @@ fn Parser.parallel(edit self) -> NodeId {
   left
 }
 
-fn Parser.internal_choice(edit self) -> NodeId {
-  var options: List<NodeId> = [@external_choice()]
+fn Parser.internal_choice(edit self) -> ExpressionId {
+  var options: List<ExpressionId> = [@external_choice()]
   while @input.eat_token("|~|") { options.push(@external_choice()) }
   if options is [only] { only } else { @add(:internal(options)) }
 }
 
-fn Parser.external_choice(edit self) -> NodeId {
-  var options: List<NodeId> = [@sequence()]
+fn Parser.external_choice(edit self) -> ExpressionId {
+  var options: List<ExpressionId> = [@sequence()]
   while @input.eat_token("[]") { options.push(@sequence()) }
   if options is [only] { only } else { @add(:external(options)) }
 }
 
 // Reads `a -> [n < 2] b -> P` in a loop, so that a sequence can have any length.
-fn Parser.sequence(edit self) -> NodeId {
+fn Parser.sequence(edit self) -> ExpressionId {
   var leads = List<Lead>()
   while not @input.eat_token("(") {
     if @eat_guard_start() {
@@ -239,7 +239,7 @@ fn Parser.joiner(edit self) -> Joiner? {
 }
 
 // Reads `b: low..high @ P`.
-fn Parser.copies(edit self, take joiner: Joiner, offset: Size) -> NodeId {
+fn Parser.copies(edit self, take joiner: Joiner, offset: Size) -> ExpressionId {
   name = @name("a variable's name")
   @input.expect_token(":")
   low = @value()
@@ -256,7 +256,7 @@ fn Parser.eat_guard_start(edit self) -> Bool {
   @input.skip_to_token() == '[' and @input.rest.get(1) is not some(']' | '|') and @input.eat("[")
 }
 
-fn Parser.add_leads(edit self, leads: [Lead], last: NodeId) -> NodeId {
+fn Parser.add_leads(edit self, leads: [Lead], last: ExpressionId) -> ExpressionId {
   var process = last
   for lead in reverse leads {
     process = @add(match lead {
@@ -306,13 +306,13 @@ fn Parser.events_named(self, name: Name, take given: List<Value>) -> Mention {
   }
 }
 
-fn Parser.call(edit self, name: Name, take given: List<Value>) -> NodeId {
+fn Parser.call(edit self, name: Name, take given: List<Value>) -> ExpressionId {
   target = @process_named(name, given.size)
   if given.is_empty() { return target }
   @add(:call(Mention { target, values: given, offset: name.offset }))
 }
 
-fn Parser.process_named(edit self, name: Name, value_count: Size) -> NodeId {
+fn Parser.process_named(edit self, name: Name, value_count: Size) -> ExpressionId {
   if name.text == "STOP" {
     @check_count(name, value_count, 0)
     return @add(:stop)
@@ -358,7 +358,7 @@ fn Parser.next_offset(edit self) -> Size {
   @input.offset()
 }
 
-fn Parser.add(edit self, take node: Expression) -> NodeId {
+fn Parser.add(edit self, take node: Expression) -> ExpressionId {
   @nodes.push(node)
   @nodes.size - 1
 }

@@ -1,7 +1,7 @@
 import ./mistakes { located }
 
 // Writes a node with parentheses around every operator.
-fn shown(syntax: Syntax, node: NodeId) -> Text {
+fn shown(syntax: Syntax, node: ExpressionId) -> Text {
   match syntax.nodes[node] {
     :stop => "STOP"
     :named(_) => syntax.definitions.first_where(it => it.node == node)?.name else "?"

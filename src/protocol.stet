@@ -80,7 +80,7 @@ fn Protocol.reject_public_hiding(self, text: Str, design: Model) {
   first_public = design.sets.map(members => @first_public(members))
   offenses = design.nodes.filter_map(node => {
     :hide(_, hidden, offset) = node else return none
-    some((offset, try first_public[hidden]))
+    some((offset, try first_public[Int(hidden)]))
   })
 
   (offset, event) = offenses.min_by(it => (it.0, @alphabet.name(it.1))) else return

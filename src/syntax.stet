@@ -2,19 +2,19 @@
 // recursion is a cycle.
 import ./values { Condition, Range, Value }
 
-pub type NodeId = Size
+pub type ExpressionId = Size  // a position in `Syntax.nodes`
 
 pub type Expression =
   | stop
-  | named(NodeId)                       // a process's name, and its definition
-  | call(Mention)                       // P(1, n)
-  | prefix(Mention, NodeId)             // event -> P
-  | guarded(Box<Condition>, NodeId)     // [n < 2] P
-  | external(List<NodeId>)              // P [] Q
-  | internal(List<NodeId>)              // P |~| Q
-  | parallel(NodeId, EventSet, NodeId)  // P [| shared |] Q, or P ||| Q
-  | hide(NodeId, EventSet, Size)        // P \ hidden, and where the set begins in the file
-  | copies(Box<Copies>, NodeId)         // (||| b: low..high @ P)
+  | named(ExpressionId)  // a process's name, and its definition
+  | call(Mention)  // P(1, n)
+  | prefix(Mention, ExpressionId)  // event -> P
+  | guarded(Box<Condition>, ExpressionId)  // [n < 2] P
+  | external(List<ExpressionId>)  // P [] Q
+  | internal(List<ExpressionId>)  // P |~| Q
+  | parallel(ExpressionId, EventSet, ExpressionId)  // P [| shared |] Q, or P ||| Q
+  | hide(ExpressionId, EventSet, Size)  // P \ hidden, and where the set begins in the file
+  | copies(Box<Copies>, ExpressionId)  // (||| b: low..high @ P)
 
 // `offset` is where the operator is in the file.
 pub data Copies { joiner: Joiner, low: Value, high: Value, offset: Size }
@@ -32,7 +32,7 @@ pub type EventSet = named(Size) | listed(List<Mention>)
 pub data Family { name: Text, ranges: List<Range>, offset: Size }
 
 // `node` is the name's own node, and `offset` is where the definition begins in the file.
-pub data Definition { name: Text, ranges: List<Range>, node: NodeId, offset: Size }
+pub data Definition { name: Text, ranges: List<Range>, node: ExpressionId, offset: Size }
 
 // The first definition is the process that the file describes. The definitions are in the file's
 // order.
@@ -45,7 +45,7 @@ pub data Syntax {
 
 // Whether the first definition leads to the node, by any chain of operands and names. That's so if
 // there's no way to fence the first definition in and leave the node outside.
-pub spec fn Syntax.is_used(self, node: NodeId) -> Bool {
+pub spec fn Syntax.is_used(self, node: ExpressionId) -> Bool {
   every inside: Set<Int> {
     if @is_fenced_in(inside) { inside.has(node) }
   }
@@ -54,7 +54,7 @@ pub spec fn Syntax.is_used(self, node: NodeId) -> Bool {
 // Whether these nodes include the first definition, and all of their own operands.
 pub spec fn Syntax.is_fenced_in(self, inside: Set<Int>) -> Bool {
   inside.has(@definitions[0].node) and every id, node in @nodes {
-    every other: NodeId {
+    every other: ExpressionId {
       if inside.has(id) and node.has_operand(other) { inside.has(other) }
     }
   }

@@ -2,10 +2,10 @@
 // the parts that a step leaves alone are shared. Terms are simplified by laws of CSP as they're
 // made, which is what keeps a recursive model's states finite.
 import ./events { Event }
+import ./expansion { NodeId }
 import ./hidden_sets { HiddenId, HiddenSets }
 import ./lookup { has_sorted, position_or_add }
 import ./moves { State }
-import ./syntax { NodeId }
 import ./trimming { Trimmer }
 
 pub type OptionsId = distinct u32

@@ -2,11 +2,11 @@
 // state would remember each set that was hidden on the way to it, and each such set could double
 // the states.
 import graph { Graph }
+import ./expansion { NodeId }
 import ./hidden_sets { Group, HiddenId, HiddenSets }
 import ./lookup { has_sorted }
 import ./model { Model, links_of }
 import ./moves { State }
-import ./syntax { NodeId }
 
 // Thousands of groups that are each let out along a long path would cost more to trace than
 // trimming could save. So trimming stops once the searches have reached this many nodes in all.
@@ -27,7 +27,7 @@ pub type Trimmer {
 pub fn Trimmer.new(model: Model, hidden: HiddenSets) -> Trimmer {
   var prefixes = Map<Group, List<Int>>(), hidings = Map<NodeId, HiddenId>()
   for id, node in model.nodes {
-    if node is :hide(_, position, _) { hidings[id] = hidden.written(position) }
+    if node is :hide(_, position, _) { hidings[NodeId(u32(id))] = hidden.written(position) }
     if node is :prefix(event, _) and hidden.group_of(event) is some(group) {
       prefixes.get_or_insert(group, []).push(id)
     }
@@ -64,7 +64,7 @@ fn Trimmer.lets_out(edit self, hidden: HiddenSets, node: NodeId, group: Group) -
 
   // allow(slow-guard): it only looks at each of the prefixes once.
   reached = @users.mark_reached(edit @is_marked, prefixes, (_, user) => {
-    not (@hidings.get(user) is some(set) and hidden.has_group(set, group))
+    not (@hidings.get(NodeId(u32(user))) is some(set) and hidden.has_group(set, group))
   })
 
   @reached_count += reached.size
