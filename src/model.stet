@@ -181,6 +181,8 @@ fn used_nodes(syntax: Syntax) -> Set<Int> {
 
 // Returns the graph that leads from each node to its operands.
 pub fn links_of(nodes: [Node]) -> Graph {
+  claim result.node_count == nodes.size
+
   Graph.of(nodes, (edges, node) => edges.add_all(operands(node)))
 }
 
