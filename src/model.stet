@@ -80,11 +80,19 @@ pub fn Model.hidden_events(self) -> Set<Event> {
     events.extend(@sets[Int(hidden)])
   }
 
+  prove every node in @nodes {
+    if node is :hide(_, set, _) { hidden_sets.has(set) }
+  }
+
   events
 }
 
 // Returns the positions of the sets that it hides.
 pub fn Model.hidden_positions(self) -> Set<SetPosition> {
+  claim every set: SetPosition {
+    result.has(set) == any node in @nodes { node is :hide(_, its, _) and its == set }
+  }
+
   var positions = Set<SetPosition>()
   for at, node in @nodes {
     invariant every set: SetPosition {
