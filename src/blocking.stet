@@ -20,7 +20,7 @@ pub fn Blocking.new(thresholds: ShortcutThresholds) -> Blocking { Blocking { thr
 // `follower` and `leader` ask about the two sides of a parallel operator. Returns a tidy list of
 // the follower's moves that the leader doesn't block, or none if leaving the others out wouldn't
 // pay. Fails with Unanswered.
-pub fn Blocking.unblocked_moves(
+pub inline fn Blocking.unblocked_moves(
   edit self,
   edit terms: Terms,
   answers: Answers,
@@ -43,12 +43,12 @@ pub fn Blocking.unblocked_moves(
   offered.dedup()
   if not @is_wide(terms, state, offered.size) { return none }
 
-  var questions = offered.map(event => Question { state, filter: :only(event) })
-  questions.push(Question { state, filter: :except(@also_excepted(edit terms, filter, together)) })
-  answers.need_all(questions)
+  var filters = offered.map(event => Filter.only(event))
+  filters.push(:except(@also_excepted(edit terms, filter, together)))
+  answers.need_all(filters, it => Question { state, filter: it })
   var moves = List<Move>()
-  for question in questions { moves.extend(answers.need(question)) }
-  if questions.size > 1 { tidy(edit moves) }
+  for it in filters { moves.extend(answers.need(Question { state, filter: it })) }
+  if filters.size > 1 { tidy(edit moves) }
   moves
 }
 

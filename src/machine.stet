@@ -9,7 +9,7 @@ import ./model { Model }
 import ./moves { Label, Move, State, is_tidy, performing }
 import ./questions { Answers, Filter, Question, Unanswered }
 import ./shortcuts { ShortcutThresholds }
-import ./terms { SetId, Terms }
+import ./terms { OptionsId, SetId, Terms }
 import ./trimming { Trimmer }
 
 // What's hidden around a state.
@@ -75,7 +75,7 @@ pub fn Machine.new(
 pub fn Machine.moves(self, state: State) -> [Move] {
   claim @knows(state) and result == @moves_from(state) and is_tidy(result)
 
-  @answers.get(Question { state }) else panic("a state is expanded before its moves are read")
+  @answers.known_moves(state)
 }
 
 // Works out a state's moves. A question that needs other answers first is tried again after them.
@@ -93,7 +93,11 @@ pub fn Machine.expand(edit self, state: State) {
     if @answers.has(next) { continue }
     moves = @answer(next) catch Unanswered(first) {
       pending.push(next)
-      pending.extend(first.questions)
+      match first {
+        :one(question) => pending.push(question)
+        :several(questions) => pending.extend(questions)
+      }
+
       continue
     }
 
@@ -122,7 +126,7 @@ fn Machine.derive(edit self, state: State, filter: Filter) -> List<Move> {
   match @terms.term(state) {
     :prefix(event, next) => [Move { label: :visible(event), target: @entries[Int(next)] }]
     :internal(node, _) => @internal_moves(node)
-    :external(options) => @external_moves(copy @terms.options(options))
+    :external(options) => @external_moves(options)
     :parallel(left, together, right) => {
       @parallel_moves(Question { state: left, filter }, together, Question { state: right, filter })
     }
@@ -143,11 +147,12 @@ fn Machine.internal_moves(self, node: NodeId) -> List<Move> {
 }
 
 // An event decides the choice, but an option's hidden step leaves it open.
-fn Machine.external_moves(edit self, options: [State]) -> List<Move> {
-  @answers.need_all(options.map(state => Question { state }))
+fn Machine.external_moves(edit self, id: OptionsId) -> List<Move> {
+  @answers.need_all(@terms.options(id), state => Question { state })
+  options = copy @terms.options(id)
   var moves = List<Move>()
   for at, option in options {
-    for move in @answers.need(Question { state: option }) {
+    for move in @answers.known_moves(option) {
       if move.label is :visible(_) {
         moves.push(move)
       } else {

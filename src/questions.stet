@@ -8,8 +8,8 @@ pub type Filter = all | only(Event) | except(SetId)  // :except lets hidden step
 // Asks for those of a state's moves that the filter admits.
 pub data Question { state: State, filter: Filter = :all }
 
-// The work can't go on until these have been answered.
-pub data Unanswered { questions: List<Question> }
+// The work can't go on until these have been answered. It's usually one, which needs no list.
+pub type Unanswered = one(Question) | several(List<Question>)
 
 pub type Answers {
   pub readonly known: List<List<Move>?> = [],  // the moves of each state that has been expanded
@@ -45,23 +45,31 @@ pub fn Answers.add(edit self, question: Question, take moves: List<Move>) {
   }
 }
 
-pub fn Answers.has(self, question: Question) -> Bool { @get(question) is not none }
+pub inline fn Answers.has(self, question: Question) -> Bool { @get(question) is not none }
 
-// Returns the answer as a tidy list.
-pub fn Answers.get(self, question: Question) -> [Move]? {
+pub fn Answers.known_moves(self, state: State) -> [Move] {
+  @get(Question { state }) else panic("a state is expanded before its moves are read")
+}
+
+// Returns the answer as a tidy list, or fails with Unanswered.
+pub inline fn Answers.need(self, question: Question) -> [Move] {
+  @get(question) else fail Unanswered.one(question)
+}
+
+// Asks a question for each item, and fails with all that are unanswered. So work that needs
+// thousands isn't begun again for each.
+pub fn Answers.need_all<T>(self, items: [T], ask: fn(T) -> Question) {
+  var missing = List<Question>()
+  for item in items {
+    question = ask(item)
+    if not @has(question) { missing.push(question) }
+  }
+
+  if not missing.is_empty() { fail Unanswered.several(missing) }
+}
+
+inline fn Answers.get(self, question: Question) -> [Move]? {
   if question.filter is not :all { return (try @filtered.get(question))[..] }
   some(some(moves)) = @known.get(Int(question.state)) else return none
   moves[..]
-}
-
-// Like `get`, but it fails with Unanswered.
-pub fn Answers.need(self, question: Question) -> [Move] {
-  @get(question) else fail Unanswered { questions: [question] }
-}
-
-// Fails with all of the questions that are unanswered, so that work which needs thousands isn't
-// begun again for each.
-pub fn Answers.need_all(self, questions: [Question]) {
-  missing = questions.filter(it => not @has(it))
-  if not missing.is_empty() { fail Unanswered { questions: missing } }
 }
