@@ -21,7 +21,6 @@
 
 - Where the reference chooses among options by itself, a design may keep any of them, but it may not
   drop them all.
-- A reference that can spin is refused, since in CSP every design would conform from that point on.
 - A forbidden event doesn't count toward the history's length.
 - Of the faults with a shortest history, a spin is reported first, then a forbidden event, and then
   a refusal. Other ties are broken arbitrarily, but the same files always give the same report.
@@ -29,7 +28,6 @@
   it.
 - A design only refuses an event in a state that has no hidden step left to take.
 - An event that the reference hides, or doesn't have, is forbidden unless the design hides it too.
-- A spin's report names the hidden events in one loop, on a line apart from the history.
 - A design's file that can't be used doesn't stop the others from being checked, and the run exits
   with 2 even if another design has a fault.
 - A comment ends with LF, CR LF or the end of the file. If more text follows another kind of line

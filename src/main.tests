@@ -750,6 +750,21 @@ test "logging that isn't ignored is forbidden" with scenarios {
   })
 }
 
+test "the example that logs its answers conforms just when that's ignored" with scenarios {
+  stdout = """
+    chatty.csp: can do something forbidden
+      after: plug -> card -> approve
+      it can do: log.approved
+      the reference allows only: power_on
+
+    """
+  with_tool(() => {
+    expect run_command("reference.csp chatty.csp") == CommandResult { exit_code: 1, stdout }
+    expect run_command("--ignore log reference.csp chatty.csp")
+      == CommandResult { stdout: "chatty.csp: conforms\n" }
+  })
+}
+
 test "log.1 covers log.1.5, but not log.10.5" with scenarios {
   with_sessions(() => {
     write_model("bays.csp", [
