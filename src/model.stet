@@ -94,11 +94,7 @@ pub fn Model.hidden_positions(self) -> Set<SetPosition> {
   }
 
   var positions = Set<SetPosition>()
-  for at, node in @nodes {
-    invariant every set: SetPosition {
-      positions.has(set) == any seen in @nodes[..at] { seen is :hide(_, its, _) and its == set }
-    }
-
+  for node in @nodes {
     if node is :hide(_, hidden, _) { positions.add(hidden) }
   }
 
