@@ -3,7 +3,7 @@ import server/scenarios { CommandResult, run_command, start_command, write_file 
 
 const examples = embed "../examples/"
 
-// The lines of two models that many of the tests use.
+// Lines that many of the tests' models share.
 const socket_events = "event plug, unplug"
 const socket = "Idle = plug -> unplug -> Idle"
 
